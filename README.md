@@ -1,0 +1,3 @@
+# trains
+
+Reads a sketch of railway tracks, and finds routes, reversals and the places where long trains can pass.

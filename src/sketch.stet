@@ -1,0 +1,123 @@
+// Reads the characters of a sketch: the marks that draw track, the labels on it and the names of
+// its open ends. It doesn't work out what's joined to what.
+import unicode
+
+// The upper bound keeps sums of lengths far from overflow.
+pub type Metres = Int where 1 <= it <= 1_000_000_000
+
+// A position on the screen, counted from 0. Cells are ordered from west to east.
+pub data Cell { column: Int, row: Int }
+
+pub Cell is Ordered
+
+pub fn Cell.moved(self, east: Int, down: Int) -> Cell {
+  Cell { column: @column + east, row: @row + down }
+}
+
+// `label` is any cell from a label's `[` to its `]`, all of which is track.
+pub type Mark = dash | slash | backslash | cross | label
+
+pub data Label { at: Cell, name: Text?, usable: Metres }
+
+// A word outside any label. `last` is its last cell.
+pub data Word { at: Cell, last: Cell, text: Text }
+
+pub data Sketch { marks: Map<Cell, Mark>, labels: List<Label>, words: List<Word> }
+
+pub table Problem | message: Str {
+  tab             | "a tab has no fixed width, so use spaces"
+  unknown_mark    | "track is drawn with - / \\ and X, and a name starts with a letter"
+  unclosed_label  | "this label has no ]"
+  bad_length      | "a label ends with 1 to 1000000000 whole metres, as in [Loop 900m]"
+  bad_name        | "a name can't hold : or [, or anything unprintable"
+}
+
+pub data Mistake { at: Cell, problem: Problem }
+
+// A character and the columns that it takes, which are two for a wide one and none for an accent.
+pub data Glyph { char: Char, column: Int, width: Int }
+
+// Returns a line's characters, up to any comment.
+pub fn glyphs(line: Str) -> List<Glyph> {
+  var found = List<Glyph>(), column = 0
+  for char in line.cut('#').0.chars {
+    width = unicode.char_width(char)
+    found.push(Glyph { char, column, width })
+    column += width
+  }
+
+  found
+}
+
+pub fn read(text: Str) -> Sketch {
+  var sketch = Sketch { marks: Map(), labels: [], words: [] }
+  for row, line in text.lines() {
+    all = glyphs(line)
+    var done = 0
+    while done < all.size { done += sketch.read_token(all[done..], row) }
+  }
+
+  sketch
+}
+
+// Reads what `rest` begins with, and returns how many glyphs that took.
+fn Sketch.read_token(edit self, rest: [Glyph], row: Int) -> Int {
+  first = rest[0].char
+  at = Cell { column: rest[0].column, row }
+  if first == ' ' { return 1 }
+  if first == '\t' { fail Mistake { at, problem: :tab } }
+
+  if first == '[' {
+    close = rest.find_where(glyph => glyph.char == ']')
+      else fail Mistake { at, problem: :unclosed_label }
+    @labels.push(read_label(spell(rest[1..close]), at))
+    for column in at.column..=rest[close].column { @marks[Cell { column, row }] = :label }
+    return close + 1
+  }
+
+  word_size = rest.find_where(glyph => not is_in_word(glyph.char)) else rest.size
+  if unicode.is_letter(first) and not (first == 'X' and word_size == 1) {
+    end = rest[word_size - 1]
+    last = Cell { column: end.column + end.width - 1, row }
+    @words.push(Word { at, last, text: spell(rest[..word_size]) })
+    return word_size
+  }
+
+  @marks[at] = mark_for(first) else fail Mistake { at, problem: :unknown_mark }
+  1
+}
+
+table mark_for(char: Char) -> Mark? {
+  '-'  => :dash
+  '/'  => :slash
+  '\\' => :backslash
+  'X'  => :cross
+  else => none
+}
+
+fn is_in_word(char: Char) -> Bool {
+  unicode.is_letter(char)
+    or char is '0'..='9' | '_'
+    or unicode.category(char).label.starts_with("M")
+}
+
+fn spell(run: [Glyph]) -> Text {
+  var text = ""
+  for glyph in run { text.push_char(glyph.char) }
+  text
+}
+
+// The unit is required, or [Road 2] would be a road that's two metres long.
+fn read_label(inside: Str, at: Cell) -> Label {
+  if inside.chars.any(char => char is ':' | '[' or char.is_unsafe_to_print() or char == '\t') {
+    fail Mistake { at, problem: :bad_name }
+  }
+
+  bad_length = Mistake { at, problem: :bad_length }
+  without_unit = inside.trim().strip_suffix("m") else fail bad_length
+  var words = without_unit.words().list()
+  digits = words.pop() else fail bad_length
+  number = digits.parse_digits(10) else fail bad_length
+  usable = Metres.of(number) else fail bad_length
+  Label { at, name: if words.is_empty() { none } else { words.join(" ") }, usable }
+}

@@ -1,0 +1,49 @@
+fn label_of(text: Str) -> (Text?, Int) {
+  label = read(text).labels[0]
+  (label.name, label.usable)
+}
+
+test "a label has a length, and perhaps a name" {
+  expect label_of("--[Loop 900m]--") == ("Loop", 900)
+  expect label_of("--[ Road  2 X-ray 1800 m ]--") == ("Road 2 X-ray", 1800)
+  expect label_of("--[1000000000m]--") == (none, 1_000_000_000)
+}
+
+test "a label with no sound length is refused" {
+  inside = each(
+    "",
+    "m",
+    "Road 2",
+    "0m",
+    "-5m",
+    "1.5m",
+    "1,800m",
+    "2km",
+    "1000000001m",
+    "9".repeat(30) + "m",
+  )
+  expect read("-[{inside}]-") fails Mistake { at: Cell { column: 1, row: 0 }, problem: :bad_length }
+}
+
+test "an X by itself is track, and in a word it's a letter" {
+  sketch = read("X Xavier")
+  expect sketch.marks.values() == [:cross]
+  expect sketch.words.map(word => word.text) == ["Xavier"]
+}
+
+test "columns are the ones on the screen" {
+  expect read("大同 -").marks.keys() == [Cell { column: 5, row: 0 }]
+  expect read("Go\u{301}ra -").marks.keys() == [Cell { column: 5, row: 0 }]
+  expect read("大同 -").words[0].last == Cell { column: 3, row: 0 }
+}
+
+test "comments and CR LF are skipped" {
+  expect read("# a | b\r\n- # [\r\n").marks.keys() == [Cell { column: 0, row: 1 }]
+}
+
+expect read("--\t--") fails Mistake { problem: :tab, .. }
+expect read("--+--") fails Mistake { at: Cell { column: 2, row: 0 }, problem: :unknown_mark }
+expect read("--900--") fails Mistake { problem: :unknown_mark, .. }
+expect read("--[Loop 900m--") fails Mistake { problem: :unclosed_label, .. }
+expect read("--[A:B 900m]--") fails Mistake { problem: :bad_name, .. }
+expect read("--[A\u{1b}B 900m]--") fails Mistake { problem: :bad_name, .. }
