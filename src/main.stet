@@ -1,6 +1,7 @@
 // The command: reads the arguments and the sketch, and prints a report.
 import cli
 import io
+import ./joins
 import ./sketch { Mistake }
 
 // Reads a sketch of railway tracks.
@@ -32,6 +33,9 @@ fn main() -> u8 {
   command = cli.read<Command>("trains") catch e { return cli.report(e) }
   :tracks(file) = command
   text = read_text(file) catch e { return refuse(e.unquoted()) }
-  _ = sketch.read(text) catch mistake { return refuse(describe(mistake, file.text(), text)) }
+  _ = joins.find(sketch.read(text).marks) catch mistake {
+    return refuse(describe(mistake, file.text(), text))
+  }
+
   0
 }

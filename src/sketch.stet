@@ -24,12 +24,19 @@ pub data Word { at: Cell, last: Cell, text: Text }
 
 pub data Sketch { marks: Map<Cell, Mark>, labels: List<Label>, words: List<Word> }
 
-pub table Problem | message: Str {
-  tab             | "a tab has no fixed width, so use spaces"
-  unknown_mark    | "track is drawn with - / \\ and X, and a name starts with a letter"
-  unclosed_label  | "this label has no ]"
-  bad_length      | "a label ends with 1 to 1000000000 whole metres, as in [Loop 900m]"
-  bad_name        | "a name can't hold : or [, or anything unprintable"
+pub table Problem  | message: Str {
+  tab              | "a tab has no fixed width, so use spaces"
+  unknown_mark     | "track is drawn with - / \\ and X, and a name starts with a letter"
+  unclosed_label   | "this label has no ]"
+  bad_length       | "a label ends with 1 to 1000000000 whole metres, as in [Loop 900m]"
+  bad_name         | "a name can't hold : or [, or anything unprintable"
+  loose_slash      | "this slash leads nowhere: it has to join track at both ends"
+  cannot_join      | "this slash points at a label or at the other kind of slash, and can't join it"
+  may_join         | "it's unclear if this slash joins the line that it points at: leave a row between"
+  bad_cross        | "an X needs track at its four corners, and no dash beside it"
+  crowded_slashes  | "put a dash between slashes that stand in the same line"
+  hidden_crossing  | "two tracks cross between characters here: draw the crossing with an X"
+  unclear_junction | "this is neither a switch with two branches nor a plain crossing"
 }
 
 pub data Mistake { at: Cell, problem: Problem }
