@@ -1,8 +1,8 @@
 // The command: reads the arguments and the sketch, and prints a report.
 import cli
 import io
-import ./joins
 import ./sketch { Mistake }
+import ./tracing
 
 // Reads a sketch of railway tracks.
 type Command =
@@ -33,9 +33,7 @@ fn main() -> u8 {
   command = cli.read<Command>("trains") catch e { return cli.report(e) }
   :tracks(file) = command
   text = read_text(file) catch e { return refuse(e.unquoted()) }
-  _ = joins.find(sketch.read(text).marks) catch mistake {
-    return refuse(describe(mistake, file.text(), text))
-  }
+  _ = tracing.read(text) catch mistake { return refuse(describe(mistake, file.text(), text)) }
 
   0
 }

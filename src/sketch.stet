@@ -17,7 +17,8 @@ pub fn Cell.moved(self, east: Int, down: Int) -> Cell {
 // `label` is any cell from a label's `[` to its `]`, all of which is track.
 pub type Mark = dash | slash | backslash | cross | label
 
-pub data Label { at: Cell, name: Text?, usable: Metres }
+// `at` and `last` are the cells of its brackets.
+pub data Label { at: Cell, last: Cell, name: Text?, usable: Metres }
 
 // A word outside any label. `last` is its last cell.
 pub data Word { at: Cell, last: Cell, text: Text }
@@ -37,6 +38,11 @@ pub table Problem  | message: Str {
   crowded_slashes  | "put a dash between slashes that stand in the same line"
   hidden_crossing  | "two tracks cross between characters here: draw the crossing with an X"
   unclear_junction | "this is neither a switch with two branches nor a plain crossing"
+  overhang         | "this dash overshoots the bend: remove it, or make it longer for a siding"
+  stray_word       | "a word names the one line end that it's next to: on a track, write [Name 900m]"
+  loose_label      | "a label stands in its track, as in ---[Loop 900m]---"
+  second_label     | "this track already has a label"
+  repeated_name    | "this name is used twice"
 }
 
 pub data Mistake { at: Cell, problem: Problem }
@@ -77,8 +83,9 @@ fn Sketch.read_token(edit self, rest: [Glyph], row: Int) -> Int {
   if first == '[' {
     close = rest.find_where(glyph => glyph.char == ']')
       else fail Mistake { at, problem: :unclosed_label }
-    @labels.push(read_label(spell(rest[1..close]), at))
-    for column in at.column..=rest[close].column { @marks[Cell { column, row }] = :label }
+    last = Cell { column: rest[close].column, row }
+    @labels.push(read_label(spell(rest[1..close]), at, last))
+    for column in at.column..=last.column { @marks[Cell { column, row }] = :label }
     return close + 1
   }
 
@@ -115,7 +122,7 @@ fn spell(run: [Glyph]) -> Text {
 }
 
 // The unit is required, or [Road 2] would be a road that's two metres long.
-fn read_label(inside: Str, at: Cell) -> Label {
+fn read_label(inside: Str, at: Cell, last: Cell) -> Label {
   if inside.chars.any(char => char is ':' | '[' or char.is_unsafe_to_print() or char == '\t') {
     fail Mistake { at, problem: :bad_name }
   }
@@ -126,5 +133,5 @@ fn read_label(inside: Str, at: Cell) -> Label {
   digits = words.pop() else fail bad_length
   number = digits.parse_digits(10) else fail bad_length
   usable = Metres.of(number) else fail bad_length
-  Label { at, name: if words.is_empty() { none } else { words.join(" ") }, usable }
+  Label { at, last, name: if words.is_empty() { none } else { words.join(" ") }, usable }
 }

@@ -1,0 +1,60 @@
+// The railway that a sketch shows, and which way a train can go on it.
+import ./joins { Heading, Slope }
+import ./sketch { Cell, Metres }
+
+pub type TrackId = index of Layout.tracks
+pub type JunctionId = index of Layout.junctions
+
+// A switch's branch, as a driver sees it from the toe.
+pub type Setting = straight | left | right
+
+// How a track meets a junction. The toe is a switch's single end.
+pub type Arm = toe | branch(Setting) | crossing(Slope)
+
+// At an open end the line leads off the sketch, so trains can come and go there.
+pub type End = buffer | open(Text) | junction(JunctionId, Arm)
+
+// A stretch of line with no switch or crossing in it.
+pub data Track {
+  name: Text,
+  usable: Metres?,
+  west: End,
+  east: End,
+  cells: List<Cell>,  // These run from west to east, and include the junctions at its ends.
+}
+
+// A switch or a crossing, and the tracks on each side of it.
+pub data Junction { at: Cell, west: List<TrackId>, east: List<TrackId> }
+
+// Junctions are in order from west to east, and so are tracks, by their west ends. So a train
+// that's heading east meets rising ids, and can't come back to a place without reversing.
+pub data Layout { tracks: List<Track>, junctions: List<Junction> }
+
+pub fn Track.end(self, heading: Heading) -> read End {
+  if heading == :east { @east } else { @west }
+}
+
+pub fn Junction.toward(self, heading: Heading) -> [TrackId] {
+  if heading == :east { @east } else { @west }
+}
+
+// Whether a train that enters a junction by one arm can leave it by the other.
+table connects(entry: Arm, exit: Arm) -> Bool {
+  :toe         | :branch(_)   => true
+  :branch(_)   | :toe         => true
+  :crossing(a) | :crossing(b) => a == b
+  _            | _            => false
+}
+
+// Whether a train can run straight from one track into another.
+pub fn Layout.leads_to(self, from: TrackId, to: TrackId, heading: Heading) -> Bool {
+  :junction(reached, entry) = @tracks[from].end(heading) else return false
+  :junction(left, exit) = @tracks[to].end(heading.opposite()) else return false
+  reached == left and connects(entry, exit)
+}
+
+// The tracks that a train can take next.
+pub fn Layout.onward(self, from: TrackId, heading: Heading) -> List<TrackId> {
+  :junction(id, _) = @tracks[from].end(heading) else return []
+  @junctions[id].toward(heading).filter(to => @leads_to(from, to, heading))
+}

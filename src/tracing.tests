@@ -1,0 +1,80 @@
+fn problem_in(plan: Str) -> sketch.Problem? {
+  _ = read(plan) catch mistake { return mistake.problem }
+  none
+}
+
+// Lists each move from one track into another.
+fn moves(plan: Str, heading: Heading) -> List<Text> {
+  layout = read(plan)
+  var found = List<Text>()
+  for id: TrackId, track in layout.tracks {
+    for next in layout.onward(id, heading) { found.push("{track.name}>{layout.tracks[next].name}") }
+  }
+
+  found
+}
+
+const loop_plan = `
+             /--[Loop 900m]--\
+  West -----/----[Main 950m]--\----- East
+  `
+
+test "a loop has four tracks" {
+  tracks = read(loop_plan).tracks
+  expect tracks.map(track => track.name) == ["T1", "Loop", "Main", "T2"]
+  expect tracks.map(track => track.usable else 0) == [0, 900, 950, 0]
+  expect tracks[0].west == :open("West") and tracks[3].east == :open("East")
+}
+
+test "a switch joins its toe to each branch, and not one branch to the other" {
+  expect moves(loop_plan, :east) == ["T1>Loop", "T1>Main", "Loop>T2", "Main>T2"]
+  expect moves(loop_plan, :west) == ["Loop>T1", "Main>T1", "T2>Loop", "T2>Main"]
+}
+
+test "a crossing only leads straight on" {
+  plan = `
+    -[A 9m]-\ /-[B 9m]-
+             X
+    -[C 9m]-/ \-[D 9m]-
+    `
+  expect moves(plan, :east) == ["A>D", "C>B"]
+  expect moves(plan, :west) == ["B>C", "D>A"]
+}
+
+test "left and right are as a driver sees them from the toe" {
+  tracks = read(loop_plan).tracks
+  expect tracks[1].west is :junction(_, :branch(:left))
+  expect tracks[1].east is :junction(_, :branch(:right))
+  expect tracks[2].west is :junction(_, :branch(:straight))
+
+  wye = `
+        /--
+    ----
+        \--
+    `
+  expect read(wye).tracks[1].west is :junction(_, :branch(:left))
+  expect read(wye).tracks[2].west is :junction(_, :branch(:right))
+}
+
+test "a made-up name is never one that the sketch uses" {
+  expect read("T1 ---\n\n--[T2 5m]--\n\n-").tracks.map(track => track.name) == ["T2", "T3", "T4"]
+}
+
+test "a word or a label that isn't plainly part of one track is refused" {
+  expect problem_in(each("--- Main ---", "---Main---", "West   ---", "Main\n----", "- A B"))
+    == :stray_word
+  expect problem_in("  [Main 90m]\n------------") == :loose_label
+  expect problem_in("-[A 90m]-[B 90m]-") == :second_label
+  expect problem_in(each("A --- A", "A -[A 90m]-")) == :repeated_name
+}
+
+test "a bend that overshoots isn't taken for a switch" {
+  plan = `
+       -----
+       /
+    -------
+    `
+  expect read(plan) fails Mistake { at: Cell { column: 3, row: 0 }, problem: :overhang }
+}
+
+expect read("").tracks.is_empty()
