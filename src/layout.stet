@@ -58,3 +58,8 @@ pub fn Layout.onward(self, from: TrackId, heading: Heading) -> List<TrackId> {
   :junction(id, _) = @tracks[from].end(heading) else return []
   @junctions[id].toward(heading).filter(to => @leads_to(from, to, heading))
 }
+
+// Switches and crossings are numbered together, from 1.
+pub fn number(id: JunctionId) -> Int { Int(id) + 1 }
+
+pub fn Layout.names(self, tracks: [TrackId]) -> List<Text> { tracks.map(id => @tracks[id].name) }

@@ -21,3 +21,49 @@ test "a missing file is refused" with scenarios {
     expect run_command("tracks other") == refusal("other: no such file or folder")
   })
 }
+
+const scissors: [u8] = embed "../examples/scissors.txt"
+
+test "tracks lists what was recovered, from a file or from standard input" with scenarios {
+  expected = `
+      UpWest --[A 800m]--\---/--[B 800m]-- UpEast
+                          \ /
+                           X
+                          / \
+    DownWest --[C 800m]--/---\--[D 800m]-- DownEast
+                         1 3 4
+                         2   5
+
+    Track  Usable  West end         East end
+    A       800 m  UpWest (open)    switch 1
+    C       800 m  DownWest (open)  switch 2
+    T1          -  switch 1         switch 4
+    T2          -  switch 1         crossing 3
+    T3          -  switch 2         crossing 3
+    T4          -  switch 2         switch 5
+    T5          -  crossing 3       switch 4
+    T6          -  crossing 3       switch 5
+    B       800 m  switch 4         UpEast (open)
+    D       800 m  switch 5         DownEast (open)
+
+    Switch  At    Splits    Toe  Branches
+    1       3:22  eastward  A    straight to T1, right to T2
+    2       7:22  eastward  C    left to T3, straight to T4
+    4       3:26  westward  B    straight to T1, left to T5
+    5       7:26  westward  D    straight to T4, right to T6
+
+    Crossing  At    One way   The other
+    3         5:24  T2 to T6  T3 to T5
+
+    `
+  with_plan(scissors.utf8_lossy(), () => {
+    expect run_command("tracks plan") == CommandResult { stdout: expected }
+    expect run_command("tracks -", input: scissors) == CommandResult { stdout: expected }
+  })
+}
+
+test "a sketch with no track is refused" with scenarios {
+  with_plan("# To do\n", () => {
+    expect run_command("tracks plan") == refusal("plan has no track in it")
+  })
+}
