@@ -63,3 +63,31 @@ pub fn Layout.onward(self, from: TrackId, heading: Heading) -> List<TrackId> {
 pub fn number(id: JunctionId) -> Int { Int(id) + 1 }
 
 pub fn Layout.names(self, tracks: [TrackId]) -> List<Text> { tracks.map(id => @tracks[id].name) }
+
+// The switch between two tracks that follow each other, and how it's set. It's none at a crossing.
+pub fn Layout.switch_between(
+  self,
+  from: TrackId,
+  to: TrackId,
+  heading: Heading,
+) -> (JunctionId, Setting)? {
+  match (@tracks[from].end(heading), @tracks[to].end(heading.opposite())) {
+    (:junction(id, :branch(setting)), _) | (_, :junction(id, :branch(setting))) => (id, setting)
+    else => none
+  }
+}
+
+// A track with no label is taken to have no room.
+pub fn Track.room(self) -> Int { @usable else 0 }
+
+// The room for a train that stands on all of these tracks.
+pub fn Layout.room(self, tracks: [TrackId]) -> Int { tracks.sum(id => @tracks[id].room()) }
+
+// Whether a train can run through these tracks in turn.
+pub fn Layout.is_run(self, tracks: [TrackId], heading: Heading) -> Bool {
+  for i in 1..tracks.size {
+    if not @leads_to(tracks[i - 1], tracks[i], heading) { return false }
+  }
+
+  true
+}

@@ -1,0 +1,70 @@
+// What a route is, and the rules that one has to keep.
+import ./joins { Heading }
+import ./layout { Layout, TrackId }
+import ./sketch { Metres }
+
+// Where a route starts or stops: standing in a track, or off the sketch past a track's open end.
+pub type Place = track(TrackId) | open_end(TrackId, Heading)
+
+pub fn place_named(railway: Layout, name: Str) -> Place? {
+  for id: TrackId, track in railway.tracks {
+    if track.name == name { return :track(id) }
+    for side in Heading.all {
+      if track.end(side) is :open(end_name) and end_name == name { return :open_end(id, side) }
+    }
+  }
+
+  none
+}
+
+// Whether a train can wait here. The line beyond an open end is outside the plan.
+pub fn Place.holds(self, railway: Layout, train: Metres) -> Bool {
+  match self {
+    :track(id) => railway.tracks[id].room() >= train
+    :open_end(_, _) => true
+  }
+}
+
+// Whether a train on this track, heading this way, has come to the place.
+pub fn Place.is_reached(self, track: TrackId, heading: Heading) -> Bool {
+  self == :track(track) or self == :open_end(track, heading)
+}
+
+pub data Trip { from: Place, to: Place, train: Metres }
+
+// A run in one direction. Unless it's the last, the train then stands on its last `standing`
+// tracks to reverse, and the next leg begins by going back over those.
+pub data Leg { heading: Heading, tracks: List<TrackId>, standing: Size = 0 }
+
+pub fn Leg.stand(self) -> [TrackId] { @tracks[@tracks.size - @standing..] }
+
+pub data Route { legs: List<Leg> }
+
+// Whether a route makes this trip, and keeps every rule on the way.
+pub fn Route.is_safe(self, railway: Layout, trip: Trip) -> Bool {
+  for i in 1..@legs.size {
+    if not can_reverse(railway, @legs[i - 1], @legs[i], trip.train) { return false }
+  }
+
+  @legs.all(leg => railway.is_run(leg.tracks, leg.heading))
+    and @goes_between(trip.from, trip.to)
+    and trip.from.holds(railway, trip.train)
+    and trip.to.holds(railway, trip.train)
+}
+
+fn can_reverse(railway: Layout, before: Leg, after: Leg, train: Metres) -> Bool {
+  if before.standing > min(before.tracks.size, after.tracks.size) { return false }
+  for i in 0..before.standing {
+    if after.tracks[i] != before.tracks[before.tracks.size - 1 - i] { return false }
+  }
+
+  after.heading != before.heading and railway.room(before.stand()) >= train
+}
+
+fn Route.goes_between(self, from: Place, to: Place) -> Bool {
+  first = @legs.first() else return false
+  last = @legs.last() else return false
+  start = first.tracks.first() else return false
+  stop = last.tracks.last() else return false
+  from.is_reached(start, first.heading.opposite()) and to.is_reached(stop, last.heading)
+}
