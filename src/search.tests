@@ -1,0 +1,62 @@
+import ./helpers { trip }
+import ./tracing
+
+// Writes a route's tracks, with a bar at each reversal.
+fn way(plan: Str, from: Str, to: Str, train: Metres) -> Text? {
+  railway = tracing.read(plan)
+  route = try best_route(railway, trip(railway, from, to, train))
+  route.legs.map(leg => railway.names(leg.tracks).join(" ")).join(" | ")
+}
+
+test "a through train keeps to the straight road, and needn't fit anywhere" {
+  plan = `
+               /--[Loop 900m]--\
+    West -----/----[Main 950m]--\----- East
+    `
+  expect way(plan, "West", "East", 5000) == "T1 Main T2"
+  expect way(plan, "East", "Loop", 900) == "T2 Loop"
+  expect way(plan, "East", "Loop", 901) is none
+  expect way(plan, "Loop", "West", 901) is none
+
+  // Nothing says how much room there is beyond an open end.
+  expect way(plan, "Loop", "Main", 1) is none
+}
+
+const fork = `
+  -[A 900m]-\           /-[Spur 400m]-
+  -[B 900m]--\-[N 300m]/--[Far 200m]--
+  `
+
+test "a train draws forward as far as it has to, and no farther" {
+  expect way(fork, "A", "B", 300) == "A N | N B"
+  expect way(fork, "A", "B", each(301, 500)) == "A N Far | Far N B"
+  expect way(fork, "A", "B", each(501, 700)) == "A N Spur | Spur N B"
+  expect way(fork, "A", "B", 701) is none
+}
+
+test "the longest train that can make a trip is found" {
+  railway = tracing.read(fork + "\n\n-[Apart 900m]-")
+  expect longest_train(railway, trip(railway, "A", "B", 1_000_000_000)) == 700
+  expect longest_train(railway, trip(railway, "A", "B", 1)) == 1
+  expect longest_train(railway, trip(railway, "A", "Apart", 800)) is none
+}
+
+test "a zigzag takes two reversals" {
+  plan = `
+    -[Upper 400m]--\-------- Top
+                    \
+    Foot ------------\--[Lower 500m]-
+    `
+  expect way(plan, "Foot", "Top", 400) == "T1 Lower | Lower T3 Upper | Upper T2"
+  expect way(plan, "Foot", "Top", 401) is none
+}
+
+test "no reversal helps a train to change track at a crossing" {
+  plan = `
+    -[A 90m]-\ /-[B 90m]-
+              X
+    -[C 90m]-/ \-[D 90m]-
+    `
+  expect way(plan, "A", "D", 1) == "A D"
+  expect way(plan, "A", each("B", "C"), 1) is none
+}
