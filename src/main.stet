@@ -1,19 +1,43 @@
 // The command: reads the arguments and the sketch, and prints a report.
 import cli
 import io
-import ./picture
-import ./report
-import ./sketch { Mistake }
+import ./commands { Answer, BadRequest }
+import ./layout { Layout }
+import ./sketch { Metres, Mistake }
 import ./tracing
 
-// Reads a sketch of railway tracks.
+// Finds routes and passing places on a sketch of railway tracks. A SKETCH is a file, or - for
+// input.
 type Command =
   | tracks(sketch: cli.FileOrDash)  // list the tracks, switches and crossings
+  // find each route, given as FROM:TO
+  | routes(sketch: cli.FileOrDash, routes: List<Text>, RouteOptions)
+
+data RouteOptions {
+  trains: Trains,  // the train's length: one for all the routes, or one for each
+}
+
+type Trains = List<Metres> where it.size > 0, "is required"
 
 Command is cli.Cli
+RouteOptions is cli.Cli { trains as "-t --train METRES" }
 
+const not_possible: u8 = 1
 const bad_input: u8 = 2
 const lost_output: u8 = 3
+
+fn Command.file(self) -> read cli.FileOrDash {
+  match self {
+    :tracks(file) | :routes(file, _, _) => file
+  }
+}
+
+fn Command.answer(self, text: Str, railway: Layout) -> Answer {
+  match self {
+    :tracks(_) => commands.tracks(text, railway)
+    :routes(_, requests, options) => commands.find_routes(railway, requests, options.trains)
+  }
+}
 
 fn read_text(file: cli.FileOrDash) -> Text {
   text = io.reader_or_stdin(file.path()).read_all().utf8_lossy()
@@ -34,15 +58,15 @@ fn refuse(message: Str) -> u8 {
 
 fn main() -> u8 {
   command = cli.read<Command>("trains") catch e { return cli.report(e) }
-  :tracks(file) = command
+  file = command.file()
   text = read_text(file) catch e { return refuse(e.unquoted()) }
   railway = tracing.read(text) catch mistake { return refuse(describe(mistake, file.text(), text)) }
-
   if railway.tracks.is_empty() { return refuse("{file.text()} has no track in it") }
-  output = picture.numbered(text, railway) + report.inventory(railway)
-  io.write_stdout(output) catch e {
+
+  answer = command.answer(text, railway) catch BadRequest { message } { return refuse(message) }
+  io.write_stdout(answer.text) catch e {
     return io.report(lost_output, "trains: output was lost: {e}")
   }
 
-  0
+  if answer.is_possible { 0 } else { not_possible }
 }

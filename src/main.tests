@@ -67,3 +67,55 @@ test "a sketch with no track is refused" with scenarios {
     expect run_command("tracks plan") == refusal("plan has no track in it")
   })
 }
+
+const colliery: [u8] = embed "../examples/colliery.txt"
+
+fn with_colliery(scene: fn()) { with_plan(colliery.utf8_lossy(), scene) }
+
+test "a route lists its switch settings, tracks and reversals" with scenarios {
+  expected = """
+    Route 1: Port to Bin, 1200 m train
+      set 1 straight, 2 straight, 4 straight
+      run east: T1, Main, T2, Neck
+      reverse on Neck (1200 m)
+      set 4 right, 3 straight
+      run west: Neck, T3, Bin
+
+    """
+  with_colliery(() => {
+    expect run_command("routes plan Port:Bin --train 1200") == CommandResult { stdout: expected }
+  })
+}
+
+test "where there's no route, it says what would work" with scenarios {
+  expected = """
+    Route 1: Port to Bin, 1201 m train
+      no route
+      the longest train that can make this trip is 1200 m
+
+    Route 2: Loop to T2, 1501 m train
+      no route
+      Loop only holds 1500 m
+      T2 has no usable length
+      no train can make this trip
+
+    """
+  with_colliery(() => {
+    expect run_command("routes plan Port:Bin Loop:T2 -t 1201 -t 1501")
+      == CommandResult { exit_code: 1, stdout: expected }
+  })
+}
+
+test "a request that makes no sense is refused" with scenarios {
+  with_colliery(() => {
+    expect run_command("routes plan -t 9") == refusal("name a route, as FROM:TO")
+    expect run_command("routes plan Port -t 9") == refusal(`write the route "Port" as FROM:TO`)
+    expect run_command("routes plan Port:Pit -t 9")
+      == refusal(`no track or open end is called "Pit"`)
+    expect run_command("routes plan Bin:Bin -t 9")
+      == refusal(`the route "Bin:Bin" ends where it starts`)
+    expect run_command("routes plan Port:Bin -t 9 -t 8")
+      == refusal("give --train once, or once for each route")
+    expect run_command("routes plan Port:Bin {each("", "-t 0", "-t 1000000001")}").exit_code == 2
+  })
+}

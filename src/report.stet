@@ -2,6 +2,8 @@
 import unicode
 import ./joins { Heading }
 import ./layout { End, JunctionId, Layout }
+import ./routes { Leg, Place, Route, Trip }
+import ./sketch { Metres }
 
 // Lists the tracks, and then any switches and crossings.
 pub fn inventory(railway: Layout) -> Text {
@@ -58,4 +60,64 @@ fn crossing_columns(railway: Layout, id: JunctionId) -> List<Text> {
   railway.junctions[id].west.map(from => {
     "{railway.tracks[from].name} to {railway.names(railway.onward(from, :east)).join("")}"
   })
+}
+
+pub fn route_title(railway: Layout, number: Int, trip: Trip) -> Text {
+  "Route {number}: {place_name(railway, trip.from)} to {place_name(railway, trip.to)}, {trip.train} m train\n"
+}
+
+fn place_name(railway: Layout, place: Place) -> Text {
+  match place {
+    :track(id) => railway.tracks[id].name
+    :open_end(id, side) => {
+      :open(name) = railway.tracks[id].end(side) else panic("this end is open")
+      name
+    }
+  }
+}
+
+// Lists each leg's switch settings and tracks, and the reversals between them.
+pub fn directions(railway: Layout, route: Route) -> Text {
+  var text = ""
+  for leg in route.legs {
+    settings = switch_settings(railway, leg)
+    if not settings.is_empty() { text.add("  set {settings.join(", ")}\n") }
+    text.add("  run {leg.heading.name}: {railway.names(leg.tracks).join(", ")}\n")
+    if leg.standing > 0 {
+      stand = railway.names(leg.stand()).join(" + ")
+      text.add("  reverse on {stand} ({railway.room(leg.stand())} m)\n")
+    }
+  }
+
+  text
+}
+
+fn switch_settings(railway: Layout, leg: Leg) -> List<Text> {
+  var settings = List<Text>()
+  for i in 1..leg.tracks.size {
+    (id, setting) =
+      railway.switch_between(leg.tracks[i - 1], leg.tracks[i], leg.heading) else continue
+    settings.push("{layout.number(id)} {setting.name}")
+  }
+
+  settings
+}
+
+// Says why there's no route, given the longest train that has one.
+pub fn no_route(railway: Layout, trip: Trip, longest: Metres?) -> Text {
+  var text = "  no route\n"
+  for place in [trip.from, trip.to] {
+    if place is :track(id) and not place.holds(railway, trip.train) {
+      track = railway.tracks[id]
+      room = track.usable.map(metres => "only holds {metres} m") else "has no usable length"
+      text.add("  {track.name} {room}\n")
+    }
+  }
+
+  text
+    + if longest is some(metres) {
+      "  the longest train that can make this trip is {metres} m\n"
+    } else {
+      "  no train can make this trip\n"
+    }
 }

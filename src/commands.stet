@@ -1,0 +1,59 @@
+// What each command does, once the sketch has been read.
+import ./layout { Layout }
+import ./picture
+import ./report
+import ./routes { Place, Trip }
+import ./search
+import ./sketch { Metres }
+
+// `is_possible` is false if the trains can't do what was asked.
+pub data Answer { text: Text, is_possible: Bool = true }
+
+pub data BadRequest { message: Text }
+
+pub fn tracks(text: Str, railway: Layout) -> Answer {
+  Answer { text: picture.numbered(text, railway) + report.inventory(railway) }
+}
+
+pub fn find_routes(railway: Layout, requests: [Text], trains: [Metres]) -> Answer {
+  trips = read_trips(railway, requests, trains)
+  found = trips.map(trip => search.best_route(railway, trip))
+  var parts = List<Text>()
+  for i, trip in trips {
+    outcome = if found[i] is some(route) {
+      report.directions(railway, route)
+    } else {
+      report.no_route(railway, trip, search.longest_train(railway, trip))
+    }
+
+    parts.push(report.route_title(railway, i + 1, trip) + outcome)
+  }
+
+  Answer { text: parts.join("\n"), is_possible: found.all(route => route is not none) }
+}
+
+fn read_trips(railway: Layout, requests: [Text], trains: [Metres]) -> List<Trip> {
+  if requests.is_empty() { fail BadRequest { message: "name a route, as FROM:TO" } }
+  if trains.size != 1 and trains.size != requests.size {
+    fail BadRequest { message: "give --train once, or once for each route" }
+  }
+
+  var trips = List<Trip>()
+  for i, request in requests {
+    (from, some(to)) = request.cut(':')
+      else fail BadRequest { message: "write the route \"{request}\" as FROM:TO" }
+    if from == to {
+      fail BadRequest { message: "the route \"{request}\" ends where it starts" }
+    }
+
+    train = trains[if trains.size == 1 { 0 } else { i }]
+    trips.push(Trip { from: read_place(railway, from), to: read_place(railway, to), train })
+  }
+
+  trips
+}
+
+fn read_place(railway: Layout, name: Str) -> Place {
+  routes.place_named(railway, name)
+    else fail BadRequest { message: "no track or open end is called \"{name}\"" }
+}
