@@ -1,4 +1,5 @@
 // What each command does, once the sketch has been read.
+import ./conflicts
 import ./layout { Layout }
 import ./picture
 import ./report
@@ -27,6 +28,10 @@ pub fn find_routes(railway: Layout, requests: [Text], trains: [Metres]) -> Answe
     }
 
     parts.push(report.route_title(railway, i + 1, trip) + outcome)
+  }
+
+  if found.count(route => route is not none) > 1 {
+    parts.push(report.conflict_list(railway, conflicts.find(railway, found)))
   }
 
   Answer { text: parts.join("\n"), is_possible: found.all(route => route is not none) }

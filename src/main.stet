@@ -10,7 +10,7 @@ import ./tracing
 // input.
 type Command =
   | tracks(sketch: cli.FileOrDash)  // list the tracks, switches and crossings
-  // find each route, given as FROM:TO
+  // find routes, each given as FROM:TO, and their conflicts
   | routes(sketch: cli.FileOrDash, routes: List<Text>, RouteOptions)
 
 data RouteOptions {

@@ -119,3 +119,31 @@ test "a request that makes no sense is refused" with scenarios {
     expect run_command("routes plan Port:Bin {each("", "-t 0", "-t 1000000001")}").exit_code == 2
   })
 }
+
+// Returns the end of the report on some routes, where the conflicts are.
+fn conflicts_among(requests: Str) -> Text {
+  run_command("routes plan -t 800 {requests}").stdout.split_text("\n\n").last() else ""
+}
+
+test "routes conflict if they share a track, or only a crossing" with scenarios {
+  with_plan(scissors.utf8_lossy(), () => {
+    expect conflicts_among("UpWest:UpEast DownEast:DownWest") == "No routes conflict.\n"
+    expect conflicts_among("A:D C:B") == "Conflicts\n  routes 1 and 2 share crossing 3\n"
+
+    // The second has no route, and keeps its number.
+    expect conflicts_among("A:B A:T1 D:A B:A") == """
+      Conflicts
+        routes 1 and 3 share A
+        routes 1 and 4 share A, T1, B
+        routes 3 and 4 share A
+
+      """
+  })
+}
+
+test "the track where a train reverses is part of its route" with scenarios {
+  with_colliery(() => {
+    expect conflicts_among("Bin:Empties Inland:Neck") == "Conflicts\n  routes 1 and 2 share Neck\n"
+    expect conflicts_among("Bin:Empties Port:Loop") == "No routes conflict.\n"
+  })
+}

@@ -1,5 +1,6 @@
 // Words the program's findings.
 import unicode
+import ./conflicts { Conflict }
 import ./joins { Heading }
 import ./layout { End, JunctionId, Layout }
 import ./routes { Leg, Place, Route, Trip }
@@ -120,4 +121,20 @@ pub fn no_route(railway: Layout, trip: Trip, longest: Metres?) -> Text {
     } else {
       "  no train can make this trip\n"
     }
+}
+
+pub fn conflict_list(railway: Layout, found: [Conflict]) -> Text {
+  if found.is_empty() { return "No routes conflict.\n" }
+
+  var text = "Conflicts\n"
+  for conflict in found {
+    shared = conflict.shared.map(part => match part {
+      :track(id) => railway.tracks[id].name
+      :crossing(id) => "crossing {layout.number(id)}"
+    })
+
+    text.add("  routes {conflict.first + 1} and {conflict.second + 1} share {shared.join(", ")}\n")
+  }
+
+  text
 }
