@@ -1,6 +1,7 @@
 // What each command does, once the sketch has been read.
 import ./conflicts
 import ./layout { Layout }
+import ./loops { Trains }
 import ./picture
 import ./report
 import ./routes { Place, Trip }
@@ -35,6 +36,20 @@ pub fn find_routes(railway: Layout, requests: [Text], trains: [Metres]) -> Answe
   }
 
   Answer { text: parts.join("\n"), is_possible: found.all(route => route is not none) }
+}
+
+pub fn find_loops(railway: Layout, lengths: [Metres]) -> Answer {
+  trains = match lengths {
+    [both] => Trains { longer: both, shorter: both }
+    [one, other] => Trains { longer: max(one, other), shorter: min(one, other) }
+    else => fail BadRequest { message: "give --train once or twice" }
+  }
+
+  found = loops.find(railway, trains)
+  Answer {
+    text: report.loop_list(railway, trains, found),
+    is_possible: found.any(each => each.verdict != :too_short),
+  }
 }
 
 fn read_trips(railway: Layout, requests: [Text], trains: [Metres]) -> List<Trip> {

@@ -12,15 +12,22 @@ type Command =
   | tracks(sketch: cli.FileOrDash)  // list the tracks, switches and crossings
   // find routes, each given as FROM:TO, and their conflicts
   | routes(sketch: cli.FileOrDash, routes: List<Text>, RouteOptions)
+  // list the loops, and whether two trains can pass in each
+  | loops(sketch: cli.FileOrDash, LoopOptions)
 
 data RouteOptions {
   trains: Trains,  // the train's length: one for all the routes, or one for each
+}
+
+data LoopOptions {
+  trains: Trains,  // each train's length: give it once if they're the same
 }
 
 type Trains = List<Metres> where it.size > 0, "is required"
 
 Command is cli.Cli
 RouteOptions is cli.Cli { trains as "-t --train METRES" }
+LoopOptions is cli.Cli { trains as "-t --train METRES" }
 
 const not_possible: u8 = 1
 const bad_input: u8 = 2
@@ -28,7 +35,7 @@ const lost_output: u8 = 3
 
 fn Command.file(self) -> read cli.FileOrDash {
   match self {
-    :tracks(file) | :routes(file, _, _) => file
+    :tracks(file) | :routes(file, _, _) | :loops(file, _) => file
   }
 }
 
@@ -36,6 +43,7 @@ fn Command.answer(self, text: Str, railway: Layout) -> Answer {
   match self {
     :tracks(_) => commands.tracks(text, railway)
     :routes(_, requests, options) => commands.find_routes(railway, requests, options.trains)
+    :loops(_, options) => commands.find_loops(railway, options.trains)
   }
 }
 

@@ -147,3 +147,30 @@ test "the track where a train reverses is part of its route" with scenarios {
     expect conflicts_among("Bin:Empties Port:Loop") == "No routes conflict.\n"
   })
 }
+
+test "loops says how two trains can pass" with scenarios {
+  with_colliery(() => {
+    expect run_command("loops plan -t 1500 -t 1800") == CommandResult {
+      stdout: """
+        Between switches 1 and 2
+          long road: Main (1800 m)
+          short road: Loop (1500 m)
+          can pass: both can wait, with the 1800 m train on the long road
+
+        Trains of 1800 m and 1500 m can pass at 1 of 1 loop.
+
+        """,
+    }
+
+    expect run_command("loops plan -t 1600").stdout
+      .contains("the first to arrive waits on the long road")
+    expect run_command("loops plan -t 2000 -t 1700").stdout
+      .contains("only if the 1700 m train waits on the long road")
+
+    too_long = run_command("loops plan -t 1801")
+    expect too_long.exit_code == 1 and too_long.stdout.contains("too short")
+    expect run_command("loops plan -t 1 -t 2 -t 3") == refusal("give --train once or twice")
+    expect run_command("loops - -t 9", input: "---")
+      == CommandResult { exit_code: 1, stdout: "There are no loops.\n" }
+  })
+}

@@ -2,7 +2,8 @@
 import unicode
 import ./conflicts { Conflict }
 import ./joins { Heading }
-import ./layout { End, JunctionId, Layout }
+import ./layout { End, JunctionId, Layout, TrackId }
+import ./loops { Loop, Trains }
 import ./routes { Leg, Place, Route, Trip }
 import ./sketch { Metres }
 
@@ -84,13 +85,14 @@ pub fn directions(railway: Layout, route: Route) -> Text {
     settings = switch_settings(railway, leg)
     if not settings.is_empty() { text.add("  set {settings.join(", ")}\n") }
     text.add("  run {leg.heading.name}: {railway.names(leg.tracks).join(", ")}\n")
-    if leg.standing > 0 {
-      stand = railway.names(leg.stand()).join(" + ")
-      text.add("  reverse on {stand} ({railway.room(leg.stand())} m)\n")
-    }
+    if leg.standing > 0 { text.add("  reverse on {road_text(railway, leg.stand())}\n") }
   }
 
   text
+}
+
+fn road_text(railway: Layout, tracks: [TrackId]) -> Text {
+  "{railway.names(tracks).join(" + ")} ({railway.room(tracks)} m)"
 }
 
 fn switch_settings(railway: Layout, leg: Leg) -> List<Text> {
@@ -137,4 +139,30 @@ pub fn conflict_list(railway: Layout, found: [Conflict]) -> Text {
   }
 
   text
+}
+
+pub fn loop_list(railway: Layout, trains: Trains, found: [Loop]) -> Text {
+  if found.is_empty() { return "There are no loops.\n" }
+
+  var text = ""
+  for each in found {
+    text.add("Between switches {layout.number(each.west)} and {layout.number(each.east)}\n")
+    text.add("  long road: {road_text(railway, each.long_road)}\n")
+    text.add("  short road: {road_text(railway, each.short_road)}\n")
+    text.add("  {advice(trains, each.verdict)}\n\n")
+  }
+
+  usable = found.count(each => each.verdict != :too_short)
+  text
+    + "Trains of {trains.longer} m and {trains.shorter} m can pass at {usable} of {found.size.with_noun("loop", "loops")}.\n"
+}
+
+fn advice(trains: Trains, verdict: loops.Verdict) -> Text {
+  match verdict {
+    :too_short => "too short: neither train can wait here"
+    :shorter_waits => "can pass only if the {trains.shorter} m train waits on the long road, and the other doesn't stop"
+    :either_waits =>
+      "can pass: the first to arrive waits on the long road, and the other doesn't stop"
+    :both_wait => "can pass: both can wait, with the {trains.longer} m train on the long road"
+  }
 }

@@ -1,0 +1,166 @@
+// Finds the loops where two trains can pass.
+//
+// A loop is two switches with two roads between them that share no track or crossing. A road may
+// have other switches in it.
+import ./layout { JunctionId, Layout, TrackId }
+import ./sketch { Metres }
+
+pub data Trains { longer: Metres, shorter: Metres } where longer >= shorter
+
+// These are in order from worst to best. A train that doesn't wait runs through without stopping.
+pub type Verdict =
+  | too_short
+  | shorter_waits  // Only the shorter train fits, so it has to arrive first.
+  | either_waits   // One road holds either train, and the other holds neither.
+  | both_wait
+
+pub fn judge(trains: Trains, long_room: Int, short_room: Int) -> Verdict {
+  if long_room < trains.shorter {
+    :too_short
+  } else if long_room < trains.longer {
+    :shorter_waits
+  } else if short_room < trains.shorter {
+    :either_waits
+  } else {
+    :both_wait
+  }
+}
+
+// Each road's tracks run from west to east, and the long road has at least the short one's room.
+pub data Loop {
+  west: JunctionId,
+  east: JunctionId,
+  long_road: List<TrackId>,
+  short_road: List<TrackId>,
+  verdict: Verdict,
+}
+
+// Returns every loop, from west to east. If there are more than two roads between its switches, it
+// has the two that suit the trains best.
+pub fn find(railway: Layout, trains: Trains) -> List<Loop> {
+  var found = List<Loop>()
+  for west: JunctionId, junction in railway.junctions {
+    if junction.west.size != 1 { continue }
+    for (east, pairs) in rejoining_roads(railway, west, trains.longer) {
+      choices = pairs.map(pair => make_loop(railway, west, east, pair, trains))
+      best = choices.max_by(choice => choice.merit(railway)) else panic("some roads met here")
+      if not best.is_sound(railway) { panic("the search proposed a loop that breaks a rule") }
+      found.push(best)
+    }
+  }
+
+  found
+}
+
+// Whether trains can run between the switches on both roads, and can't meet on them.
+fn Loop.is_sound(self, railway: Layout) -> Bool {
+  @is_spanned_by(railway, @long_road)
+    and @is_spanned_by(railway, @short_road)
+    and are_apart(railway, @long_road, @short_road)
+}
+
+fn Loop.is_spanned_by(self, railway: Layout, road: [TrackId]) -> Bool {
+  first = road.first() else return false
+  last = road.last() else return false
+  :junction(west, :branch(_)) = railway.tracks[first].west else return false
+  :junction(east, :branch(_)) = railway.tracks[last].east else return false
+  west == @west and east == @east and railway.is_run(road, :east)
+}
+
+fn are_apart(railway: Layout, one: [TrackId], other: [TrackId]) -> Bool {
+  tracks = Set.of(one)
+  crossings = Set.of(one.filter_map(id => crossing_after(railway, id)))
+  other.all(
+    id => not tracks.has(id) and not (crossing_after(railway, id) is some(at) and crossings.has(at))
+  )
+}
+
+fn crossing_after(railway: Layout, track: TrackId) -> JunctionId? {
+  if railway.tracks[track].east is :junction(id, :crossing(_)) { id } else { none }
+}
+
+fn Loop.merit(self, railway: Layout) -> (Int, Int, Int) {
+  (Int(@verdict), railway.room(@long_road), railway.room(@short_road))
+}
+
+fn make_loop(
+  railway: Layout,
+  west: JunctionId,
+  east: JunctionId,
+  pair: Pair,
+  trains: Trains,
+) -> Loop {
+  [short, long] = pair.map(road => road.tracks).sorted_by(tracks => railway.room(tracks))
+    else panic("a pair has two roads")
+  verdict = judge(trains, railway.room(long), railway.room(short))
+  Loop { west, east, long_road: long, short_road: short, verdict }
+}
+
+// Room beyond what the longer train needs isn't counted in `useful_room`.
+data Road { tracks: List<TrackId> = [], useful_room: Int = 0 }
+
+type Pair = [Road; 2]
+
+fn Road.extend(edit self, railway: Layout, track: TrackId, enough: Metres) {
+  @tracks.push(track)
+  @useful_room = min(@useful_room + railway.tracks[track].room(), enough)
+}
+
+// How far a pair of roads has got: their last tracks, and the nearer junction that one leads to.
+data Front { junction: JunctionId, tracks: (TrackId, TrackId), side: Size }
+
+Front is Ordered
+
+// The pairs of roads that are yet to be followed. At each front it keeps only those that no other
+// matches for room on both roads, or their number could double at every switch.
+type Sweep { pairs: Map<Front, List<Pair>> = Map(), fronts: Heap<Front> = Heap() }
+
+fn Sweep.add(edit self, railway: Layout, take pair: Pair) {
+  tracks = (pair[0].last(), pair[1].last())
+  :junction(one, _) = railway.tracks[tracks.0].east else return
+  :junction(other, _) = railway.tracks[tracks.1].east else return
+  front = Front { junction: min(one, other), tracks, side: if one <= other { 0 } else { 1 } }
+  if not @pairs.has(front) { @fronts.push(front, (a, b) => a < b) }
+
+  edit rivals = @pairs.get_or_insert(front, [])
+  if rivals.any(rival => is_as_roomy(rival, pair)) { return }
+  rivals.retain(rival => not is_as_roomy(pair, rival))
+  rivals.push(pair)
+}
+
+fn Road.last(self) -> TrackId { @tracks[@tracks.size - 1] }
+
+fn is_as_roomy(pair: Pair, other: Pair) -> Bool {
+  pair[0].useful_room >= other[0].useful_room and pair[1].useful_room >= other[1].useful_room
+}
+
+// Follows both branches of a switch east, and returns the roads that join at each later switch.
+// It always extends the road that's behind, so if two roads touch, they get there together.
+fn rejoining_roads(
+  railway: Layout,
+  west: JunctionId,
+  enough: Metres,
+) -> List<(JunctionId, List<Pair>)> {
+  var sweep = Sweep {}, start: Pair = [Road {}, Road {}], joined = Map<JunctionId, List<Pair>>()
+  for side, branch in railway.junctions[west].east { start[side].extend(railway, branch, enough) }
+  sweep.add(railway, start)
+
+  while sweep.fronts.pop((a, b) => a < b) is some(front) {
+    pairs = sweep.pairs.swap_remove(front) else panic("every front has its pairs")
+    junction = railway.junctions[front.junction]
+    if junction.west.has(front.tracks.0) and junction.west.has(front.tracks.1) {
+      if junction.east.size == 1 { joined.get_or_insert(front.junction, []).append(pairs) }
+      continue
+    }
+
+    for pair in pairs {
+      for next in railway.onward(pair[front.side].last(), :east) {
+        var longer = pair
+        longer[front.side].extend(railway, next, enough)
+        sweep.add(railway, longer)
+      }
+    }
+  }
+
+  joined.map((east, pairs) => (east, pairs))
+}

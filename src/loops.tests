@@ -1,0 +1,65 @@
+import ./tracing
+
+// Writes each loop as its long road, its short road and its verdict.
+fn loops_in(plan: Str, longer: Metres, shorter: Metres) -> List<Text> {
+  railway = tracing.read(plan)
+  find(railway, Trains { longer, shorter }).map(found => {
+    roads = [found.long_road, found.short_road].map(road => railway.names(road).join(" "))
+    "{roads.join(" / ")}: {found.verdict.name}"
+  })
+}
+
+test "who may wait depends on who fits, to the metre" {
+  plan = `
+          /--[Loop 900m]--\
+    -----/----[Main 950m]--\-----
+    `
+  expect loops_in(plan, 950, 900) == ["Main / Loop: both_wait"]
+  expect loops_in(plan, 950, 901) == ["Main / Loop: either_waits"]
+  expect loops_in(plan, 951, each(900, 950)) == ["Main / Loop: shorter_waits"]
+  expect loops_in(plan, 951, 951) == ["Main / Loop: too_short"]
+}
+
+test "a road goes on past a siding's switch, and the siding doesn't count" {
+  plan = `
+                   /--[Siding 2000m]--
+                  /
+       /-[A 500m]/--[B 500m]--\
+      /                        \
+    -/---------[Main 100m]------\--
+    `
+  expect loops_in(plan, 1000, 1000) == ["A B / Main: either_waits"]
+  expect loops_in(plan, 1001, 1001) == ["A B / Main: too_short"]
+}
+
+test "every two roads of a yard make a loop" {
+  plan = `
+    --\--[A 700m]----\
+       \--[B 800m]----\
+        \--[C 900m]----\--
+    `
+  expect loops_in(plan, 900, 800)
+    == ["T2 B / A: shorter_waits", "T2 C / A T3: either_waits", "C / B T3: both_wait"]
+}
+
+test "roads that cross each other aren't a loop" {
+  plan = `
+       /--[A 900m]--\ /--\
+    ---              X    ---
+       \--[B 900m]--/ \--/
+    `
+  expect loops_in(plan, 100, 100).is_empty()
+}
+
+test "two crossovers make a loop" {
+  opposite = `
+    --\----[Up 900m]----/--
+    ---\--[Down 800m]--/---
+    `
+  alike = `
+    --\----[Up 900m]----\--
+    ---\--[Down 800m]----\-
+    `
+  expect loops_in(opposite, 900, 800) == ["Up / T3 Down T4: both_wait"]
+  expect loops_in(alike, 900, 800) == ["Up T5 / T3 Down: both_wait"]
+}
