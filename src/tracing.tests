@@ -1,3 +1,5 @@
+import random
+
 fn problem_in(plan: Str) -> sketch.Problem? {
   _ = read(plan) catch mistake { return mistake.problem }
   none
@@ -78,3 +80,24 @@ test "a bend that overshoots isn't taken for a switch" {
 }
 
 expect read("").tracks.is_empty()
+
+test "any scribble is either read or refused" (seed: u32) {
+  var rng = random.new(seed)
+  marks = ["-", "-", "--", "--", " ", " ", "  ", "/", "\\", "X", "[5m]", "A"]
+  for _ in 0..100 {
+    rows = List.filled_by(rng.between(1, 4), _ => {
+      List.filled_by(rng.between(1, 5), _ => marks[rng.below(marks.size)]).join("")
+    })
+
+    railway = read(rows.join("\n")) catch _ { continue }
+    for junction in railway.junctions {
+      expect (junction.west.size, junction.east.size) is (1, 2) | (2, 1) | (2, 2)
+    }
+  }
+}
+
+test "a mistake in any text is on one of its lines" (text: Text) {
+  _ = read(text) catch mistake {
+    expect 0 <= mistake.at.row < text.lines().size and mistake.at.column >= 0
+  }
+}
