@@ -2,6 +2,7 @@
 import random
 import ./joins { Heading }
 import ./layout { TrackId }
+import ./routes { Route }
 import ./sketch { Cell }
 import ./tracing
 import ./yards { Yard }
@@ -40,5 +41,152 @@ test "the tracks that are recovered are the ones that were drawn" (seed: u32) {
       expect drawn.railway.onward(id, heading).sorted()
         == drawn.next(piece, heading).map(next => drawn.ids[next]).sorted()
     }
+  }
+}
+
+fn Sample.room(self, pieces: [Int]) -> Int { pieces.sum(piece => @yard.pieces[piece].room) }
+
+// A place has a side if it's an open end.
+data Spot { name: Text, piece: Int, side: Heading? }
+
+fn Sample.spots(self) -> List<Spot> {
+  var spots = List<Spot>()
+  for piece, id in @ids {
+    spots.push(Spot { name: @railway.tracks[id].name, piece, side: none })
+  }
+
+  for line in 0..3 {
+    spots.push(Spot { name: "W{line}", piece: @yard.first[line], side: :west })
+    spots.push(Spot { name: "E{line}", piece: @yard.last[line], side: :east })
+  }
+
+  spots
+}
+
+// A train and the pieces that it's on, from its tail to its front.
+data Train { pieces: List<Int>, heading: Heading }
+
+// Drives a train everywhere that it can go, and then everywhere after one more reversal, and so on.
+fn Sample.fewest_reversals(self, from: Spot, to: Spot, length: Int) -> Int? {
+  if [from, to].any(spot => spot.side is none and @room([spot.piece]) < length) { return none }
+
+  var seen = Set<Train>(), reversals = 0
+  var trains = Heading.all
+    .filter(heading => heading != from.side)
+    .map(heading => Train { pieces: [from.piece], heading })
+  while not trains.is_empty() {
+    var reversed = List<Train>()
+    while trains.pop() is some(train) {
+      if seen.has(train) { continue }
+      seen.add(train)
+      front = train.pieces[train.pieces.size - 1]
+      if front == to.piece and (to.side is none or to.side == train.heading) { return reversals }
+      if @room(train.pieces) >= length {
+        reversed.push(Train { pieces: train.pieces.reversed(), heading: train.heading.opposite() })
+      }
+
+      for next in @next(front, train.heading) {
+        var pieces = train.pieces + [next]
+        while @room(pieces[1..]) >= length { _ = pieces.remove(0) }
+        trains.push(Train { pieces, heading: train.heading })
+      }
+    }
+
+    trains = reversed
+    reversals += 1
+  }
+
+  none
+}
+
+fn Sample.pieces_of(self, tracks: [TrackId]) -> List<Int> {
+  tracks.map(track => @ids.find(track) else panic("every track was drawn"))
+}
+
+// Names the pieces and crossings of a run, which has to follow what was drawn.
+fn Sample.footprint(self, pieces: [Int], heading: Heading) -> List<Text> {
+  var parts = pieces.map(piece => "piece {piece}")
+  for i in 1..pieces.size {
+    ends = if heading == :east { (pieces[i - 1], pieces[i]) } else { (pieces[i], pieces[i - 1]) }
+    link = @yard.links.first_where(link => (link.west, link.east) == ends)
+      else panic("the run leaves the rails")
+    if link.crossing is some(cell) { parts.push("crossing {cell}") }
+  }
+
+  parts
+}
+
+fn Sample.route_footprint(self, route: Route) -> Set<Text> {
+  Set.of(route.legs.flat_map(leg => @footprint(@pieces_of(leg.tracks), leg.heading)))
+}
+
+test "routes and conflicts agree with a model that drives the whole train" (seed: u32) {
+  var rng = random.new(seed), found = List<Route?>()
+  drawn = sample(edit rng)
+  spots = drawn.spots()
+  for _ in 0..20 {
+    [from, to] = rng.sample(spots, 2) else panic("there are six open ends")
+    length = rng.between(1, 8)
+    trip = read_trips(drawn.railway, ["{from.name}:{to.name}"], [length])[0]
+    route = search.best_route(drawn.railway, trip)
+    expect route.map(each => each.legs.size - 1) == drawn.fewest_reversals(from, to, length)
+    found.push(route)
+  }
+
+  used = found.map(route => route.map(each => drawn.route_footprint(each)) else Set())
+  var expected = List<(Int, Int, Int)>()
+  for first in 0..used.size {
+    for second in first + 1..used.size {
+      shared = used[first].intersection(used[second])
+      if shared.size > 0 { expected.push((first, second, shared.size)) }
+    }
+  }
+
+  listed = conflicts.find(drawn.railway, found)
+  expect listed.map(each => (Int(each.first), Int(each.second), Int(each.shared.size))) == expected
+}
+
+// Every eastward run that begins with this one.
+fn Sample.runs_from(self, run: [Int]) -> List<List<Int>> {
+  var runs: List<List<Int>> = [copy run]
+  for next in @next(run[run.size - 1], :east) { runs.append(@runs_from(run + [next])) }
+  runs
+}
+
+// Scores two roads as Verdict orders them, by who can wait where.
+fn score(rooms: [Int; 2], longer: Int, shorter: Int) -> Int {
+  if [0, 1].any(i => rooms[i] >= longer and rooms[1 - i] >= shorter) { return 3 }
+  [longer, shorter].count(length => rooms.any(room => room >= length))
+}
+
+test "loops agree with a model that tries every two roads" (seed: u32) {
+  var rng = random.new(seed)
+  drawn = sample(edit rng)
+  longer = rng.between(1, 12)
+  shorter = rng.between(1, longer)
+
+  // A loop is known by the pieces at the toes of its two switches.
+  var expected = Map<(Int, Int), Int>()
+  for toe in 0..drawn.ids.size {
+    [left, right] = drawn.next(toe, :east) else continue
+    other_runs = drawn.runs_from([right])
+    for one in drawn.runs_from([left]) {
+      for other in other_runs.filter(run => run.last() == one.last()) {
+        roads = [one, other].map(run => copy run[..run.size - 1])
+        parts = roads.map(road => Set.of(drawn.footprint(road, :east)))
+        if parts[0].has_any(parts[1]) { continue }
+        edit best = expected.get_or_insert((toe, one[one.size - 1]), 0)
+        best = max(best, score([drawn.room(roads[0]), drawn.room(roads[1])], longer, shorter))
+      }
+    }
+  }
+
+  found = loops.find(drawn.railway, Trains { longer, shorter })
+  expect found.size == expected.size
+  for each in found {
+    railway = drawn.railway
+    toes =
+      drawn.pieces_of([railway.junctions[each.west].west[0], railway.junctions[each.east].east[0]])
+    expect expected[(toes[0], toes[1])] == Int(each.verdict)
   }
 }
