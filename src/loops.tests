@@ -42,6 +42,26 @@ test "every two roads of a yard make a loop" {
     == ["T2 B / A: shorter_waits", "T2 C / A T3: either_waits", "C / B T3: both_wait"]
 }
 
+test "where each road has a choice of tracks, the ones with room are taken" {
+  (first, second) = each((100, 900), (900, 100))
+  (third, fourth) = each((100, 800), (800, 100))
+  plan = `
+             /-[A 111m]-\
+            /            \
+        /--/---[B 222m]---\--\
+    ----                      ----
+        \--\---[C 333m]---/--/
+            \            /
+             \-[D 444m]-/
+    `
+  labeled = plan
+    .replace("111", "{first}")
+    .replace("222", "{second}")
+    .replace("333", "{third}")
+    .replace("444", "{fourth}")
+  expect loops_in(labeled, 900, 800)[0].ends_with("both_wait")
+}
+
 test "roads that cross each other aren't a loop" {
   plan = `
        /--[A 900m]--\ /--\
