@@ -46,8 +46,36 @@ table connects(entry: Arm, exit: Arm) -> Bool {
   _            | _            => false
 }
 
+// The junction at one end of a track, and the arm by which the track meets it.
+pub spec fn Layout.meeting(self, id: TrackId, is_east_end: Bool) -> (JunctionId, Arm)? {
+  track = try @tracks.get(Int(id))
+  :junction(junction, arm) = (if is_east_end { track.east } else { track.west }) else return none
+  (junction, arm)
+}
+
+// The tracks meet. The move doesn't turn from one branch of a switch into the other, and at a
+// crossing it goes straight on.
+pub spec fn Layout.stays_on_rails(self, from: TrackId, to: TrackId, heading: Heading) -> Bool {
+  (reached, entry) = @meeting(from, heading == :east) else return false
+  (left, exit) = @meeting(to, heading == :west) else return false
+  is_sharp_turn = entry is :branch(_) and exit is :branch(_)
+  changes_at_crossing = (entry is :crossing(_) or exit is :crossing(_)) and entry != exit
+  reached == left and not is_sharp_turn and not changes_at_crossing
+}
+
+pub spec fn Layout.follows_rails(self, tracks: [TrackId], heading: Heading) -> Bool {
+  every i in 1..tracks.size { @stays_on_rails(tracks[i - 1], tracks[i], heading) }
+}
+
+// The sum of the lengths on these tracks' labels.
+pub spec fn Layout.labeled_length(self, tracks: [TrackId]) -> Int {
+  tracks.sum(id => @tracks.get(Int(id))?.usable else 0)
+}
+
 // Whether a train can run straight from one track into another.
 pub fn Layout.leads_to(self, from: TrackId, to: TrackId, heading: Heading) -> Bool {
+  claim if result { @stays_on_rails(from, to, heading) }
+
   :junction(reached, entry) = @tracks[from].end(heading) else return false
   :junction(left, exit) = @tracks[to].end(heading.opposite()) else return false
   reached == left and connects(entry, exit)
@@ -81,10 +109,16 @@ pub fn Layout.switch_between(
 pub fn Track.room(self) -> Int { @usable else 0 }
 
 // The room for a train that stands on all of these tracks.
-pub fn Layout.room(self, tracks: [TrackId]) -> Int { tracks.sum(id => @tracks[id].room()) }
+pub fn Layout.room(self, tracks: [TrackId]) -> Int {
+  claim result == @labeled_length(tracks)
+
+  tracks.sum(id => @tracks[id].room())
+}
 
 // Whether a train can run through these tracks in turn.
 pub fn Layout.is_run(self, tracks: [TrackId], heading: Heading) -> Bool {
+  claim if result { @follows_rails(tracks, heading) }
+
   for i in 1..tracks.size {
     if not @leads_to(tracks[i - 1], tracks[i], heading) { return false }
   }

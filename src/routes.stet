@@ -40,8 +40,35 @@ pub fn Leg.stand(self) -> [TrackId] { @tracks[@tracks.size - @standing..] }
 
 pub data Route { legs: List<Leg> }
 
+// The train stands on enough labeled track, and then goes back over those very tracks.
+spec fn reverses_with_room(railway: Layout, before: Leg, after: Leg, train: Int) -> Bool {
+  size = before.tracks.size
+  before.standing <= size
+    and before.standing <= after.tracks.size
+    and before.heading != after.heading
+    and railway.labeled_length(before.tracks[size - before.standing..]) >= train
+    and every i in 0..before.standing { after.tracks[i] == before.tracks[size - 1 - i] }
+}
+
+spec fn fits_at(railway: Layout, place: Place, train: Int) -> Bool {
+  :track(id) = place else return true
+  railway.tracks.get(Int(id))?.usable is some(metres) and metres >= train
+}
+
+// Rules 1 to 3 of NOTES.md.
+pub spec fn Route.keeps_rules(self, railway: Layout, trip: Trip) -> Bool {
+  (every leg in @legs { railway.follows_rails(leg.tracks, leg.heading) })
+    and (every i in 1..@legs.size {
+      reverses_with_room(railway, @legs[i - 1], @legs[i], trip.train)
+    })
+    and fits_at(railway, trip.from, trip.train)
+    and fits_at(railway, trip.to, trip.train)
+}
+
 // Whether a route makes this trip, and keeps every rule on the way.
 pub fn Route.is_safe(self, railway: Layout, trip: Trip) -> Bool {
+  claim if result { @keeps_rules(railway, trip) }
+
   for i in 1..@legs.size {
     if not can_reverse(railway, @legs[i - 1], @legs[i], trip.train) { return false }
   }
@@ -53,6 +80,8 @@ pub fn Route.is_safe(self, railway: Layout, trip: Trip) -> Bool {
 }
 
 fn can_reverse(railway: Layout, before: Leg, after: Leg, train: Metres) -> Bool {
+  claim if result { reverses_with_room(railway, before, after, train) }
+
   if before.standing > min(before.tracks.size, after.tracks.size) { return false }
   for i in 0..before.standing {
     if after.tracks[i] != before.tracks[before.tracks.size - 1 - i] { return false }

@@ -21,6 +21,8 @@ data Candidate { cost: Cost, move: Move, previous: Move? }
 
 // Returns none if there's no route, or if the train doesn't fit where it starts or stops.
 pub fn best_route(railway: Layout, trip: Trip) -> Route? {
+  claim if result is some(route) { route.keeps_rules(railway, trip) }
+
   if not trip.from.holds(railway, trip.train) or not trip.to.holds(railway, trip.train) {
     return none
   }
