@@ -14,7 +14,27 @@ pub type Verdict =
   | either_waits   // One road holds either train, and the other holds neither.
   | both_wait
 
-pub fn judge(trains: Trains, long_room: Int, short_room: Int) -> Verdict {
+spec fn waiting_trains_fit(
+  trains: Trains,
+  verdict: Verdict,
+  long_room: Int,
+  short_room: Int,
+) -> Bool {
+  match verdict {
+    :too_short => true
+    :shorter_waits => trains.shorter <= long_room
+    :either_waits => trains.shorter <= long_room and trains.longer <= long_room
+    :both_wait => trains.longer <= long_room and trains.shorter <= short_room
+  }
+}
+
+fn judge(trains: Trains, long_room: Int, short_room: Int) -> Verdict {
+  // No train is told to wait where it doesn't fit, and no way to pass is overlooked.
+  claim waiting_trains_fit(trains, result, long_room, short_room)
+  claim every other: Verdict {
+    if waiting_trains_fit(trains, other, long_room, short_room) { Int(other) <= Int(result) }
+  }
+
   if long_room < trains.shorter {
     :too_short
   } else if long_room < trains.longer {
@@ -35,16 +55,46 @@ pub data Loop {
   verdict: Verdict,
 }
 
+spec fn never_meet(railway: Layout, one: [TrackId], other: [TrackId]) -> Bool {
+  every a in one {
+    every b in other { a != b and not end_at_same_crossing(railway, a, b) }
+  }
+}
+
+spec fn end_at_same_crossing(railway: Layout, a: TrackId, b: TrackId) -> Bool {
+  railway.meeting(a, true) is some((one, :crossing(_)))
+    and railway.meeting(b, true) is some((other, :crossing(_)))
+    and one == other
+}
+
+// Rules 1 to 3 and 5 of NOTES.md.
+spec fn Loop.keeps_rules(self, railway: Layout, trains: Trains) -> Bool {
+  railway.follows_rails(@long_road, :east)
+    and railway.follows_rails(@short_road, :east)
+    and never_meet(railway, @long_road, @short_road)
+    and waiting_trains_fit(
+      trains,
+      @verdict,
+      railway.labeled_length(@long_road),
+      railway.labeled_length(@short_road),
+    )
+}
+
 // Returns every loop, from west to east. If there are more than two roads between its switches, it
 // has the two that suit the trains best.
 pub fn find(railway: Layout, trains: Trains) -> List<Loop> {
+  claim every each in result { each.keeps_rules(railway, trains) }
+
   var found = List<Loop>()
   for west: JunctionId, junction in railway.junctions {
     if junction.west.size != 1 { continue }
     for (east, pairs) in rejoining_roads(railway, west, trains.longer) {
       choices = pairs.map(pair => make_loop(railway, west, east, pair, trains))
       best = choices.max_by(choice => choice.merit(railway)) else panic("some roads met here")
-      if not best.is_sound(railway) { panic("the search proposed a loop that breaks a rule") }
+      if not best.is_sound(railway, trains) {
+        panic("the search proposed a loop that breaks a rule")
+      }
+
       found.push(best)
     }
   }
@@ -52,11 +102,15 @@ pub fn find(railway: Layout, trains: Trains) -> List<Loop> {
   found
 }
 
-// Whether trains can run between the switches on both roads, and can't meet on them.
-fn Loop.is_sound(self, railway: Layout) -> Bool {
+// Whether trains can run between the switches on both roads, can't meet on them, and fit where they
+// wait.
+fn Loop.is_sound(self, railway: Layout, trains: Trains) -> Bool {
+  claim if result { @keeps_rules(railway, trains) }
+
   @is_spanned_by(railway, @long_road)
     and @is_spanned_by(railway, @short_road)
     and are_apart(railway, @long_road, @short_road)
+    and @verdict == judge(trains, railway.room(@long_road), railway.room(@short_road))
 }
 
 fn Loop.is_spanned_by(self, railway: Layout, road: [TrackId]) -> Bool {
@@ -68,6 +122,8 @@ fn Loop.is_spanned_by(self, railway: Layout, road: [TrackId]) -> Bool {
 }
 
 fn are_apart(railway: Layout, one: [TrackId], other: [TrackId]) -> Bool {
+  claim if result { never_meet(railway, one, other) }
+
   tracks = Set.of(one)
   crossings = Set.of(one.filter_map(id => crossing_after(railway, id)))
   other.all(
