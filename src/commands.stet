@@ -17,13 +17,15 @@ pub fn tracks(text: Str, railway: Layout) -> Answer {
   Answer { text: picture.numbered(text, railway) + report.inventory(railway) }
 }
 
-pub fn find_routes(railway: Layout, requests: [Text], trains: [Metres]) -> Answer {
+// It draws each route on the sketch, if it's given one.
+pub fn find_routes(railway: Layout, requests: [Text], trains: [Metres], draw_on: Str?) -> Answer {
   trips = read_trips(railway, requests, trains)
   found = trips.map(trip => search.best_route(railway, trip))
   var parts = List<Text>()
   for i, trip in trips {
     outcome = if found[i] is some(route) {
-      report.directions(railway, route)
+      drawing = draw_on.map(text => "\n" + picture.of_route(text, railway, route)) else ""
+      report.directions(railway, route) + drawing
     } else {
       report.no_route(railway, trip, search.longest_train(railway, trip))
     }

@@ -17,6 +17,7 @@ type Command =
 
 data RouteOptions {
   trains: Trains,  // the train's length: one for all the routes, or one for each
+  draw: Bool,      // show each route on the sketch
 }
 
 data LoopOptions {
@@ -42,7 +43,10 @@ fn Command.file(self) -> read cli.FileOrDash {
 fn Command.answer(self, text: Str, railway: Layout) -> Answer {
   match self {
     :tracks(_) => commands.tracks(text, railway)
-    :routes(_, requests, options) => commands.find_routes(railway, requests, options.trains)
+    :routes(_, requests, options) => {
+      draw_on = if options.draw { some(text) } else { none }
+      commands.find_routes(railway, requests, options.trains, draw_on)
+    }
     :loops(_, options) => commands.find_loops(railway, options.trains)
   }
 }

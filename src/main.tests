@@ -174,3 +174,23 @@ test "loops says how two trains can pass" with scenarios {
       == CommandResult { exit_code: 1, stdout: "There are no loops.\n" }
   })
 }
+
+test "--draw shows the route, and the rest of the track in dots" with scenarios {
+  plan = `
+               /--[大同 900m]--\      # a wide name
+    West -----/---[Main 950m]---\----- East
+    `
+  expected = `
+    Route 1: West to Main, 900 m train
+      set 1 straight
+      run east: T1, Main
+
+               .................
+    West -----/---[Main 950m]---\..... East
+              1                 2
+
+    `
+  with_plan(plan, () => {
+    expect run_command("routes plan West:Main -t 900 --draw") == CommandResult { stdout: expected }
+  })
+}
