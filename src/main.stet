@@ -33,6 +33,7 @@ LoopOptions is cli.Cli { trains as "-t --train METRES" }
 const not_possible: u8 = 1
 const bad_input: u8 = 2
 const lost_output: u8 = 3
+const closed_pipe: u8 = 141
 
 fn Command.file(self) -> read cli.FileOrDash {
   match self {
@@ -77,6 +78,7 @@ fn main() -> u8 {
 
   answer = command.answer(text, railway) catch BadRequest { message } { return refuse(message) }
   io.write_stdout(answer.text) catch e {
+    if e.reason is :closed { return closed_pipe }
     return io.report(lost_output, "trains: output was lost: {e}")
   }
 

@@ -1,5 +1,5 @@
 // These tests run the real main on a simulated machine.
-import server/scenarios { CommandResult, run_command }
+import server/scenarios { CommandResult, run_command, start_command }
 
 // Runs a test's commands on a machine where the file "plan" holds this sketch.
 fn with_plan(plan: Str, scene: fn()) {
@@ -192,5 +192,13 @@ test "--draw shows the route, and the rest of the track in dots" with scenarios 
     `
   with_plan(plan, () => {
     expect run_command("routes plan West:Main -t 900 --draw") == CommandResult { stdout: expected }
+  })
+}
+
+test "a reader that goes away ends the command with 141" with scenarios {
+  with_colliery(() => {
+    process = start_command("tracks plan")
+    process.close_output()
+    expect process.wait_for_exit(1m) == 141
   })
 }

@@ -154,7 +154,7 @@ pub fn loop_list(railway: Layout, trains: Trains, found: [Loop]) -> Text {
 
   usable = found.count(each => each.verdict != :too_short)
   text
-    + "Trains of {trains.longer} m and {trains.shorter} m can pass at {usable} of {found.size.with_noun("loop", "loops")}.\n"
+    + "Trains of {trains.longer} m and {trains.shorter} m can pass at {usable.with_commas()} of {found.size.with_noun("loop", "loops")}.\n"
 }
 
 fn advice(trains: Trains, verdict: loops.Verdict) -> Text {
