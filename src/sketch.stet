@@ -38,6 +38,7 @@ pub table Problem  | message: Str {
   crowded_slashes  | "put a dash between slashes that stand in the same line"
   hidden_crossing  | "two tracks cross between characters here: draw the crossing with an X"
   unclear_junction | "this is neither a switch with two branches nor a plain crossing"
+  close_switches   | "this may be a crossing that's out of line: straighten it, or add a dash"
   overhang         | "this dash overshoots the bend: remove it, or make it longer for a siding"
   stray_word       | "a word names the one line end that it's next to: on a track, write [Name 900m]"
   loose_label      | "a label stands in its track, as in ---[Loop 900m]---"

@@ -93,6 +93,11 @@ fn Survey.follow(self, start: Cell, first_slope: Slope?) -> Track {
     fail Mistake { at: start, problem: :loose_label }
   }
 
+  // A diagonal that's a column out as it crosses a line would otherwise become two switches.
+  if at == start.moved(1, 0) and [start, at].all(cell => @joins[cell].is_switch()) {
+    fail Mistake { at, problem: :close_switches }
+  }
+
   // A bend that's drawn a column too long would otherwise become a switch.
   if track.cells.size == 2 and (track.west == :buffer) != (track.east == :buffer) {
     (stub, other) = if track.west == :buffer { (start, track.east) } else { (at, track.west) }

@@ -70,6 +70,15 @@ test "a word or a label that isn't plainly part of one track is refused" {
   expect problem_in(each("A --- A", "A -[A 90m]-")) == :repeated_name
 }
 
+test "a crossing that's a column out isn't taken for two switches" {
+  above = `
+         /--
+    --------
+    `
+  expect problem_in(above + "\n---/") is none
+  expect problem_in(above + each("\n--/", "\n----/")) == :close_switches
+}
+
 test "a bend that overshoots isn't taken for a switch" {
   plan = `
        -----
