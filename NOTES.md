@@ -17,3 +17,29 @@
 5. Two trains are never told to pass on roads that share a track or a crossing.
 6. If there's a way for the train, it's found, with no more reversals than it needs.
 7. A drawing that's unclear is refused, with its line and column.
+
+## Other rules
+- Of the routes with the fewest reversals, the one that takes the fewest left or right branches is
+  chosen, and then the one with the fewest tracks. Drawing forward to reverse isn't counted in those.
+- To reverse, a train draws forward only until it fits, and goes straight on if there's room that way.
+- A train that starts in a track may leave by either end. It has to fit in that one track, and so
+  does a train that stops in one.
+- A train of any length may come or go by an open end, but the line beyond gives no room to reverse.
+- A route includes the tracks where it starts, reverses and stops, so those can conflict too. Only
+  each request's best route is compared: another isn't sought to avoid a conflict.
+- A route from a place to itself is refused.
+- A loop is any two switches with two roads between them that share no track or crossing. Each such
+  pair is listed once, with the two roads that suit the trains best. So the list grows quickly on a
+  line with many crossovers.
+- Roads that cross each other aren't a loop, and nor is a dead-end siding that a train could back into.
+- Names are unique in a sketch, and their case matters. An open end's name is one word that starts
+  with a letter, with at most one space between it and the line. A label's name can't hold `:`, `[` or `#`.
+- A track has at most one label. Lengths run from 1 m to 1,000,000,000 m.
+- Columns are counted as on a screen, so a wide character takes two.
+- These drawings are refused as unclear:
+  - a three-way switch, or two switches on one character or side by side in a line
+  - a slash that leads nowhere, or points at a label or the other kind of slash
+  - a slash that carries on along its own row and also points into the middle of the next row's line,
+    unless the diagonal goes on beyond that line
+  - slashes side by side in a line, or diagonals that cross with no `X`
+  - a single dash that overshoots a bend

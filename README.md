@@ -1,3 +1,125 @@
 # trains
 
-Reads a sketch of railway tracks, and finds routes, reversals and the places where long trains can pass.
+Reads a sketch of railway tracks, respecting which way each switch faces. It finds routes for a
+train of a given length, with their switch settings, reversals and conflicts, and the loops where
+two trains can pass.
+
+Build it with `stet build -o tmp/trains`, and put that file on your PATH.
+
+## Using it
+
+`tracks` shows how the sketch was read, so run it first. It numbers the switches and crossings, and
+calls the tracks with no name T1, T2 and so on.
+
+```
+$ trains tracks examples/colliery.txt
+           /---[Loop 1500m]---\   ---[Bin 1400m]-------\
+          /                    \                        \
+         /                      \ ---[Empties 1100m]-----\
+        /                        \                        \
+Port --/-------[Main 1800m]-------\------------------------\--[Neck 1200m]-- Inland
+       1                          2                      3 4
+
+Track    Usable  West end     East end
+T1            -  Port (open)  switch 1
+Loop     1500 m  switch 1     switch 2
+Main     1800 m  switch 1     switch 2
+Bin      1400 m  buffer stop  switch 3
+Empties  1100 m  buffer stop  switch 3
+T2            -  switch 2     switch 4
+T3            -  switch 3     switch 4
+Neck     1200 m  switch 4     Inland (open)
+
+Switch  At    Splits    Toe   Branches
+1       7:8   eastward  T1    left to Loop, straight to Main
+2       7:35  westward  T2    right to Loop, straight to Main
+3       5:58  westward  T3    straight to Bin, left to Empties
+4       7:60  westward  Neck  straight to T2, right to T3
+```
+
+`routes` takes one or more routes as FROM:TO, where each is a track or an open end. Give `--train`
+in metres, once for all the routes or once for each. `--draw` shows each route on the sketch.
+
+```
+$ trains routes examples/colliery.txt Port:Bin Inland:Loop Port:Empties --train 1200
+Route 1: Port to Bin, 1200 m train
+  set 1 straight, 2 straight, 4 straight
+  run east: T1, Main, T2, Neck
+  reverse on Neck (1200 m)
+  set 4 right, 3 straight
+  run west: Neck, T3, Bin
+
+Route 2: Inland to Loop, 1200 m train
+  set 4 straight, 2 right
+  run west: Neck, T2, Loop
+
+Route 3: Port to Empties, 1200 m train
+  no route
+  Empties only holds 1100 m
+  the longest train that can make this trip is 1100 m
+
+Conflicts
+  routes 1 and 2 share T2, Neck
+```
+
+`loops` takes the lengths of two trains, or one length for both.
+
+```
+$ trains loops examples/colliery.txt --train 1600 --train 1700
+Between switches 1 and 2
+  long road: Main (1800 m)
+  short road: Loop (1500 m)
+  can pass: the first to arrive waits on the long road, and the other doesn't stop
+
+Trains of 1700 m and 1600 m can pass at 1 of 1 loop.
+```
+
+East is to the right. A switch is set straight, left or right, as a driver sees it from its toe,
+which is its single end. The sketch may be `-`, for standard input. The exit code is 1 if a route
+can't be made or the trains can pass nowhere, 2 for a mistake in the sketch or the command, and 3 if
+the output couldn't be written.
+
+## Drawing a sketch
+
+- Draw track with `-`, `/` and `\`. A slash joins a dash that's beside it, and a dash or a like slash
+  that it points at. Where three tracks meet there's a switch, and where two go straight through each
+  other there's a plain crossing. Two diagonals cross at an `X`.
+- A label stands in its track, and gives the usable length in whole metres, with or without a name:
+  `---[Road 2 900m]---` or `---[900m]---`. A track runs from one switch, crossing or end to the next.
+  One with no label is taken to have no room for a train to stand.
+- A word next to the end of a line, as in `Port ---`, makes an open end, where trains come and go.
+  Any other end is a buffer stop.
+- `#` begins a comment. Use spaces, and not tabs.
+
+```
+   A switch, drawn two ways        A crossing, drawn three ways
+
+       /----          ----         /---        /---      --\ /--
+   ---/-----         /         ---/----    --------         X
+                 ---------     --/         --/           --/ \--
+```
+
+A drawing that's unclear is refused, with its line and column. Leaving a row between parallel
+tracks avoids most of those. Track only runs from side to side, so balloon loops and triangles can't
+be drawn. NOTES.md has the finer rules.
+
+## What's proved, and what isn't
+
+**Proved,** for the tracks as they were read:
+- Of the routes that were found, any two that share a track or a crossing are in the list of
+  conflicts, and no others are.
+- Given the room on a loop's two roads, the verdict never has a train wait where it doesn't fit, and
+  is the best of the four verdicts that does so.
+
+**Checked on every run.** Each route and loop is checked before it's printed, and the program stops
+if one fails. Passing the check is proved to mean that:
+- No route or road makes the sharp turn between a switch's branches, or changes track at a crossing.
+- A train reverses or waits only on tracks whose labels add up to its whole length, and fits in any
+  track that was named as its start or its destination.
+- A loop's two roads share no track or crossing.
+
+**Only tested:**
+- Reading the sketch, which all of the above relies on, and wording the report, including the switch
+  settings.
+- That a route is found whenever there is one, with the fewest reversals, and that no loop is missed.
+  These and the reading are compared with slow models on random yards.
