@@ -59,12 +59,6 @@ pub fn find(railway: Layout, all: [Route?]) -> List<Conflict> {
   used = all.map(route => parts_used(railway, route))
   var conflicts = List<Conflict>()
   for first in 0..all.size {
-    invariant every a in 0..first {
-      every b in a + 1..all.size { is_covered(railway, all, conflicts, a, b) }
-    }
-
-    invariant every conflict in conflicts { is_real(railway, all, conflict) }
-
     for second in first + 1..all.size {
       invariant every a in 0..first {
         every b in a + 1..all.size { is_covered(railway, all, conflicts, a, b) }
