@@ -3,7 +3,6 @@ import random
 import ./joins { Heading }
 import ./layout { TrackId }
 import ./routes { Route }
-import ./sketch { Cell }
 import ./tracing
 import ./yards { Yard }
 
@@ -12,10 +11,10 @@ data Sample { yard: Yard, railway: Layout, ids: List<TrackId> }
 
 fn sample(edit rng: random.Rng) -> Sample {
   yard = yards.draw(edit rng)
-  railway = tracing.read(yard.text())
+  railway = tracing.read(yard.drawing.text())
   ids = yard.pieces.map(piece => {
-    cell = Cell { column: piece.column, row: piece.row }
-    at = railway.tracks.find_where(track => track.cells.has(cell)) else panic("a piece was lost")
+    at = railway.tracks.find_where(track => track.cells == piece.cells)
+      else panic("a piece was lost")
     TrackId.at(railway.tracks, at)
   })
 
@@ -55,9 +54,8 @@ fn Sample.spots(self) -> List<Spot> {
     spots.push(Spot { name: @railway.tracks[id].name, piece, side: none })
   }
 
-  for line in 0..3 {
-    spots.push(Spot { name: "W{line}", piece: @yard.first[line], side: :west })
-    spots.push(Spot { name: "E{line}", piece: @yard.last[line], side: :east })
+  for end in @yard.open_ends {
+    spots.push(Spot { name: end.name, piece: end.piece, side: end.side })
   }
 
   spots
@@ -110,7 +108,7 @@ fn Sample.footprint(self, pieces: [Int], heading: Heading) -> List<Text> {
     ends = if heading == :east { (pieces[i - 1], pieces[i]) } else { (pieces[i], pieces[i - 1]) }
     link = @yard.links.first_where(link => (link.west, link.east) == ends)
       else panic("the run leaves the rails")
-    if link.crossing is some(cell) { parts.push("crossing {cell}") }
+    if link.is_crossing { parts.push("crossing {link.at}") }
   }
 
   parts
@@ -125,7 +123,7 @@ test "routes and conflicts agree with a model that drives the whole train" (seed
   drawn = sample(edit rng)
   spots = drawn.spots()
   for _ in 0..20 {
-    [from, to] = rng.sample(spots, 2) else panic("there are six open ends")
+    [from, to] = rng.sample(spots, 2) else panic("a yard has several places")
     length = rng.between(1, 8)
     trip = read_trips(drawn.railway, ["{from.name}:{to.name}"], [length])[0]
     route = search.best_route(drawn.railway, trip)

@@ -1,139 +1,114 @@
-// Draws random yards, and notes what was drawn, so that tests know it without reading the sketch.
+// Makes random yards, and notes what was drawn, so that tests know it without reading the sketch.
 import random { Rng }
+import ./drawings { Drawing, beside, east, west }
+import ./joins { Heading }
+import ./shapes
+import ./sketch { Cell }
 
-// A stretch of track. No other has the cell at (column, row). Its room is 0 if it has no label.
-pub data Piece { column: Int, row: Int, room: Int = 0 }
+// A stretch of track, with its cells from west to east. Its room is 0 if it has no label.
+pub data Piece { cells: List<Cell>, room: Int = 0 }
 
-// A train can run east from one piece into the other, perhaps over the crossing in some cell.
-pub data Link { west: Int, east: Int, crossing: (Int, Int)? = none }
+// A train can run east from one piece into the other, through the switch or crossing in a cell.
+pub data Link { west: Int, east: Int, at: Cell, is_crossing: Bool }
 
-// Three lines, whose open ends are W0 to W2 and E0 to E2. `first` and `last` have the piece at each
-// end of each line.
+pub data OpenEnd { name: Text, piece: Int, side: Heading }
+
 pub data Yard {
-  rows: List<List<u8>>,
+  drawing: Drawing,
   pieces: List<Piece> = [],
   links: List<Link> = [],
-  first: List<Int> = [],
-  last: List<Int> = [],
+  open_ends: List<OpenEnd> = [],
 }
 
-const line_spacing = 4
-
-pub fn Yard.text(self) -> Text { @rows.join("\n").utf8_lossy() }
-
 pub fn draw(edit rng: Rng) -> Yard {
-  var yard = Yard { rows: List.filled(2 * line_spacing + 1, []) }
-  for line in 0..3 {
-    yard.rows[line * line_spacing].extend("W{line} --")
-    yard.first.push(yard.add_piece(3, line * line_spacing))
+  var yard = Yard { drawing: shapes.three_lines(edit rng) }
+  yard.cut_into_pieces()
+  yard.link_pieces()
+  for piece in 0..yard.pieces.size {
+    if rng.chance(0.8) { yard.add_label(edit rng, piece) }
+    for side in Heading.all {
+      if rng.chance(0.9) { yard.add_open_end(piece, side) }
+    }
   }
 
-  yard.last = yard.first
-  for _ in 0..rng.between(1, 7) {
-    yard.add_labels(edit rng)
-    yard.add_feature(edit rng)
-  }
-
-  yard.add_labels(edit rng)
-  for line in 0..3 { yard.rows[line * line_spacing].extend(" E{line}") }
   yard
 }
 
-// Lengthens the lines, and returns the first new column.
-fn Yard.widen(edit self, columns: Size) -> Int {
-  start = @rows[0].size
-  for row in 0..@rows.size {
-    @rows[row].grow_to(start + columns, if row % line_spacing == 0 { '-' } else { ' ' })
+fn Yard.cut_into_pieces(edit self) {
+  for (start, drop) in @drawing.steps.keys() {
+    if not @drawing.is_junction(start) and @drawing.exits(start, west).size == 1 { continue }
+    var at = beside(start, east, drop)
+    var cells: List<Cell> = [start, at]
+    while not @drawing.is_junction(at) and @drawing.exits(at, east) is [next] {
+      at = beside(at, east, next)
+      cells.push(at)
+    }
+
+    @pieces.push(Piece { cells })
+  }
+}
+
+// The cell that's this many steps from one end of a piece.
+pub fn Piece.cell(self, side: Heading, steps: Int = 0) -> Cell {
+  @cells[if side == :west { steps } else { @cells.size - 1 - steps }]
+}
+
+// The columns and rows from one end of a piece to the cell after it.
+pub fn Piece.direction(self, side: Heading) -> (Int, Int) {
+  (end, next) = (@cell(side), @cell(side, 1))
+  (next.column - end.column, next.row - end.row)
+}
+
+fn is_in_line(before: Piece, after: Piece) -> Bool {
+  before.direction(:east).1 == -after.direction(:west).1
+}
+
+// The pieces that have one of their ends in a cell.
+pub fn Yard.ending_at(self, at: Cell, side: Heading) -> List<Int> {
+  var found = List<Int>()
+  for i, piece in @pieces {
+    if piece.cell(side) == at { found.push(i) }
   }
 
-  start
+  found
 }
 
-fn Yard.add_piece(edit self, column: Int, row: Int) -> Int {
-  @pieces.push(Piece { column, row })
-  @pieces.size - 1
-}
-
-fn Yard.add_labels(edit self, edit rng: Rng) {
-  start = @widen(6)
-  for line, piece in copy @last {
-    if @pieces[piece].room > 0 or rng.chance(0.3) { continue }
-    @pieces[piece].room = rng.between(1, 5)
-    for i, byte in "[{@pieces[piece].room}m]".bytes {
-      @rows[line * line_spacing][start + 1 + i] = byte
+fn Yard.link_pieces(edit self) {
+  for before in 0..@pieces.size {
+    at = @pieces[before].cell(:east)
+    leaving = @ending_at(at, :west)
+    is_crossing = leaving.size == 2 and @ending_at(at, :east).size == 2
+    for after in leaving {
+      if is_crossing and not is_in_line(@pieces[before], @pieces[after]) { continue }
+      @links.push(Link { west: before, east: after, at, is_crossing })
     }
   }
 }
 
-fn Yard.add_feature(edit self, edit rng: Rng) {
-  start = @widen(13) + 2
-  upper = rng.below(2)
-  is_in_line = rng.chance(0.5)
-  match rng.below(7) {
-    0 => @add_diagonal(start, upper, upper + 1, is_in_line)
-    1 => @add_diagonal(start, upper + 1, upper, is_in_line)
-    2 => @add_diagonal(start, 0, 2, is_in_line)
-    3 => @add_diagonal(start, 2, 0, is_in_line)
-    4 => @add_scissors(start, upper, is_in_line)
-    else => {
-      line = rng.below(3)
-      @rows[line * line_spacing][start] = ' '
-      @last[line] = @add_piece(start + 1, line * line_spacing)
-    }
-  }
-}
-
-// Starts a new piece of a line after this column, and returns the one before it.
-fn Yard.cut(edit self, line: Int, column: Int, crossing: (Int, Int)? = none) -> Int {
-  west = @last[line]
-  @last[line] = @add_piece(column + 1, line * line_spacing)
-  @links.push(Link { west, east: @last[line], crossing })
-  west
-}
-
-// Where it meets a line, it has a slash if `is_in_line`, and otherwise leaves the dash.
-fn Yard.draw_slashes(edit self, start: Int, from: Int, to: Int, is_in_line: Bool) {
-  for i in 0..=(to - from).abs() * line_spacing {
-    row = from * line_spacing + i * (to - from).sign()
-    if is_in_line or row % line_spacing != 0 {
-      @rows[row][start + i] = if to > from { '\\' } else { '/' }
-    }
-  }
-}
-
-fn Yard.add_diagonal(edit self, start: Int, from: Int, to: Int, is_in_line: Bool) {
-  @draw_slashes(start, from, to, is_in_line)
-  step = (to - from).sign()
-  var west = @cut(from, start), crossing: (Int, Int)? = none
-  for i in 0..(to - from).abs() {
-    column = start + i * line_spacing
-    line = from + i * step
-    if i > 0 {
-      crossing = (column, line * line_spacing)
-      _ = @cut(line, column, crossing)
-    }
-
-    east = @add_piece(column + 1, line * line_spacing + step)
-    @links.push(Link { west, east, crossing })
-    west = east
+// A label needs four level cells, which may be right next to a slash or a junction.
+fn Yard.add_label(edit self, edit rng: Rng, piece: Int) {
+  cells = copy @pieces[piece].cells
+  var starts = List<Cell>()
+  for i in 1..cells.size - 4 {
+    if cells[i - 1..i + 5].all(cell => cell.row == cells[i].row) { starts.push(cells[i]) }
   }
 
-  _ = @cut(to, start + (to - from).abs() * line_spacing)
-  @links.push(Link { west, east: @last[to] })
+  start = rng.choice(starts) else return
+  @pieces[piece].room = rng.between(1, 5)
+  @drawing.write(start, "[{@pieces[piece].room}m]")
 }
 
-fn Yard.add_scissors(edit self, start: Int, upper: Int, is_in_line: Bool) {
-  middle = (start + 2, upper * line_spacing + 2)
-  toes = [upper, upper + 1].map(line => @cut(line, start))
-  for line in [upper, upper + 1] { _ = @cut(line, start + line_spacing) }
-  for i, (from, to) in [(upper, upper + 1), (upper + 1, upper)] {
-    @draw_slashes(start, from, to, is_in_line)
-    before = @add_piece(middle.0 - 1, middle.1 - (to - from))
-    after = @add_piece(middle.0 + 1, middle.1 + (to - from))
-    @links.push(Link { west: toes[i], east: before })
-    @links.push(Link { west: before, east: after, crossing: middle })
-    @links.push(Link { west: after, east: @last[to] })
+// Names the end of a line, if there's room for a space on each side of the name and one more.
+fn Yard.add_open_end(edit self, piece: Int, side: Heading) {
+  end = @pieces[piece].cell(side)
+  if @drawing.is_junction(end) { return }
+
+  name = "{if side == :west { "W" } else { "E" }}{piece}"
+  outward = if side == :west { west } else { east }
+  for i in 1..name.size + 4 {
+    if @drawing.marks.has(end.moved(outward * i, 0)) { return }
   }
 
-  @rows[middle.1][middle.0] = 'X'
+  @drawing.write(end.moved(if side == :west { -1 - name.size } else { 2 }, 0), name)
+  @open_ends.push(OpenEnd { name, piece, side })
 }
