@@ -4,13 +4,13 @@ import ./joins { Heading }
 import ./layout { TrackId }
 import ./routes { Route }
 import ./tracing
-import ./yards { Yard }
+import ./yards { Style, Yard }
 
 // A yard as it was drawn and as it was read. `ids` has the track for each piece.
 data Sample { yard: Yard, railway: Layout, ids: List<TrackId> }
 
 fn sample(edit rng: random.Rng) -> Sample {
-  yard = yards.draw(edit rng)
+  yard = yards.draw(edit rng, each(Style.all))
   railway = tracing.read(yard.drawing.text())
   ids = yard.pieces.map(piece => {
     at = railway.tracks.find_where(track => track.cells == piece.cells)

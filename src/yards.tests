@@ -20,8 +20,15 @@ pub data Yard {
   open_ends: List<OpenEnd> = [],
 }
 
-pub fn draw(edit rng: Rng) -> Yard {
-  var yard = Yard { drawing: shapes.three_lines(edit rng) }
+pub type Style = three_lines | freehand
+
+pub fn draw(edit rng: Rng, style: Style) -> Yard {
+  drawing = match style {
+    :three_lines => shapes.three_lines(edit rng)
+    :freehand => shapes.freehand(edit rng)
+  }
+
+  var yard = Yard { drawing }
   yard.cut_into_pieces()
   yard.link_pieces()
   for piece in 0..yard.pieces.size {
@@ -111,4 +118,38 @@ fn Yard.add_open_end(edit self, piece: Int, side: Heading) {
 
   @drawing.write(end.moved(if side == :west { -1 - name.size } else { 2 }, 0), name)
   @open_ends.push(OpenEnd { name, piece, side })
+}
+
+// If a change to the shapes loses one of these, every test that draws a yard is weaker.
+test "freehand yards have every kind of switch and crossing, in both styles, and tight spots" {
+  var junctions = Set<(List<Int>, List<Int>, u8)>(), ladders = 0, close_lines = 0, bent_loops = 0
+  for seed in 0..200 {
+    var rng = random.new(seed)
+    yard = draw(edit rng, :freehand)
+    drawing = yard.drawing
+    for link in yard.links {
+      junctions.add(
+        (drawing.exits(link.at, west), drawing.exits(link.at, east), drawing.marks[link.at])
+      )
+    }
+
+    joining =
+      yard.pieces.filter(piece => Heading.all.all(side => drawing.is_junction(piece.cell(side))))
+    if joining.any(piece => piece.cells.size == 2 and piece.direction(:west).1 != 0) {
+      ladders += 1
+    }
+
+    if joining.any(piece => piece.direction(:west).1 * piece.direction(:east).1 > 0) {
+      bent_loops += 1
+    }
+
+    if drawing.marks.any((at, mark) => mark == 'm' and drawing.marks.has(at.moved(0, 1))) {
+      close_lines += 1
+    }
+  }
+
+  // There are 18 switches and 3 crossings. The 8 and the 2 that have one slope and a level track
+  // can be a slash or a dash.
+  expect junctions.size == 18 + 3 + 8 + 2
+  expect ladders >= 40 and close_lines >= 40 and bent_loops >= 40
 }
