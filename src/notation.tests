@@ -16,16 +16,24 @@ fn is_slash(drawing: Drawing, at: Cell) -> Bool { mark(drawing, at) is '/' | '\\
 
 // Whether a mark is joined where that wasn't meant, or isn't where it was. No reader could tell.
 pub fn is_misdrawn(drawing: Drawing, at: Cell) -> Bool {
-  drops.any(drop => {
-    next = beside(at, east, drop)
-    if not drawing.marks.has(next) { return false }
-    if is_doubtful(drawing, at, east, drop) or is_doubtful(drawing, next, west, drop) {
-      return false
-    }
+  // XX is a word, and not two crossings.
+  if mark(drawing, at) == 'X' and mark(drawing, beside(at, east, 0)) == 'X' { return true }
 
-    is_shown = lies_along(drawing, at, drop) or lies_along(drawing, next, drop)
-    is_shown != drawing.steps.has((at, drop))
+  drops.any(drop => {
+    is_shown(drawing, at, drop) != drawing.steps.has((at, drop))
+      and not is_in_doubt(drawing, at, east, drop)
   })
+}
+
+// Whether this mark and one in the next column east look joined.
+fn is_shown(drawing: Drawing, at: Cell, drop: Int) -> Bool {
+  ends = [at, beside(at, east, drop)]
+  ends.all(end => drawing.marks.has(end)) and ends.any(end => lies_along(drawing, end, drop))
+}
+
+// Whether the join between two cells is put in doubt by either of them.
+fn is_in_doubt(drawing: Drawing, at: Cell, side: Int, drop: Int) -> Bool {
+  is_doubtful(drawing, at, side, drop) or is_doubtful(drawing, beside(at, side, drop), -side, drop)
 }
 
 // Whether this is a slash that points at the other kind, or that carries on along its own row and
@@ -48,19 +56,19 @@ fn is_switch(drawing: Drawing, at: Cell) -> Bool {
 // Whether NOTES.md says that the drawing is refused for what's in this cell.
 pub fn is_unclear(drawing: Drawing, at: Cell) -> Bool {
   (before, after) = (drawing.exits(at, west), drawing.exits(at, east))
-  if after.has(1) and drawing.steps.has((at.moved(0, 1), -1)) { return true }
-  if is_slash(drawing, at) {
-    if is_crowded(drawing, at) { return true }
-    if [west, east].any(side => drops.any(drop => is_doubtful(drawing, at, side, drop))) {
-      return true
-    }
+  if is_shown(drawing, at, 1) and is_shown(drawing, at.moved(0, 1), -1) { return true }
+  if is_slash(drawing, at) and is_crowded(drawing, at) { return true }
+  if [west, east].any(side => drops.any(drop => is_in_doubt(drawing, at, side, drop))) {
+    return true
   }
 
   match (before.size, after.size) {
     (1, 1) => false
     (0, 1) => is_branch(drawing, beside(at, east, after[0]), west)
     (1, 0) => is_branch(drawing, beside(at, west, before[0]), east)
-    (1, 2) | (2, 1) => after.has(0) and is_switch(drawing, beside(at, east, 0))
+    (1, 2) | (2, 1) => [west, east].any(side => {
+      drawing.exits(at, side).has(0) and is_switch(drawing, beside(at, side, 0))
+    })
     (2, 2) => before != after
     else => true
   }

@@ -1,4 +1,6 @@
 import random
+import ./notation
+import ./shapes
 
 fn problem_in(plan: Str) -> sketch.Problem? {
   _ = read(plan) catch mistake { return mistake.problem }
@@ -88,6 +90,17 @@ test "a bend that overshoots isn't taken for a switch" {
   expect read(plan) fails Mistake { at: Cell { column: 3, row: 0 }, problem: :overhang }
 }
 
+test "two crossings that touch are a word, so their slashes are refused" {
+  plan = `
+    ---\---/----
+        \\//
+         XX
+        //\\
+    ---/--------
+    `
+  expect read(plan) fails Mistake { at: Cell { column: 4, row: 1 }, problem: :loose_slash }
+}
+
 expect read("").tracks.is_empty()
 
 test "any scribble is either read or refused" (seed: u32) {
@@ -108,5 +121,54 @@ test "any scribble is either read or refused" (seed: u32) {
 test "a mistake in any text is on one of its lines" (text: Text) {
   _ = read(text) catch mistake {
     expect 0 <= mistake.at.row < text.lines().size and mistake.at.column >= 0
+  }
+}
+
+test "a shape that makes a clear yard unclear is refused, at the place" (seed: u32) {
+  var rng = random.new(seed)
+  clear = shapes.freehand(edit rng)
+  for _ in 0..20 {
+    drawing = shapes.with_shape(clear, edit rng) else continue
+    cells = drawing.marks.keys()
+    if cells.any(at => notation.is_misdrawn(drawing, at)) { continue }
+
+    unclear = cells.filter(at => notation.is_unclear(drawing, at))
+    _ = read(drawing.text()) catch Mistake { at, .. } {
+      expect unclear.has(at)
+      continue
+    }
+
+    expect unclear.is_empty()
+  }
+}
+
+// Turns a sketch over, from west to east or from top to bottom. Its rows are all as wide.
+fn flipped(rows: [Text], is_sideways: Bool) -> List<Text> {
+  turned = if is_sideways {
+    rows.map(row => row.bytes.reversed().utf8_lossy().replace("]m5[", "[5m]"))
+  } else {
+    rows.reversed()
+  }
+
+  turned.map(row => row.replace("/", "|").replace("\\", "/").replace("|", "\\"))
+}
+
+// Lists each track's cells, once `place` has moved them. It's none if the sketch is refused.
+fn outline(rows: [Text], place: fn(Cell) -> Cell) -> List<List<Cell>>? {
+  railway = read(rows.join("\n")) catch _ { return none }
+  railway.tracks.map(track => track.cells.map(place).sorted()).sorted()
+}
+
+test "a scribble and its mirror images are read alike, or all refused" (seed: u32) {
+  var rng = random.new(seed)
+  marks = ["-", "-", "--", "---", " ", " ", "  ", "/", "\\", "X", "[5m]"]
+  for _ in 0..200 {
+    rows = List.filled_by(3, _ => {
+      List.filled_by(rng.between(0, 4), _ => marks[rng.below(marks.size)]).join("").pad_end(16)
+    })
+
+    original = outline(rows, at => at)
+    expect outline(flipped(rows, true), at => Cell { ..at, column: 15 - at.column }) == original
+    expect outline(flipped(rows, false), at => Cell { ..at, row: 2 - at.row }) == original
   }
 }
