@@ -4,7 +4,7 @@ import ./joins { Heading }
 import ./layout { TrackId }
 import ./routes { Route }
 import ./tracing
-import ./yards { Style, Yard }
+import ./yards { Link, Style, Yard }
 
 // A yard as it was drawn and as it was read. `ids` has the track for each piece.
 data Sample { yard: Yard, railway: Layout, ids: List<TrackId> }
@@ -28,6 +28,12 @@ fn Sample.next(self, piece: Int, heading: Heading) -> List<Int> {
   } else {
     @yard.links.filter(link => link.east == piece).map(link => link.west)
   }
+}
+
+fn Sample.link(self, from: Int, to: Int, heading: Heading) -> Link {
+  ends = if heading == :east { (from, to) } else { (to, from) }
+  @yard.links.first_where(link => (link.west, link.east) == ends)
+    else panic("the run leaves the rails")
 }
 
 test "the tracks that are recovered are the ones that were drawn" (seed: u32) {
@@ -105,10 +111,8 @@ fn Sample.pieces_of(self, tracks: [TrackId]) -> List<Int> {
 fn Sample.footprint(self, pieces: [Int], heading: Heading) -> List<Text> {
   var parts = pieces.map(piece => "piece {piece}")
   for i in 1..pieces.size {
-    ends = if heading == :east { (pieces[i - 1], pieces[i]) } else { (pieces[i], pieces[i - 1]) }
-    link = @yard.links.first_where(link => (link.west, link.east) == ends)
-      else panic("the run leaves the rails")
-    if link.is_crossing { parts.push("crossing {link.at}") }
+    link = @link(pieces[i - 1], pieces[i], heading)
+    if link.setting is none { parts.push("crossing {link.at}") }
   }
 
   parts
@@ -142,6 +146,107 @@ test "routes and conflicts agree with a model that drives the whole train" (seed
 
   listed = conflicts.find(drawn.railway, found)
   expect listed.map(each => (Int(each.first), Int(each.second), Int(each.shared.size))) == expected
+}
+
+fn Sample.name(self, piece: Int) -> Text { @railway.tracks[@ids[piece]].name }
+
+// Switches and crossings are numbered from west to east.
+fn Sample.number(self, link: Link) -> Int {
+  Set.of(@yard.links.map(each => each.at)).count(at => at <= link.at)
+}
+
+// Lets a train roll over up to `limit` pieces. It stops short at a line's end, or at a switch that
+// isn't set for it. Returns the pieces that it ran on, and the settings that it used.
+fn Sample.roll(
+  self,
+  from: Int,
+  heading: Heading,
+  settings: [Text],
+  limit: Int,
+) -> (List<Int>, List<Text>) {
+  var run: List<Int> = [from], used = List<Text>()
+  while run.size < limit {
+    front = run[run.size - 1]
+    open = @next(front, heading).filter(next => {
+      @setting_for(front, next, heading).map(needed => settings.has(needed)) else true
+    })
+
+    [next] = open else break
+    run.push(next)
+    if @setting_for(front, next, heading) is some(setting) { used.push(setting) }
+  }
+
+  (run, used)
+}
+
+// Words it as the report does.
+fn Sample.setting_for(self, from: Int, to: Int, heading: Heading) -> Text? {
+  link = @link(from, to, heading)
+  "{@number(link)} {try link.setting}"
+}
+
+fn split_list(text: Str) -> List<Text> { text.split_text(", ").map(item => "{item}") }
+
+test "a train goes where the report says, if the switches are set as it says" (seed: u32) {
+  var rng = random.new(seed)
+  drawn = sample(edit rng)
+  spots = drawn.spots()
+  for _ in 0..20 {
+    [from, to] = rng.sample(spots, 2) else panic("a yard has several places")
+    length = rng.between(1, 8)
+    answer = find_routes(drawn.railway, ["{from.name}:{to.name}"], [length], none)
+    if not answer.is_possible { continue }
+
+    // These are the pieces under the train from its tail to its front, and the way that it can't
+    // go.
+    var standing: List<Int> = [from.piece], barred = from.side, settings = List<Text>()
+    for line in answer.text.lines()[1..] {
+      if line.strip_prefix("  set ") is some(listed) {
+        settings = split_list(listed)
+      } else if line.strip_prefix("  run ") is some(rest) {
+        (way, some(listed)) = rest.cut_text(": ") else panic("a run has a heading")
+        heading = Heading.from_name(way) else panic("a run has a heading")
+        names = split_list(listed)
+        (run, used) = drawn.roll(standing[0], heading, settings, names.size)
+        expect run.map(piece => drawn.name(piece)) == names and used == settings
+
+        // So no switch was moved under the train.
+        expect run.first_items(standing.size) == standing and heading != barred
+        (standing, barred, settings) = (run, some(heading), [])
+      } else {
+        stand = standing.last_items(line.count(" + ") + 1)
+        names = stand.map(piece => drawn.name(piece)).join(" + ")
+        expect line == "  reverse on {names} ({drawn.room(stand)} m)"
+          and drawn.room(stand) >= length
+        standing = stand.reversed()
+      }
+    }
+
+    expect standing.last() == to.piece and (to.side is none or to.side == barred)
+  }
+}
+
+test "tracks lists each switch's place, toe and branches as they were drawn" (seed: u32) {
+  var rng = random.new(seed)
+  drawn = sample(edit rng)
+  rows = tracks("", drawn.railway).text.lines().map(line => line.words().list().join(" "))
+  for _, links in drawn.yard.links.group_by(link => link.at) {
+    if links[0].setting is none { continue }
+    is_eastward = links[0].west == links[1].west
+    (splits, toe) = if is_eastward {
+      ("eastward", links[0].west)
+    } else {
+      ("westward", links[0].east)
+    }
+
+    branches = links.map(link => {
+      "{link.setting else ""} to {drawn.name(if is_eastward { link.east } else { link.west })}"
+    })
+
+    at = links[0].at
+    start = "{drawn.number(links[0])} {at.row + 1}:{at.column + 1} {splits} {drawn.name(toe)}"
+    expect [branches, branches.reversed()].any(listed => rows.has("{start} {listed.join(", ")}"))
+  }
 }
 
 // Every eastward run that begins with this one.

@@ -60,6 +60,43 @@ test "left and right are as a driver sees them from the toe" {
   expect read(wye).tracks[2].west is :junction(_, :branch(:right))
 }
 
+// Lists the settings for the named tracks, at the switches that they branch from.
+fn settings_in(plan: Str) -> Text {
+  named = read(plan).tracks.filter(track => track.usable is not none).sorted_by(track => track.name)
+  settings = named.flat_map(track => {
+    [track.west, track.east].filter_map(end => {
+      :junction(_, :branch(setting)) = end else return none
+      "{track.name} {setting.name}"
+    })
+  })
+
+  settings.join(", ")
+}
+
+test "a ladder's switches are straight along the ladder, and turn off into its roads" {
+  rising = `
+        /-[A 9m]-\
+       /--[B 9m]--\
+    --/---[C 9m]---\--
+    `
+  falling = `
+    --\---[A 9m]---/--
+       \--[B 9m]--/
+        \-[C 9m]-/
+    `
+  expect settings_in(rising) == "A straight, A straight, B right, B left, C straight, C straight"
+  expect settings_in(falling) == "A straight, A straight, B left, B right, C straight, C straight"
+}
+
+test "where neither branch goes straight on, they're left and right of each other" {
+  plan = `
+       --[A 9m]-
+      / \
+    -/   \-[B 9m]-
+    `
+  expect settings_in(plan) == "A left, B right"
+}
+
 test "a made-up name is never one that the sketch uses" {
   expect read("T1 ---\n\n--[T2 5m]--\n\n-").tracks.map(track => track.name) == ["T2", "T3", "T4"]
 }

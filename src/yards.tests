@@ -8,8 +8,9 @@ import ./sketch { Cell }
 // A stretch of track, with its cells from west to east. Its room is 0 if it has no label.
 pub data Piece { cells: List<Cell>, room: Int = 0 }
 
-// A train can run east from one piece into the other, through the switch or crossing in a cell.
-pub data Link { west: Int, east: Int, at: Cell, is_crossing: Bool }
+// A train can run east from one piece into the other, through the switch or crossing in a cell. It
+// needs a switch to have this setting, which is none at a crossing.
+pub data Link { west: Int, east: Int, at: Cell, setting: Text? }
 
 pub data OpenEnd { name: Text, piece: Int, side: Heading }
 
@@ -83,13 +84,34 @@ pub fn Yard.ending_at(self, at: Cell, side: Heading) -> List<Int> {
 fn Yard.link_pieces(edit self) {
   for before in 0..@pieces.size {
     at = @pieces[before].cell(:east)
-    leaving = @ending_at(at, :west)
-    is_crossing = leaving.size == 2 and @ending_at(at, :east).size == 2
+    (arriving, leaving) = (@ending_at(at, :east), @ending_at(at, :west))
     for after in leaving {
-      if is_crossing and not is_in_line(@pieces[before], @pieces[after]) { continue }
-      @links.push(Link { west: before, east: after, at, is_crossing })
+      is_straight = is_in_line(@pieces[before], @pieces[after])
+      if arriving.size == leaving.size and not is_straight { continue }
+
+      setting: Text? = if arriving.size == leaving.size {
+        none
+      } else if is_straight {
+        "straight"
+      } else if leaving.size == 2 {
+        @hand(after, leaving, :west)
+      } else {
+        @hand(before, arriving, :east)
+      }
+
+      @links.push(Link { west: before, east: after, at, setting })
     }
   }
+}
+
+// Which side of the other branch this one is on, for a driver who looks along them from this end.
+fn Yard.hand(self, branch: Int, both: [Int], end: Heading) -> Text {
+  other = if both[0] == branch { both[1] } else { both[0] }
+  (columns, rows) = @pieces[branch].direction(end)
+  (other_columns, other_rows) = @pieces[other].direction(end)
+
+  // Rows count downward, so this is positive if the other is clockwise from it.
+  if columns * other_rows - rows * other_columns > 0 { "left" } else { "right" }
 }
 
 // A label needs four level cells, which may be right next to a slash or a junction.
