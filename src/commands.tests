@@ -67,6 +67,19 @@ fn Sample.spots(self) -> List<Spot> {
   spots
 }
 
+// Each has its start, its destination and the train's length.
+fn Sample.requests(self, edit rng: random.Rng) -> List<(Spot, Spot, Int)> {
+  spots = @spots()
+  List.filled_by(20, _ => {
+    [from, to] = rng.sample(spots, 2) else panic("a yard has several places")
+    (from, to, rng.between(1, 8))
+  })
+}
+
+fn Sample.trip(self, from: Spot, to: Spot, length: Int) -> Trip {
+  read_trips(@railway, ["{from.name}:{to.name}"], [length])[0]
+}
+
 // A train and the pieces that it's on, from its tail to its front.
 data Train { pieces: List<Int>, heading: Heading }
 
@@ -125,12 +138,8 @@ fn Sample.route_footprint(self, route: Route) -> Set<Text> {
 test "routes and conflicts agree with a model that drives the whole train" (seed: u32) {
   var rng = random.new(seed), found = List<Route?>()
   drawn = sample(edit rng)
-  spots = drawn.spots()
-  for _ in 0..20 {
-    [from, to] = rng.sample(spots, 2) else panic("a yard has several places")
-    length = rng.between(1, 8)
-    trip = read_trips(drawn.railway, ["{from.name}:{to.name}"], [length])[0]
-    route = search.best_route(drawn.railway, trip)
+  for (from, to, length) in drawn.requests(edit rng) {
+    route = search.best_route(drawn.railway, drawn.trip(from, to, length))
     expect route.map(each => each.legs.size - 1) == drawn.fewest_reversals(from, to, length)
     found.push(route)
   }
@@ -190,10 +199,7 @@ fn split_list(text: Str) -> List<Text> { text.split_text(", ").map(item => "{ite
 test "a train goes where the report says, if the switches are set as it says" (seed: u32) {
   var rng = random.new(seed)
   drawn = sample(edit rng)
-  spots = drawn.spots()
-  for _ in 0..20 {
-    [from, to] = rng.sample(spots, 2) else panic("a yard has several places")
-    length = rng.between(1, 8)
+  for (from, to, length) in drawn.requests(edit rng) {
     answer = find_routes(drawn.railway, ["{from.name}:{to.name}"], [length], none)
     if not answer.is_possible { continue }
 
@@ -246,6 +252,101 @@ test "tracks lists each switch's place, toe and branches as they were drawn" (se
     at = links[0].at
     start = "{drawn.number(links[0])} {at.row + 1}:{at.column + 1} {splits} {drawn.name(toe)}"
     expect [branches, branches.reversed()].any(listed => rows.has("{start} {listed.join(", ")}"))
+  }
+}
+
+fn Sample.has_room_from(self, run: [Int], heading: Heading, length: Int) -> Bool {
+  @room(run) >= length
+    or @next(run[run.size - 1], heading).any(next => @has_room_from(run + [next], heading, length))
+}
+
+fn Sample.turnouts(self, run: [Int], heading: Heading) -> Int {
+  var count = 0
+  for i in 1..run.size {
+    if @link(run[i - 1], run[i], heading).setting is some("left" | "right") { count += 1 }
+  }
+
+  count
+}
+
+// Reversals, then left or right branches, and then moves from one track into the next.
+type Cost = (Int, Int, Int)
+
+// Improves on the cost of bringing a train to each piece, until nothing changes.
+fn Sample.least_cost(self, from: Spot, to: Spot, length: Int) -> Cost? {
+  var least = Map<(Int, Heading), Cost>()
+  var offers: List<(Int, Heading, Cost)> = Heading.all
+    .filter(heading => heading != from.side)
+    .map(heading => (from.piece, heading, (0, 0, 0)))
+  while offers.pop() is some((piece, heading, cost)) {
+    if least.get((piece, heading)) is some(known) and known <= cost { continue }
+    least[(piece, heading)] = cost
+    (reversals, turnouts, moves) = cost
+    if @has_room_from([piece], heading, length) {
+      offers.push((piece, heading.opposite(), (reversals + 1, turnouts, moves)))
+    }
+
+    for next in @next(piece, heading) {
+      offers.push(
+        (next, heading, (reversals, turnouts + @turnouts([piece, next], heading), moves + 1))
+      )
+    }
+  }
+
+  arrivals = Heading.all.filter(heading => to.side is none or to.side == heading)
+  arrivals.filter_map(heading => try least.get((to.piece, heading))).min()
+}
+
+// Drawing forward to reverse isn't counted, and nor is coming back over those tracks.
+fn Sample.cost(self, route: Route) -> Cost {
+  var turnouts = 0, moves = 0, retraced = 0
+  for leg in route.legs {
+    drawn_forward = max(leg.standing - 1, 0)
+    run = @pieces_of(leg.tracks[retraced..leg.tracks.size - drawn_forward])
+    turnouts += @turnouts(run, leg.heading)
+    moves += run.size - 1
+    retraced = drawn_forward
+  }
+
+  (route.legs.size - 1, turnouts, moves)
+}
+
+test "a route has the fewest reversals, then branches to a side, and then tracks" (seed: u32) {
+  var rng = random.new(seed)
+  drawn = sample(edit rng)
+  for (from, to, length) in drawn.requests(edit rng) {
+    route = search.best_route(drawn.railway, drawn.trip(from, to, length)) else continue
+    expect drawn.cost(route) == drawn.least_cost(from, to, length)
+  }
+}
+
+test "a train draws forward until it fits, and straight on where there's room" (seed: u32) {
+  var rng = random.new(seed)
+  drawn = sample(edit rng)
+  for (from, to, length) in drawn.requests(edit rng) {
+    route = search.best_route(drawn.railway, drawn.trip(from, to, length)) else continue
+    for leg in route.legs {
+      stand = drawn.pieces_of(leg.stand())
+      for i in 1..stand.size {
+        expect drawn.room(stand[..i]) < length
+        for other in drawn.next(stand[i - 1], leg.heading) {
+          is_straight = drawn.link(stand[i - 1], other, leg.heading).setting == "straight"
+          if is_straight and drawn.has_room_from(stand[..i] + [other], leg.heading, length) {
+            expect stand[i] == other
+          }
+        }
+      }
+    }
+  }
+}
+
+test "the longest train that's offered is the longest that the model can drive" (seed: u32) {
+  var rng = random.new(seed)
+  drawn = sample(edit rng)
+  for (from, to, length) in drawn.requests(edit rng) {
+    var longest = length
+    while longest > 0 and drawn.fewest_reversals(from, to, longest) is none { longest -= 1 }
+    expect (search.longest_train(drawn.railway, drawn.trip(from, to, length)) else 0) == longest
   }
 }
 

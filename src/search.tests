@@ -22,6 +22,32 @@ test "a through train keeps to the straight road, and needn't fit anywhere" {
   expect way(plan, "Loop", "Main", 1) is none
 }
 
+test "fewer branches to a side count for more than fewer tracks" {
+  plan = `
+             /-----------[Cut 90m]----------\
+            /                                \
+    West --/--[A 90m]--\--[B 90m]--\--[C 9m]--\-- East
+                        \---        \---
+    `
+  expect way(plan, "West", "East", 1) == "T1 A B C T4"
+}
+
+test "of two ways with as many branches to a side, the one with fewer tracks is taken" {
+  plan = `
+                     /---
+           /-[A 9m]-/--[B 9m]-\
+    West --                    -- East
+           \------[C 9m]------/
+    `
+  upside_down = `
+           /------[C 9m]------\
+    West --                    -- East
+           \-[A 9m]-\--[B 9m]-/
+                     \---
+    `
+  expect way(each(plan, upside_down), "West", "East", 1) == "T1 C T3"
+}
+
 const fork = `
   -[A 900m]-\           /-[Spur 400m]-
   -[B 900m]--\-[N 300m]/--[Far 200m]--
