@@ -54,7 +54,19 @@ pub fn find_loops(railway: Layout, lengths: [Metres]) -> Answer {
   }
 }
 
+spec fn is_asked_for(railway: Layout, trip: Trip, request: Str) -> Bool {
+  (from, some(to)) = request.cut(':') else return false
+  trip.from.is_called(railway, from.bytes) and trip.to.is_called(railway, to.bytes)
+}
+
 fn read_trips(railway: Layout, requests: [Text], trains: [Metres]) -> List<Trip> {
+  // Each trip has the places that its request names, and its own train.
+  claim if succeeds {
+    result.size == requests.size and every i, trip in result {
+      is_asked_for(railway, trip, requests[i]) and trip.train == trains[min(i, trains.size - 1)]
+    }
+  }
+
   if requests.is_empty() { fail BadRequest { message: "name a route, as FROM:TO" } }
   if trains.size != 1 and trains.size != requests.size {
     fail BadRequest { message: "give --train once, or once for each route" }

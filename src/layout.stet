@@ -53,14 +53,15 @@ pub spec fn Layout.meeting(self, id: TrackId, is_east_end: Bool) -> (JunctionId,
   (junction, arm)
 }
 
-// The tracks meet. The move doesn't turn from one branch of a switch into the other, and at a
-// crossing it goes straight on.
+// The tracks meet, and not toe to toe. The move doesn't turn from one branch of a switch into the
+// other, and at a crossing it goes straight on.
 pub spec fn Layout.stays_on_rails(self, from: TrackId, to: TrackId, heading: Heading) -> Bool {
   (reached, entry) = @meeting(from, heading == :east) else return false
   (left, exit) = @meeting(to, heading == :west) else return false
   is_sharp_turn = entry is :branch(_) and exit is :branch(_)
   changes_at_crossing = (entry is :crossing(_) or exit is :crossing(_)) and entry != exit
-  reached == left and not is_sharp_turn and not changes_at_crossing
+  is_toe_to_toe = entry == :toe and exit == :toe
+  reached == left and not is_sharp_turn and not changes_at_crossing and not is_toe_to_toe
 }
 
 pub spec fn Layout.follows_rails(self, tracks: [TrackId], heading: Heading) -> Bool {
@@ -74,7 +75,7 @@ pub spec fn Layout.labeled_length(self, tracks: [TrackId]) -> Int {
 
 // Whether a train can run straight from one track into another.
 pub fn Layout.leads_to(self, from: TrackId, to: TrackId, heading: Heading) -> Bool {
-  claim if result { @stays_on_rails(from, to, heading) }
+  claim result == @stays_on_rails(from, to, heading)
 
   :junction(reached, entry) = @tracks[from].end(heading) else return false
   :junction(left, exit) = @tracks[to].end(heading.opposite()) else return false
@@ -117,7 +118,7 @@ pub fn Layout.room(self, tracks: [TrackId]) -> Int {
 
 // Whether a train can run through these tracks in turn.
 pub fn Layout.is_run(self, tracks: [TrackId], heading: Heading) -> Bool {
-  claim if result { @follows_rails(tracks, heading) }
+  claim result == @follows_rails(tracks, heading)
 
   for i in 1..tracks.size {
     if not @leads_to(tracks[i - 1], tracks[i], heading) { return false }

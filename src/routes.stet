@@ -6,8 +6,28 @@ import ./sketch { Metres }
 // Where a route starts or stops: standing in a track, or off the sketch past a track's open end.
 pub type Place = track(TrackId) | open_end(TrackId, Heading)
 
+pub spec fn Place.is_called(self, railway: Layout, name: [u8]) -> Bool {
+  match self {
+    :track(id) => railway.tracks.get(Int(id)) is some(track) and track.name.bytes == name
+    :open_end(id, side) => railway.tracks.get(Int(id)) is some(track)
+      and (if side == :east { track.east } else { track.west }) is :open(end_name)
+      and end_name.bytes == name
+  }
+}
+
 pub fn place_named(railway: Layout, name: Str) -> Place? {
+  claim if result is some(place) { place.is_called(railway, name.bytes) }
+  claim if result is none {
+    every place: Place { not place.is_called(railway, name.bytes) }
+  }
+
   for id: TrackId, track in railway.tracks {
+    invariant every place: Place {
+      if place is :track(earlier) | :open_end(earlier, _) and Int(earlier) < id {
+        not place.is_called(railway, name.bytes)
+      }
+    }
+
     if track.name == name { return :track(id) }
     for side in Heading.all {
       if track.end(side) is :open(end_name) and end_name == name { return :open_end(id, side) }
@@ -55,9 +75,28 @@ spec fn fits_at(railway: Layout, place: Place, train: Int) -> Bool {
   railway.tracks.get(Int(id))?.usable is some(metres) and metres >= train
 }
 
-// Rules 1 to 3 of NOTES.md.
+// At an open end, the train comes in from beyond it.
+spec fn starts_at(leg: Leg, place: Place) -> Bool {
+  match place {
+    :track(id) => leg.tracks.first() == id
+    :open_end(id, side) => leg.tracks.first() == id and leg.heading != side
+  }
+}
+
+// At an open end, the train goes out past it. It doesn't reverse once it has arrived.
+spec fn stops_at(leg: Leg, place: Place) -> Bool {
+  leg.standing == 0 and match place {
+    :track(id) => leg.tracks.last() == id
+    :open_end(id, side) => leg.tracks.last() == id and leg.heading == side
+  }
+}
+
+// It makes the trip, and keeps rules 1 to 3 of NOTES.md.
 pub spec fn Route.keeps_rules(self, railway: Layout, trip: Trip) -> Bool {
-  (every leg in @legs { railway.follows_rails(leg.tracks, leg.heading) })
+  @legs.size > 0
+    and starts_at(@legs[0], trip.from)
+    and stops_at(@legs[@legs.size - 1], trip.to)
+    and (every leg in @legs { railway.follows_rails(leg.tracks, leg.heading) })
     and (every i in 1..@legs.size {
       reverses_with_room(railway, @legs[i - 1], @legs[i], trip.train)
     })
@@ -67,7 +106,7 @@ pub spec fn Route.keeps_rules(self, railway: Layout, trip: Trip) -> Bool {
 
 // Whether a route makes this trip, and keeps every rule on the way.
 pub fn Route.is_safe(self, railway: Layout, trip: Trip) -> Bool {
-  claim if result { @keeps_rules(railway, trip) }
+  claim result == @keeps_rules(railway, trip)
 
   for i in 1..@legs.size {
     if not can_reverse(railway, @legs[i - 1], @legs[i], trip.train) { return false }
@@ -80,7 +119,7 @@ pub fn Route.is_safe(self, railway: Layout, trip: Trip) -> Bool {
 }
 
 fn can_reverse(railway: Layout, before: Leg, after: Leg, train: Metres) -> Bool {
-  claim if result { reverses_with_room(railway, before, after, train) }
+  claim result == reverses_with_room(railway, before, after, train)
 
   if before.standing > min(before.tracks.size, after.tracks.size) { return false }
   for i in 0..before.standing {
@@ -95,5 +134,7 @@ fn Route.goes_between(self, from: Place, to: Place) -> Bool {
   last = @legs.last() else return false
   start = first.tracks.first() else return false
   stop = last.tracks.last() else return false
-  from.is_reached(start, first.heading.opposite()) and to.is_reached(stop, last.heading)
+  from.is_reached(start, first.heading.opposite())
+    and to.is_reached(stop, last.heading)
+    and last.standing == 0
 }

@@ -37,6 +37,11 @@ test "a route starts and stops where it was asked to, and the train fits there" 
   expect not is_allowed("B", "Out", 500, [leg(:east, "A N Far")])
   expect not is_allowed("A", "Out", 500, [leg(:east, "A N")])
   expect not is_allowed("A", "Out", 500, [])
+  expect not is_allowed("A", "Out", 500, [leg(:east, "")])
+  expect not is_allowed("A", "Out", 500, [leg(:east, "A N Far", 1)])
+  expect is_allowed("Far", "Out", 200, [leg(:east, "Far")])
+  expect not is_allowed("Far", "Out", 200, [leg(:west, "Far")])
+  expect not is_allowed("Out", "Far", 200, [leg(:east, "Far")])
 }
 
 test "a crossing can't be used to change track" {
