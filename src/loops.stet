@@ -67,17 +67,29 @@ spec fn end_at_same_crossing(railway: Layout, a: TrackId, b: TrackId) -> Bool {
     and one == other
 }
 
-// Rules 1 to 3 and 5 of NOTES.md.
+// It leaves one switch by a branch, keeps to the rails, and comes to the other by a branch.
+spec fn runs_between(railway: Layout, road: [TrackId], west: JunctionId, east: JunctionId) -> Bool {
+  road.size > 0
+    and railway.meeting(road[0], false) is some((left, :branch(_)))
+    and railway.meeting(road[road.size - 1], true) is some((reached, :branch(_)))
+    and left == west
+    and reached == east
+    and railway.follows_rails(road, :east)
+}
+
+// Its roads join its switches, it keeps rules 1 to 3 and 5 of NOTES.md, and these roads allow no
+// better verdict.
 spec fn Loop.keeps_rules(self, railway: Layout, trains: Trains) -> Bool {
-  railway.follows_rails(@long_road, :east)
-    and railway.follows_rails(@short_road, :east)
+  long_room = railway.labeled_length(@long_road)
+  short_room = railway.labeled_length(@short_road)
+  runs_between(railway, @long_road, @west, @east)
+    and runs_between(railway, @short_road, @west, @east)
     and never_meet(railway, @long_road, @short_road)
-    and waiting_trains_fit(
-      trains,
-      @verdict,
-      railway.labeled_length(@long_road),
-      railway.labeled_length(@short_road),
-    )
+    and long_room >= short_room
+    and waiting_trains_fit(trains, @verdict, long_room, short_room)
+    and every other: Verdict {
+      if waiting_trains_fit(trains, other, long_room, short_room) { Int(other) <= Int(@verdict) }
+    }
 }
 
 // Returns every loop, from west to east. If there are more than two roads between its switches, it
@@ -105,15 +117,19 @@ pub fn find(railway: Layout, trains: Trains) -> List<Loop> {
 // Whether trains can run between the switches on both roads, can't meet on them, and fit where they
 // wait.
 fn Loop.is_sound(self, railway: Layout, trains: Trains) -> Bool {
-  claim if result { @keeps_rules(railway, trains) }
+  claim result == @keeps_rules(railway, trains)
 
+  (long_room, short_room) = (railway.room(@long_road), railway.room(@short_road))
   @is_spanned_by(railway, @long_road)
     and @is_spanned_by(railway, @short_road)
     and are_apart(railway, @long_road, @short_road)
-    and @verdict == judge(trains, railway.room(@long_road), railway.room(@short_road))
+    and long_room >= short_room
+    and @verdict == judge(trains, long_room, short_room)
 }
 
 fn Loop.is_spanned_by(self, railway: Layout, road: [TrackId]) -> Bool {
+  claim result == runs_between(railway, road, @west, @east)
+
   first = road.first() else return false
   last = road.last() else return false
   :junction(west, :branch(_)) = railway.tracks[first].west else return false
@@ -122,7 +138,7 @@ fn Loop.is_spanned_by(self, railway: Layout, road: [TrackId]) -> Bool {
 }
 
 fn are_apart(railway: Layout, one: [TrackId], other: [TrackId]) -> Bool {
-  claim if result { never_meet(railway, one, other) }
+  claim result == never_meet(railway, one, other)
 
   tracks = Set.of(one)
   crossings = Set.of(one.filter_map(id => crossing_after(railway, id)))

@@ -1,3 +1,4 @@
+import ./helpers { ids }
 import ./tracing
 
 // Writes each loop as its long road, its short road and its verdict.
@@ -82,4 +83,37 @@ test "two crossovers make a loop" {
     `
   expect loops_in(opposite, 900, 800) == ["Up / T3 Down T4: both_wait"]
   expect loops_in(alike, 900, 800) == ["Up T5 / T3 Down: both_wait"]
+}
+
+// The search only proposes good loops, so this tries the check on bad ones.
+test "the check refuses roads that don't join the two switches, or that share a track" {
+  railway = tracing.read(`
+        /--[A 900m]--\       /--[C 700m]--\
+    ---/---[B 800m]---\-----/---[D 600m]---\---
+    `)
+  trains = Trains { longer: 900, shorter: 800 }
+  [good, next] = find(railway, trains) else panic("there are two loops")
+  expect good.is_sound(railway, trains)
+
+  bad = each(
+    Loop { ..good, west: next.west },
+    Loop { ..good, east: next.east },
+    Loop { ..good, short_road: [], verdict: :either_waits },
+    Loop { ..good, short_road: ids(railway, "D"), verdict: :either_waits },
+    Loop { ..good, short_road: good.long_road },
+    Loop {
+      ..good,
+      long_road: good.short_road,
+      short_road: good.long_road,
+      verdict: :shorter_waits,
+    },
+    Loop {
+      ..good,
+      east: next.east,
+      long_road: ids(railway, "A T2 C"),
+      short_road: ids(railway, "B T2 D"),
+    },
+    Loop { ..good, verdict: :either_waits },
+  )
+  expect not bad.is_sound(railway, trains)
 }
