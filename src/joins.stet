@@ -18,14 +18,17 @@ pub table Slope | drop: Int {
   falling       | 1
 }
 
-// The tracks that leave each side of a mark.
+// The tracks that leave each side of a mark. Left and right are told apart by their order.
 pub data Joins { west: List<Slope>, east: List<Slope> }
+  where is_in_order(west) and is_in_order(east)
+
+fn is_in_order(slopes: [Slope]) -> Bool {
+  every i in 1..slopes.size { slopes[i - 1].drop < slopes[i].drop }
+}
 
 pub fn Joins.toward(self, heading: Heading) -> [Slope] {
   if heading == :east { @east } else { @west }
 }
-
-pub fn Joins.count(self) -> Int { @west.size + @east.size }
 
 pub fn Joins.is_switch(self) -> Bool { (@west.size, @east.size) is (1, 2) | (2, 1) }
 
@@ -42,6 +45,13 @@ type Marks = Map<Cell, Mark>
 
 // Returns the joins of every mark. Each is plain track, a switch or a crossing.
 pub fn find(marks: Marks) -> Map<Cell, Joins> {
+  claim if succeeds {
+    every _, joins in result {
+      (joins.west.size, joins.east.size) is (0 | 1, 0 | 1) | (1, 2) | (2, 1)
+        or (joins.west.size == 2 and joins.west == joins.east)
+    }
+  }
+
   var found = Map<Cell, Joins>()
   for at, mark in marks {
     joins = Joins {

@@ -117,7 +117,31 @@ fn Survey.end_at(self, at: Cell, heading: Heading, slope: Slope?) -> End {
   if @end_names.get((at, heading)) is some(name) { :open(name) } else { :buffer }
 }
 
+// Whether one track is to the left of another, for a driver who looks along both from where they
+// part. Rows count downward, so the cross product is positive if the other is clockwise from it.
+spec fn is_left_of(one: Slope, other: Slope, looking: Heading) -> Bool {
+  forward = if looking == :east { 1 } else { -1 }
+  (columns, rows) = (forward, forward * one.drop)
+  (other_columns, other_rows) = (forward, forward * other.drop)
+  columns * other_rows - rows * other_columns > 0
+}
+
+// How a track meets a junction, if a train on it gets there with this heading and slope.
 fn arm(junction: Joins, heading: Heading, slope: Slope) -> Arm {
+  spec near = if heading == :east { junction.west } else { junction.east }
+  spec far = if heading == :east { junction.east } else { junction.west }
+  claim if near.size == 1 and far.size == 2 { result == :toe }
+  claim if near.size == 2 and near == far { result == :crossing(slope) }
+
+  // A branch is straight if it's in line with the toe, and otherwise on its side of the other one.
+  claim if far is [toe] and near.size == 2 and near.has(slope) {
+    other = if near[0] == slope { near[1] } else { near[0] }
+    looking: Heading = if heading == :east { :west } else { :east }
+    result is :branch(setting)
+      and (setting == :straight) == (slope == toe)
+      and (setting == :left) == (slope != toe and is_left_of(slope, other, looking))
+  }
+
   if junction.is_crossing() { return :crossing(slope) }
   [first_branch, _] = junction.toward(heading.opposite()) else return :toe
   if junction.toward(heading) == [slope] { return :branch(:straight) }
