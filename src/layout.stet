@@ -53,6 +53,65 @@ pub spec fn Layout.meeting(self, id: TrackId, is_east_end: Bool) -> (JunctionId,
   (junction, arm)
 }
 
+// No two tracks meet a junction by the same arm, so a setting picks out one branch.
+pub spec fn Layout.has_distinct_arms(self) -> Bool {
+  every a: TrackId {
+    every b: TrackId {
+      every is_east_end: Bool {
+        if @meeting(a, is_east_end) is some(met) and @meeting(b, is_east_end) == met { a == b }
+      }
+    }
+  }
+}
+
+// Each track leads to a later junction than it comes from, so a run meets no switch twice.
+pub spec fn Layout.is_numbered_eastward(self) -> Bool {
+  every id: TrackId {
+    if @meeting(id, false) is some((west, _)) and @meeting(id, true) is some((east, _)) {
+      west < east
+    }
+  }
+}
+
+// Each junction lists the tracks that meet it, so no way on is overlooked.
+pub spec fn Layout.lists_every_track(self) -> Bool {
+  every id: TrackId {
+    every is_east_end: Bool {
+      if @meeting(id, is_east_end) is some((at, _)) {
+        @junctions.get(Int(at)) is some(junction)
+          and (if is_east_end { junction.west } else { junction.east }).has(id)
+      }
+    }
+  }
+}
+
+// What the proofs about settings and searches take for granted.
+pub spec fn Layout.is_well_formed(self) -> Bool {
+  @has_distinct_arms() and @is_numbered_eastward() and @lists_every_track()
+}
+
+// Whether the tracks and the junctions agree with each other.
+pub fn Layout.fits_together(self) -> Bool {
+  claim if result { @is_well_formed() }
+
+  for id: TrackId, track in @tracks {
+    if not @has_own_arm(id, :west) or not @has_own_arm(id, :east) { return false }
+    if track.west is :junction(west, _) and track.east is :junction(east, _) and west >= east {
+      return false
+    }
+  }
+
+  true
+}
+
+// Whether any junction at this end of a track lists it, and no other track with the same arm.
+fn Layout.has_own_arm(self, id: TrackId, side: Heading) -> Bool {
+  end = @tracks[id].end(side)
+  :junction(at, _) = end else return true
+  listed = @junctions[at].toward(side.opposite())
+  listed.has(id) and listed.all(other => other == id or @tracks[other].end(side) != end)
+}
+
 // The tracks meet, and not toe to toe. The move doesn't turn from one branch of a switch into the
 // other, and at a crossing it goes straight on.
 pub spec fn Layout.stays_on_rails(self, from: TrackId, to: TrackId, heading: Heading) -> Bool {

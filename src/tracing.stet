@@ -12,6 +12,8 @@ type Survey {
 }
 
 pub fn read(text: Str) -> Layout {
+  claim if succeeds { result.is_well_formed() }
+
   drawn = sketch.read(text)
   check_names(drawn)
   all_joins = joins.find(drawn.marks)
@@ -39,6 +41,10 @@ pub fn read(text: Str) -> Layout {
   }
 
   name_other_tracks(edit layout, drawn)
+  if not layout.fits_together() {
+    panic("the tracks that were traced don't fit their junctions")
+  }
+
   layout
 }
 
