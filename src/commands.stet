@@ -19,6 +19,8 @@ pub fn tracks(text: Str, railway: Layout) -> Answer {
 
 // It draws each route on the sketch, if it's given one.
 pub fn find_routes(railway: Layout, requests: [Text], trains: [Metres], draw_on: Str?) -> Answer {
+  proved require railway.is_well_formed()
+
   trips = read_trips(railway, requests, trains)
   found = trips.map(trip => search.best_route(railway, trip))
   var parts = List<Text>()

@@ -42,6 +42,8 @@ fn Command.file(self) -> read cli.FileOrDash {
 }
 
 fn Command.answer(self, text: Str, railway: Layout) -> Answer {
+  proved require railway.is_well_formed()
+
   match self {
     :tracks(_) => commands.tracks(text, railway)
     :routes(_, requests, options) => {

@@ -4,8 +4,9 @@ import ./conflicts { Conflict }
 import ./joins { Heading }
 import ./layout { End, JunctionId, Layout, TrackId }
 import ./loops { Loop, Trains }
-import ./routes { Leg, Place, Route, Trip }
+import ./routes { Place, Route, Trip }
 import ./sketch { Metres }
+import ./switches
 
 // Lists the tracks, and then any switches and crossings.
 pub fn inventory(railway: Layout) -> Text {
@@ -80,9 +81,13 @@ fn place_name(railway: Layout, place: Place) -> Text {
 
 // Lists each leg's switch settings and tracks, and the reversals between them.
 pub fn directions(railway: Layout, route: Route) -> Text {
+  proved require railway.is_well_formed()
+  proved require every leg in route.legs { railway.follows_rails(leg.tracks, leg.heading) }
+
   var text = ""
   for leg in route.legs {
-    settings = switch_settings(railway, leg)
+    settings = switches.settings_for(railway, leg)
+      .map(((id, setting)) => "{layout.number(id)} {setting.name}")
     if not settings.is_empty() { text.add("  set {settings.join(", ")}\n") }
     text.add("  run {leg.heading.name}: {railway.names(leg.tracks).join(", ")}\n")
     if leg.standing > 0 { text.add("  reverse on {road_text(railway, leg.stand())}\n") }
@@ -93,17 +98,6 @@ pub fn directions(railway: Layout, route: Route) -> Text {
 
 fn road_text(railway: Layout, tracks: [TrackId]) -> Text {
   "{railway.names(tracks).join(" + ")} ({railway.room(tracks)} m)"
-}
-
-fn switch_settings(railway: Layout, leg: Leg) -> List<Text> {
-  var settings = List<Text>()
-  for i in 1..leg.tracks.size {
-    (id, setting) =
-      railway.switch_between(leg.tracks[i - 1], leg.tracks[i], leg.heading) else continue
-    settings.push("{layout.number(id)} {setting.name}")
-  }
-
-  settings
 }
 
 // Says why there's no route, given the longest train that has one.

@@ -1,0 +1,68 @@
+// Works out how the switches are set for a leg of a route.
+import ./joins { Heading }
+import ./layout { JunctionId, Layout, Setting, TrackId }
+import ./routes { Leg }
+
+pub type Settings = List<(JunctionId, Setting)>
+
+// If this end of a track is a switch's branch, the switch is set for it.
+spec fn is_set_for(
+  railway: Layout,
+  settings: [(JunctionId, Setting)],
+  id: TrackId,
+  is_east_end: Bool,
+) -> Bool {
+  some((switch, :branch(setting))) = railway.meeting(id, is_east_end) else return true
+  settings.has((switch, setting))
+}
+
+// With the switches set like this, a train can roll from one track into the other.
+spec fn is_open(
+  railway: Layout,
+  settings: [(JunctionId, Setting)],
+  from: TrackId,
+  to: TrackId,
+  heading: Heading,
+) -> Bool {
+  railway.stays_on_rails(from, to, heading)
+    and is_set_for(railway, settings, from, heading == :east)
+    and is_set_for(railway, settings, to, heading == :west)
+}
+
+// Returns the switches in the order that the train meets them.
+pub fn settings_for(railway: Layout, leg: Leg) -> Settings {
+  proved require railway.is_well_formed() and railway.follows_rails(leg.tracks, leg.heading)
+
+  // From each of the leg's tracks, the train can roll into the next, and into no other.
+  claim every i in 1..leg.tracks.size {
+    every next: TrackId {
+      is_open(railway, result, leg.tracks[i - 1], next, leg.heading) == (next == leg.tracks[i])
+    }
+  }
+
+  // No switch is named twice.
+  claim every i in 0..result.size {
+    every j in 0..i { result[i].0 != result[j].0 }
+  }
+
+  var settings = Settings()
+  for i in 1..leg.tracks.size {
+    invariant every k in 1..i {
+      is_open(railway, settings, leg.tracks[k - 1], leg.tracks[k], leg.heading)
+    }
+
+    invariant every a in 0..settings.size {
+      every b in 0..a { settings[a].0 != settings[b].0 }
+    }
+
+    invariant every (switch, _) in settings {
+      railway.meeting(leg.tracks[i - 1], leg.heading == :west) is some((passed, _))
+        and if leg.heading == :east { switch <= passed } else { switch >= passed }
+    }
+
+    setting = railway.switch_between(leg.tracks[i - 1], leg.tracks[i], leg.heading) else continue
+    settings.push(setting)
+  }
+
+  settings
+}
