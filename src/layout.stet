@@ -143,6 +143,10 @@ pub fn Layout.leads_to(self, from: TrackId, to: TrackId, heading: Heading) -> Bo
 
 // The tracks that a train can take next.
 pub fn Layout.onward(self, from: TrackId, heading: Heading) -> List<TrackId> {
+  claim if @lists_every_track() {
+    every to: TrackId { result.has(to) == @stays_on_rails(from, to, heading) }
+  }
+
   :junction(id, _) = @tracks[from].end(heading) else return []
   @junctions[id].toward(heading).filter(to => @leads_to(from, to, heading))
 }

@@ -3,6 +3,8 @@
 // A train that reverses leaves by the end where it entered the first track that it stands on,
 // however far its front went. So the search treats a reversal as turning back on that one track,
 // which is allowed if there's enough room from there onward.
+part proofs/search
+
 import ./joins { Heading }
 import ./layout { Layout, TrackId }
 import ./routes { Leg, Place, Route, Trip }
@@ -19,23 +21,39 @@ Cost is Ordered
 
 data Candidate { cost: Cost, move: Move, previous: Move? }
 
+// The cheapest way to make each move.
+type Settled = Map<Move, Candidate>
+
+data Way { moves: List<Move>, reversals: Int }
+
 // Returns none if there's no route, or if the train doesn't fit where it starts or stops.
 pub fn best_route(railway: Layout, trip: Trip) -> Route? {
+  proved require railway.is_well_formed()
   claim if result is some(route) { route.keeps_rules(railway, trip) }
+
+  // If any route keeps the rules, one is found, and it has no more reversals.
+  claim every other: Route {
+    if other.keeps_rules(railway, trip) {
+      result is some(route) and route.legs.size <= other.legs.size
+    }
+  }
 
   if not trip.from.holds(railway, trip.train) or not trip.to.holds(railway, trip.train) {
     return none
   }
 
   room_ahead = measure_room(railway)
-  moves = try cheapest_moves(railway, trip, room_ahead)
-  route = Route { legs: split_into_legs(railway, moves, trip.train, room_ahead) }
+  way = try cheapest_way(railway, trip, room_ahead)
+  route = Route { legs: split_into_legs(railway, way.moves, trip.train, room_ahead) }
   if not route.is_safe(railway, trip) { panic("the search proposed a route that breaks a rule") }
+  if route.legs.size != way.reversals + 1 { panic("the route isn't the one that the search chose") }
   route
 }
 
 // The longest train that has a route, up to the trip's own. Any shorter one has a route too.
 pub fn longest_train(railway: Layout, trip: Trip) -> Metres? {
+  proved require railway.is_well_formed()
+
   var possible = 0, impossible = trip.train + 1
   while impossible - possible > 1 {
     train = (possible + impossible) / 2
@@ -51,11 +69,28 @@ pub fn longest_train(railway: Layout, trip: Trip) -> Metres? {
 
 // For each move, the most room on any run that begins with it.
 fn measure_room(railway: Layout) -> Map<Move, Int> {
+  proved require railway.is_well_formed()
+  claim misses_no_room(railway, result)
+
   var room = Map<Move, Int>()
   count = railway.tracks.size
   for heading in Heading.all {
     // The tracks that lie ahead have to be measured first.
     for i in 0..count {
+      invariant every move: Move {
+        room.has(move)
+          == (0 <= Int(move.track) < count
+            and if move.heading != heading {
+              heading == :west
+            } else if heading == :west {
+              Int(move.track) < i
+            } else {
+              Int(move.track) >= count - i
+            })
+      }
+
+      invariant every move, _ in room { is_measured(railway, room, move.track, move.heading) }
+
       track = TrackId.at(railway.tracks, if heading == :west { i } else { count - 1 - i })
       beyond = railway.onward(track, heading).map(next => room[Move { track: next, heading }])
       room[Move { track, heading }] = railway.tracks[track].room() + (beyond.max() else 0)
@@ -77,41 +112,162 @@ fn is_turnout(railway: Layout, from: TrackId, to: TrackId, heading: Heading) -> 
 }
 
 // Dijkstra's algorithm. graph.Search isn't used because its costs are single numbers.
-fn cheapest_moves(railway: Layout, trip: Trip, room_ahead: Map<Move, Int>) -> List<Move>? {
-  var queue = Heap<Candidate>(), came_from = Map<Move, Move?>()
-  for move in first_moves(trip.from) {
-    queue.push(Candidate { cost: Cost {}, move, previous: none }, is_cheaper)
+fn cheapest_way(railway: Layout, trip: Trip, room_ahead: Map<Move, Int>) -> Way? {
+  proved require railway.is_well_formed() and misses_no_room(railway, room_ahead)
+  claim every route: Route {
+    if route.keeps_rules(railway, trip) { result is some(way) and way.reversals < route.legs.size }
   }
 
-  while queue.pop(is_cheaper) is some(Candidate { cost, move, previous }) {
-    if came_from.has(move) { continue }
-    came_from[move] = previous
-    if trip.to.is_reached(move.track, move.heading) { return moves_up_to(move, came_from) }
-
-    for track in railway.onward(move.track, move.heading) {
-      turnouts = cost.turnouts
-        + if is_turnout(railway, move.track, track, move.heading) { 1 } else { 0 }
-      onward = Cost { ..cost, turnouts, tracks: cost.tracks + 1 }
-      queue.push(
-        Candidate { cost: onward, move: Move { ..move, track }, previous: move },
-        is_cheaper,
+  var queue = Heap<Candidate>(), settled = Settled()
+  for i, move in first_moves(trip.from) {
+    invariant is_heap(queue.items(), is_cheaper)
+    invariant every j in 0..i {
+      is_offered(
+        settled,
+        queue.items(),
+        first_moves(trip.from)[j].track,
+        first_moves(trip.from)[j].heading,
+        0,
       )
     }
 
-    if room_ahead[move] >= trip.train {
-      back = Cost { ..cost, reversals: cost.reversals + 1 }
-      queue.push(Candidate { cost: back, move: move.reversed(), previous: move }, is_cheaper)
+    offer(edit queue, Candidate { cost: Cost {}, move, previous: none })
+  }
+
+  loop {
+    invariant is_heap(queue.items(), is_cheaper)
+    invariant is_started(trip, settled, queue.items())
+    invariant is_all_followed(railway, trip, room_ahead, settled, queue.items())
+    invariant every _, best in settled {
+      every waiting in queue.items() { best.cost.reversals <= waiting.cost.reversals }
+    }
+
+    spec waited = queue.items()
+    spec was_settled = settled
+    prove every route: Route {
+      not beats_queue(railway, trip, room_ahead, settled, waited, route)
+    } by {
+      no_route_beats_queue(railway, trip, room_ahead, settled, waited, route)
+    }
+
+    best = try take_cheapest(edit queue)
+    if settled.has(best.move) {
+      prove offers_remain(was_settled, waited, settled, queue.items())
+      continue
+    }
+
+    settled[best.move] = best
+    if trip.to.is_reached(best.move.track, best.move.heading) {
+      return Way { moves: moves_up_to(best.move, settled), reversals: best.cost.reversals }
+    }
+
+    offer_next_moves(edit queue, railway, trip, room_ahead, best)
+    prove offers_remain(was_settled, waited, settled, queue.items())
+    prove is_followed(
+      railway,
+      trip,
+      room_ahead,
+      settled,
+      queue.items(),
+      best.move,
+      best.cost.reversals,
+    )
+  }
+}
+
+fn offer_next_moves(
+  edit queue: Heap<Candidate>,
+  railway: Layout,
+  trip: Trip,
+  room_ahead: Map<Move, Int>,
+  last: Candidate,
+) {
+  proved require railway.is_well_formed() and is_heap(queue.items(), is_cheaper)
+  claim is_heap(queue.items(), is_cheaper)
+  claim every waiting in old queue.items() { queue.items().has(waiting) }
+  claim every waiting in queue.items() {
+    (old queue.items()).has(waiting) or waiting.cost.reversals >= last.cost.reversals
+  }
+
+  claim every next: TrackId {
+    if railway.stays_on_rails(last.move.track, next, last.move.heading) {
+      is_waiting(queue.items(), next, last.move.heading, last.cost.reversals)
     }
   }
 
-  none
+  claim if room_at(room_ahead, last.move.track, last.move.heading) >= trip.train {
+    is_waiting(
+      queue.items(),
+      last.move.track,
+      last.move.heading.opposite(),
+      last.cost.reversals + 1,
+    )
+  }
+
+  Candidate { cost, move, .. } = last
+  choices = railway.onward(move.track, move.heading)
+  for i, track in choices {
+    invariant is_heap(queue.items(), is_cheaper)
+    invariant every waiting in old queue.items() { queue.items().has(waiting) }
+    invariant every waiting in queue.items() {
+      (old queue.items()).has(waiting) or waiting.cost.reversals >= cost.reversals
+    }
+
+    invariant every j in 0..i {
+      is_waiting(queue.items(), choices[j], move.heading, cost.reversals)
+    }
+
+    turnouts = cost.turnouts
+      + if is_turnout(railway, move.track, track, move.heading) { 1 } else { 0 }
+    onward = Cost { ..cost, turnouts, tracks: cost.tracks + 1 }
+    offer(edit queue, Candidate { cost: onward, move: Move { ..move, track }, previous: move })
+  }
+
+  if room_ahead[move] >= trip.train {
+    back = Cost { ..cost, reversals: cost.reversals + 1 }
+    offer(edit queue, Candidate { cost: back, move: move.reversed(), previous: move })
+  }
 }
 
-fn is_cheaper(a: Candidate, b: Candidate) -> Bool { a.cost < b.cost }
+fn offer(edit queue: Heap<Candidate>, candidate: Candidate) {
+  proved require is_heap(queue.items(), is_cheaper)
+  claim is_heap(queue.items(), is_cheaper)
+  claim every each: Candidate {
+    queue.items().has(each) == ((old queue.items()).has(each) or each == candidate)
+  }
 
-fn moves_up_to(last: Move, came_from: Map<Move, Move?>) -> List<Move> {
+  claim queue.items().has(candidate)
+
+  queue.push(candidate, is_cheaper)
+}
+
+fn take_cheapest(edit queue: Heap<Candidate>) -> Candidate? {
+  proved require is_heap(queue.items(), is_cheaper)
+  claim is_heap(queue.items(), is_cheaper)
+  claim (result is none) == (old queue.items()).is_empty()
+  claim if result is some(best) {
+    (old queue.items()).has(best)
+      and (every each in queue.items() { (old queue.items()).has(each) })
+      and every each in old queue.items() {
+        best.cost.reversals <= each.cost.reversals and (each == best or queue.items().has(each))
+      }
+  }
+
+  queue.pop(is_cheaper)
+}
+
+fn is_cheaper(a: Candidate, b: Candidate) -> Bool {
+  // Fewer reversals come first, then fewer left or right branches, and then fewer tracks.
+  claim result
+    == ((a.cost.reversals, a.cost.turnouts, a.cost.tracks)
+      < (b.cost.reversals, b.cost.turnouts, b.cost.tracks))
+
+  a.cost < b.cost
+}
+
+fn moves_up_to(last: Move, settled: Settled) -> List<Move> {
   var moves: List<Move> = [last]
-  while came_from[moves[moves.size - 1]] is some(previous) { moves.push(previous) }
+  while settled[moves[moves.size - 1]].previous is some(previous) { moves.push(previous) }
   moves.reversed()
 }
 
