@@ -61,7 +61,7 @@ pub fn Leg.stand(self) -> [TrackId] { @tracks[@tracks.size - @standing..] }
 pub data Route { legs: List<Leg> }
 
 // The train stands on enough labeled track, and then goes back over those very tracks.
-pub spec fn reverses_with_room(railway: Layout, before: Leg, after: Leg, train: Int) -> Bool {
+spec fn reverses_with_room(railway: Layout, before: Leg, after: Leg, train: Int) -> Bool {
   size = before.tracks.size
   before.standing <= size
     and before.standing <= after.tracks.size

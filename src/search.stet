@@ -119,16 +119,11 @@ fn cheapest_way(railway: Layout, trip: Trip, room_ahead: Map<Move, Int>) -> Way?
   }
 
   var queue = Heap<Candidate>(), settled = Settled()
-  for i, move in first_moves(trip.from) {
+  starts = first_moves(trip.from)
+  for i, move in starts {
     invariant is_heap(queue.items(), is_cheaper)
     invariant every j in 0..i {
-      is_offered(
-        settled,
-        queue.items(),
-        first_moves(trip.from)[j].track,
-        first_moves(trip.from)[j].heading,
-        0,
-      )
+      is_waiting(queue.items(), starts[j].track, starts[j].heading, 0)
     }
 
     offer(edit queue, Candidate { cost: Cost {}, move, previous: none })
@@ -142,6 +137,7 @@ fn cheapest_way(railway: Layout, trip: Trip, room_ahead: Map<Move, Int>) -> Way?
       every waiting in queue.items() { best.cost.reversals <= waiting.cost.reversals }
     }
 
+    // Whatever comes off the queue next has no more reversals than any route.
     spec waited = queue.items()
     spec was_settled = settled
     prove every route: Route {
@@ -184,11 +180,7 @@ fn offer_next_moves(
 ) {
   proved require railway.is_well_formed() and is_heap(queue.items(), is_cheaper)
   claim is_heap(queue.items(), is_cheaper)
-  claim every waiting in old queue.items() { queue.items().has(waiting) }
-  claim every waiting in queue.items() {
-    (old queue.items()).has(waiting) or waiting.cost.reversals >= last.cost.reversals
-  }
-
+  claim only_gains(old queue.items(), queue.items(), last.cost.reversals)
   claim every next: TrackId {
     if railway.stays_on_rails(last.move.track, next, last.move.heading) {
       is_waiting(queue.items(), next, last.move.heading, last.cost.reversals)
@@ -208,11 +200,7 @@ fn offer_next_moves(
   choices = railway.onward(move.track, move.heading)
   for i, track in choices {
     invariant is_heap(queue.items(), is_cheaper)
-    invariant every waiting in old queue.items() { queue.items().has(waiting) }
-    invariant every waiting in queue.items() {
-      (old queue.items()).has(waiting) or waiting.cost.reversals >= cost.reversals
-    }
-
+    invariant only_gains(old queue.items(), queue.items(), cost.reversals)
     invariant every j in 0..i {
       is_waiting(queue.items(), choices[j], move.heading, cost.reversals)
     }

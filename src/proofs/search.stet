@@ -45,6 +45,12 @@ spec fn is_waiting(queue: [Candidate], track: TrackId, heading: Heading, reversa
   }
 }
 
+// The queue has lost nothing, and what it has gained has at least this many reversals.
+spec fn only_gains(before: [Candidate], after: [Candidate], reversals: Int) -> Bool {
+  (every waiting in before { after.has(waiting) })
+    and every waiting in after { before.has(waiting) or waiting.cost.reversals >= reversals }
+}
+
 spec fn is_offered(
   settled: Settled,
   queue: [Candidate],
@@ -119,12 +125,7 @@ proof fn room_covers_stand(railway: Layout, room: Map<Move, Int>, leg: Leg, firs
   claim room_at(room, leg.tracks[first], leg.heading) >= railway.labeled_length(leg.tracks[first..])
   decreases leg.tracks.size - first
 
-  prove is_measured(railway, room, leg.tracks[first], leg.heading)
-
-  if first + 1 < leg.tracks.size {
-    room_covers_stand(railway, room, leg, first + 1)
-    prove railway.stays_on_rails(leg.tracks[first], leg.tracks[first + 1], leg.heading)
-  }
+  if first + 1 < leg.tracks.size { room_covers_stand(railway, room, leg, first + 1) }
 }
 
 // Suppose that there's a route with fewer reversals than anything in the queue.
@@ -164,8 +165,6 @@ proof fn rest_is_settled(
   if i > first {
     leg = route.legs[k]
     rest_is_settled(railway, trip, room, settled, queue, route, k, first, i - 1)
-    prove railway.follows_rails(leg.tracks, leg.heading)
-    prove railway.stays_on_rails(leg.tracks[i - 1], leg.tracks[i], leg.heading)
     move = Move { track: leg.tracks[i - 1], heading: leg.heading }
     prove is_followed(railway, trip, room, settled, queue, move, settled[move].cost.reversals)
   }
@@ -200,27 +199,14 @@ proof fn leg_is_settled(
   if k > 0 {
     leg_is_settled(railway, trip, room, settled, queue, route, k - 1)
     before = route.legs[k - 1]
-    prove routes.reverses_with_room(railway, before, leg, trip.train)
-    prove before.standing > 0
     tail = before.tracks.size - before.standing
-    prove railway.follows_rails(before.tracks, before.heading)
     room_covers_stand(railway, room, before, tail)
-    prove leg.tracks[entry(route, k)] == before.tracks[tail]
-    prove leg.heading == before.heading.opposite()
     move = Move { track: before.tracks[tail], heading: before.heading }
     if is_settled(settled, move.track, move.heading, k - 1) {
       prove is_followed(railway, trip, room, settled, queue, move, settled[move].cost.reversals)
     }
-
-    prove every i in 0..before.standing {
-      is_settled(settled, leg.tracks[i], leg.heading, k)
-        or is_settled(settled, leg.tracks[i], leg.heading.opposite(), k)
-    } by {
-      prove leg.tracks[i] == before.tracks[before.tracks.size - 1 - i]
-    }
   }
 
-  prove is_settled(settled, leg.tracks[entry(route, k)], leg.heading, k)
   prove every i in entry(route, k)..leg.tracks.size {
     is_settled(settled, leg.tracks[i], leg.heading, k)
   } by {
@@ -241,9 +227,5 @@ proof fn no_route_beats_queue(
 
   if beats_queue(railway, trip, room, settled, queue, route) {
     leg_is_settled(railway, trip, room, settled, queue, route, route.legs.size - 1)
-    last = route.legs[route.legs.size - 1]
-    move = Move { track: last.tracks[last.tracks.size - 1], heading: last.heading }
-    prove is_settled(settled, move.track, move.heading, route.legs.size - 1)
-    prove is_followed(railway, trip, room, settled, queue, move, settled[move].cost.reversals)
   }
 }
