@@ -1,5 +1,6 @@
 // Compares the program with slow models on random yards. The models know only what was drawn.
 import random
+import ./helpers
 import ./joins { Heading }
 import ./layout { TrackId }
 import ./routes { Route }
@@ -392,5 +393,62 @@ test "loops agree with a model that tries every two roads" (seed: u32) {
     toes =
       drawn.pieces_of([railway.junctions[each.west].west[0], railway.junctions[each.east].east[0]])
     expect expected[(toes[0], toes[1])] == Int(each.verdict)
+  }
+}
+
+// Reads a road as the report words it, and expects the room that it gives to be what was drawn.
+fn Sample.read_road(self, line: Str, title: Str) -> List<Int> {
+  road = line.strip_prefix("  {title} road: ") else panic("the road has no title")
+  (names, room) = road.cut_text(" (")
+  pieces = @pieces_of(helpers.ids(@railway, names.replace(" + ", " ")))
+  expect room == "{@room(pieces)} m)"
+  pieces
+}
+
+test "each loop that's printed is on the drawing, and its advice suits its roads" (seed: u32) {
+  var rng = random.new(seed), passable = 0
+  drawn = sample(edit rng)
+  (one, other) = (rng.between(1, 8), rng.between(1, 8))
+  (longer, shorter) = (max(one, other), min(one, other))
+  answer = find_loops(drawn.railway, [one, other])
+  for block in answer.text.split_text("\n\n") {
+    [title, long_line, short_line, advice] = block.lines() else continue
+    (long, short) = (drawn.read_road(long_line, "long"), drawn.read_road(short_line, "short"))
+    expect drawn.room(long) >= drawn.room(short)
+    expect not Set.of(drawn.footprint(long, :east)).has_any(Set.of(drawn.footprint(short, :east)))
+    for road in [long, short] {
+      west = drawn.yard.links.first_where(link => link.east == road.first()) else panic("no switch")
+      east = drawn.yard.links.first_where(link => link.west == road.last()) else panic("no switch")
+      expect title == "Between switches {drawn.number(west)} and {drawn.number(east)}"
+    }
+
+    expected = [
+      "too short",
+      "only if the {shorter} m train waits on the long road",
+      "the first to arrive waits on the long road",
+      "both can wait, with the {longer} m train on the long road",
+    ]
+    expect advice.contains(expected[score([drawn.room(long), drawn.room(short)], longer, shorter)])
+    if drawn.room(long) >= shorter { passable += 1 }
+  }
+
+  expect answer.is_possible == (passable > 0)
+  expect answer.text == "There are no loops.\n" or answer.text.contains("can pass at {passable} of")
+}
+
+test "a route's picture has dots for just the track that it doesn't use" (seed: u32) {
+  var rng = random.new(seed)
+  drawn = sample(edit rng)
+  for (from, to, length) in drawn.requests(edit rng) {
+    route = search.best_route(drawn.railway, drawn.trip(from, to, length)) else continue
+    used = route.legs.flat_map(leg => drawn.pieces_of(leg.tracks))
+    var expected = copy drawn.yard.drawing
+    for at in drawn.yard.pieces.flat_map(piece => piece.cells) { expected.marks[at] = '.' }
+    for at in used.flat_map(piece => drawn.yard.pieces[piece].cells) {
+      expected.marks[at] = drawn.yard.drawing.marks[at]
+    }
+
+    shown = picture.of_route(drawn.yard.drawing.text(), drawn.railway, route)
+    expect shown.starts_with(expected.text().trim_chars("\n"))
   }
 }

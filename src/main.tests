@@ -141,6 +141,15 @@ test "routes conflict if they share a track, or only a crossing" with scenarios 
   })
 }
 
+test "one route that can't be made sets the exit code, and the others still conflict"
+    with scenarios {
+  with_plan(scissors.utf8_lossy(), () => {
+    outcome = run_command("routes plan A:D A:B C:B -t 800 -t 801 -t 800")
+    expect outcome.exit_code == 1
+    expect outcome.stdout.ends_with("Conflicts\n  routes 1 and 3 share crossing 3\n")
+  })
+}
+
 test "the track where a train reverses is part of its route" with scenarios {
   with_colliery(() => {
     expect conflicts_among("Bin:Empties Inland:Neck") == "Conflicts\n  routes 1 and 2 share Neck\n"

@@ -24,6 +24,12 @@ expect_text err 'no such file or folder'
 expect_exit 0 "$PROGRAM" --help
 expect_text out usage
 
+# A report that can't be written isn't taken for a success.
+if [ -w /dev/full ]; then
+  expect_exit 3 sh -c 'echo --- | "$PROGRAM" tracks - > /dev/full'
+  expect_text err 'output was lost'
+fi
+
 # A single line with 5,000 loops. Every fifth has room for two 1,500 m trains.
 awk 'BEGIN {
   printf "     "
