@@ -367,11 +367,10 @@ fn score(rooms: [Int; 2], longer: Int, shorter: Int) -> Int {
 test "loops agree with a model that tries every two roads" (seed: u32) {
   var rng = random.new(seed)
   drawn = sample(edit rng)
-  longer = rng.between(1, 12)
-  shorter = rng.between(1, longer)
 
-  // A loop is known by the pieces at the toes of its two switches.
-  var expected = Map<(Int, Int), Int>()
+  // A loop is known by the pieces at the toes of its two switches. It has the room on each two
+  // roads.
+  var expected = Map<(Int, Int), List<[Int; 2]>>()
   for toe in 0..drawn.ids.size {
     [left, right] = drawn.next(toe, :east) else continue
     other_runs = drawn.runs_from([right])
@@ -380,19 +379,25 @@ test "loops agree with a model that tries every two roads" (seed: u32) {
         roads = [one, other].map(run => copy run[..run.size - 1])
         parts = roads.map(road => Set.of(drawn.footprint(road, :east)))
         if parts[0].has_any(parts[1]) { continue }
-        edit best = expected.get_or_insert((toe, one[one.size - 1]), 0)
-        best = max(best, score([drawn.room(roads[0]), drawn.room(roads[1])], longer, shorter))
+        rooms: [Int; 2] = [drawn.room(roads[0]), drawn.room(roads[1])]
+        expected.get_or_insert((toe, one[one.size - 1]), []).push(rooms)
       }
     }
   }
 
-  found = loops.find(drawn.railway, Trains { longer, shorter })
-  expect found.size == expected.size
-  for each in found {
-    railway = drawn.railway
-    toes =
-      drawn.pieces_of([railway.junctions[each.west].west[0], railway.junctions[each.east].east[0]])
-    expect expected[(toes[0], toes[1])] == Int(each.verdict)
+  railway = drawn.railway
+  for longer in 1..=20 {
+    shorter = rng.between(1, longer)
+    found = loops.find(railway, Trains { longer, shorter })
+    expect found.size == expected.size
+    for each in found {
+      toes = drawn.pieces_of([
+        railway.junctions[each.west].west[0],
+        railway.junctions[each.east].east[0],
+      ])
+      scores = expected[(toes[0], toes[1])].map(rooms => score(rooms, longer, shorter))
+      expect scores.max() == Int(each.verdict)
+    }
   }
 }
 

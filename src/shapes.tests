@@ -50,6 +50,28 @@ fn diagonals(edit rng: Rng) -> List<(Int, Int)> {
   }
 }
 
+// Three lines that join at both ends, so that a loop's roads have many ways to choose from.
+pub fn station(edit rng: Rng) -> Drawing {
+  var drawing = Drawing {}
+  at = drawing.stroke(Cell { column: margin, row: 4 }, east, 0, 7)
+  crossovers = rng.between(2, 6)
+  length = 9 + 12 * crossovers
+  drawing.stroke(at, east, 0, length + 18)
+  for (start, drop) in [(at, -1), (at.moved(3, 0), 1)] {
+    bend = drawing.stroke(start, east, drop, 4)
+    drawing.stroke(drawing.stroke(bend, east, 0, length), east, -drop, 4)
+  }
+
+  for i in 1..=crossovers {
+    outer = 8 * rng.below(2)
+    (from, to) = if rng.chance(0.5) { (outer, 4) } else { (4, outer) }
+    drawing.stroke(Cell { column: at.column + 1 + 12 * i, row: from }, east, (to - from).sign(), 4)
+  }
+
+  drawing.ink(edit rng, 0.5)
+  drawing
+}
+
 // Up to three level lines that may be on adjacent rows, and any shapes that can be added clearly.
 pub fn freehand(edit rng: Rng) -> Drawing {
   var drawing = Drawing {}, row = 4, wanted = rng.between(2, 6)

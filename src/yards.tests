@@ -21,11 +21,12 @@ pub data Yard {
   open_ends: List<OpenEnd> = [],
 }
 
-pub type Style = three_lines | freehand
+pub type Style = three_lines | station | freehand
 
 pub fn draw(edit rng: Rng, style: Style) -> Yard {
   drawing = match style {
     :three_lines => shapes.three_lines(edit rng)
+    :station => shapes.station(edit rng)
     :freehand => shapes.freehand(edit rng)
   }
 
