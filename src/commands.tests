@@ -123,10 +123,10 @@ fn Sample.pieces_of(self, tracks: [TrackId]) -> List<Int> {
 
 // Names the pieces and crossings of a run, which has to follow what was drawn.
 fn Sample.footprint(self, pieces: [Int], heading: Heading) -> List<Text> {
-  var parts = pieces.map(piece => "piece {piece}")
+  var parts = pieces.map(piece => @name(piece))
   for i in 1..pieces.size {
     link = @link(pieces[i - 1], pieces[i], heading)
-    if link.setting is none { parts.push("crossing {link.at}") }
+    if link.setting is none { parts.push("crossing {@number(link)}") }
   }
 
   parts
@@ -156,6 +156,33 @@ test "routes and conflicts agree with a model that drives the whole train" (seed
 
   listed = conflicts.find(drawn.railway, found)
   expect listed.map(each => (Int(each.first), Int(each.second), Int(each.shared.size))) == expected
+}
+
+test "the report lists every two routes that share anything, and all that they share" (seed: u32) {
+  var rng = random.new(seed)
+  drawn = sample(edit rng)
+  requests = drawn.requests(edit rng)
+  used = requests.map(((from, to, length)) => {
+    route = search.best_route(drawn.railway, drawn.trip(from, to, length))
+    route.map(each => drawn.route_footprint(each)) else Set()
+  })
+
+  var expected = List<(Text, List<Text>)>()
+  for first in 0..used.size {
+    for second in first + 1..used.size {
+      shared = used[first].intersection(used[second]).keys().sorted()
+      if shared.size > 0 { expected.push(("{first + 1} and {second + 1}", shared)) }
+    }
+  }
+
+  names = requests.map(((from, to, _)) => "{from.name}:{to.name}")
+  lengths: List<Metres> = requests.map(((_, _, length)) => length)
+  listed = find_routes(drawn.railway, names, lengths, none).text.lines().filter_map(line => {
+    (pair, shared) = (try line.strip_prefix("  routes ")).cut_text(" share ")
+    ("{pair}", split_list(try shared).sorted())
+  })
+
+  expect listed == expected
 }
 
 fn Sample.name(self, piece: Int) -> Text { @railway.tracks[@ids[piece]].name }

@@ -92,6 +92,29 @@ test "what may be a switch or a crossing is refused" {
   expect problem_in(between) == :hidden_crossing
 }
 
+test "any number of slashes side by side in a line are refused" {
+  plan = `
+          /--
+         /
+    ---///---
+    `
+  expect problem_in(plan) == :crowded_slashes
+}
+
+test "an X is only ever a crossing of two diagonals" {
+  three_corners = `
+    -\ /-
+      X
+    -/
+    `
+  across_a_line = `
+       /-
+    --X--
+    -/
+    `
+  expect problem_in(each(three_corners, across_a_line)) == :bad_cross
+}
+
 test "a junction of any other shape is refused" {
   star = `
     -\ /-

@@ -67,6 +67,11 @@ test "the longest train that can make a trip is found" {
   expect longest_train(railway, trip(railway, "A", "Apart", 800)) is none
 }
 
+test "names that differ in case are different places" {
+  expect way("up -[UP 9m]- Up", "UP", "Up", 9) == "UP"
+  expect way("up -[UP 9m]- Up", "up", "Up", 10) == "UP"
+}
+
 test "a zigzag takes two reversals" {
   plan = `
     -[Upper 400m]--\-------- Top

@@ -109,6 +109,24 @@ test "a word or a label that isn't plainly part of one track is refused" {
   expect problem_in(each("A --- A", "A -[A 90m]-")) == :repeated_name
 }
 
+test "an open end's name has at most one space between it and the line" {
+  track = read(each("Up_2---Down", "Up_2 --- Down")).tracks[0]
+  expect track.west == :open("Up_2") and track.east == :open("Down")
+  expect problem_in(each("Up  ---", "---  Down")) == :stray_word
+}
+
+test "a mistake in a name or a label is shown where that begins" {
+  (plan, column) = each(
+    ("---   Down", 6),
+    ("---   [Main 90m]", 6),
+    ("-[A 90m]-[B 90m]-", 9),
+    ("Up --- Up", 7),
+    ("--\t--", 2),
+    ("--[A[B 90m]--", 2),
+  )
+  expect read("\n{plan}") fails Mistake { at: Cell { column, row: 1 }, .. }
+}
+
 test "a crossing that's a column out isn't taken for two switches" {
   above = `
          /--
