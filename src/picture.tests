@@ -13,8 +13,8 @@ test "a number that would touch the one before it goes on a lower row" {
 }
 
 test "an accent is shown or left out with its letter" {
-  plan = "A -[Go\u{301}ra 9m]- B\n\n  -[Cafe\u{301} 9m]-"
+  plan = "A -[Go\u{301}ra 9m]- B\n\nE\u{301}-[Cafe\u{301} 9m]-"
   railway = tracing.read(plan)
   route = search.best_route(railway, trip(railway, "A", "B", 1)) else panic("there's a route")
-  expect of_route(plan, railway, route) == "A -[Go\u{301}ra 9m]- B\n\n  ...........\n"
+  expect of_route(plan, railway, route) == "A -[Go\u{301}ra 9m]- B\n\nE\u{301}...........\n"
 }
