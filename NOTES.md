@@ -17,8 +17,12 @@
 5. Two trains are never told to pass on roads that share a track or a crossing.
 6. If there's a way for the train, it's found, with no more reversals than it needs.
 7. A drawing that's unclear is refused, with its line and column.
+8. A route runs between the places that were asked for, and a loop's roads between its two switches.
+9. With the switches set as printed, a train takes the printed tracks. No switch moves under a train.
 
 ## Other rules
+- A branch is straight if it's in line with the toe, so along a ladder the diagonal is straight. If
+  neither branch is, they're left and right of each other, even if both bend the same way.
 - Of the routes with the fewest reversals, the one that takes the fewest left or right branches is
   chosen, and then the one with the fewest tracks. Drawing forward to reverse isn't counted in those.
 - To reverse, a train draws forward only until it fits, and goes straight on if there's room that way.
@@ -42,4 +46,5 @@
   - a slash that carries on along its own row and also points into the middle of the next row's line,
     unless the diagonal goes on beyond that line
   - slashes side by side in a line, or diagonals that cross with no `X`
+  - two crossings side by side as `XX`, which is read as a word
   - a single dash that overshoots a bend

@@ -105,21 +105,41 @@ be drawn. NOTES.md has the finer rules.
 
 ## What's proved, and what isn't
 
-**Proved,** for the tracks as they were read:
+**Proved.** All of this is about the tracks as they were read, and stops short of the report's words.
+- With the switches set as a leg of a route lists them, a train can roll from each of its tracks into
+  the next, and into no other. No switch is listed twice for one leg.
+- Given the slopes that meet at a switch, a branch is called straight if it's in line with the toe,
+  and otherwise left or right as a driver sees it. Every junction that's accepted is a two-way switch
+  or a plain crossing.
+- The search never gives up on a trip that some route could make within the rules below, and no such
+  route has fewer reversals than the one that it gives.
+- Each trip has the two places that its request names, and its own train.
 - Of the routes that were found, any two that share a track or a crossing are in the list of
   conflicts, and no others are.
 - Given the room on a loop's two roads, the verdict never has a train wait where it doesn't fit, and
   is the best of the four verdicts that does so.
 
-**Checked on every run.** Each route and loop is checked before it's printed, and the program stops
-if one fails. Passing the check is proved to mean that:
+**Checked on every run.** The program stops if one of these checks fails, so a slip here would show
+as a crash, and not as a wrong plan. The checks on routes and loops are proved to pass exactly those
+that keep these rules:
+- A route begins and ends at its trip's places, and a loop's roads run between its two switches.
 - No route or road makes the sharp turn between a switch's branches, or changes track at a crossing.
 - A train reverses or waits only on tracks whose labels add up to its whole length, and fits in any
   track that was named as its start or its destination.
-- A loop's two roads share no track or crossing.
+- A loop's two roads share no track or crossing, and its verdict is the best for them.
+
+The proofs about settings and the search rely on two more checks: that the tracks and junctions that
+were read fit together, and that a route has as many reversals as the search counted.
 
 **Only tested:**
-- Reading the sketch, which all of the above relies on, and wording the report, including the switch
-  settings.
-- That a route is found whenever there is one, with the fewest reversals, and that no loop is missed.
-  These and the reading are compared with slow models on random yards.
+- Reading the sketch, which all of the above relies on, and refusing an unclear one at the right place.
+- The choice among routes with equally few reversals. The order in which their costs are compared is
+  proved, but counting the branches and tracks isn't.
+- How far a train draws forward to reverse, and the longest train that's offered when there's no route.
+- That no loop is missed, and that each has the two roads that suit the trains best.
+- Putting the report together, its wording, and the pictures.
+- That the checks above never stop the program.
+
+Besides examples, the tests use slow models on random yards, which have ladders, bent loops, every
+shape of switch and crossing, and tracks on adjacent rows. One of them drives a train over the
+drawing with the switches set as the report prints them.
