@@ -136,6 +136,7 @@ were read fit together, and that a route has as many reversals as the search cou
 - The choice among routes with equally few reversals. The order in which their costs are compared is
   proved, but counting the branches and tracks isn't.
 - How far a train draws forward to reverse, and the longest train that's offered when there's no route.
+- That the next leg's settings move no switch under a train that has stopped to reverse.
 - That no loop is missed, and that each has the two roads that suit the trains best.
 - Putting the report together, its wording, and the pictures.
 - That the checks above never stop the program.
