@@ -16,6 +16,27 @@ test "a mistake is shown in its line" with scenarios {
   })
 }
 
+// Port to Pit can't be done, since the lines only cross. The name takes six columns.
+fn crossing_after(name: [u8]) -> List<u8> {
+  concat([
+    "                     /--[B 900m]-- Pit\n",
+    "Port ------------------------------- Inland\n",
+    "SW --[",
+    name,
+    " 900m]-/\n",
+  ])
+}
+
+test "a sketch that was saved as GBK isn't read with its columns out of line" with scenarios {
+  in_gbk: List<u8> = [0xc3, 0xba, 0xcc, 0xbf, 0xb3, 0xa1]
+  with_plan("", () => {
+    expect run_command("routes - Port:Pit -t 900", input: crossing_after("煤炭场")).exit_code == 1
+    outcome = run_command("routes - Port:Pit -t 900", input: crossing_after(in_gbk))
+    expect outcome.exit_code == 2 and outcome.stdout == ""
+    expect outcome.stderr.starts_with("trains: -:3:8: this isn't UTF-8")
+  })
+}
+
 test "a missing file is refused" with scenarios {
   with_plan("", () => {
     expect run_command("tracks other") == refusal("other: no such file or folder")
