@@ -1,4 +1,5 @@
 // These tests run the real main on a simulated machine.
+import unicode
 import server/scenarios { CommandResult, run_command, start_command }
 
 // Runs a test's commands on a machine where the file "plan" holds this sketch.
@@ -34,6 +35,20 @@ test "a sketch that was saved as GBK isn't read with its columns out of line" wi
     outcome = run_command("routes - Port:Pit -t 900", input: crossing_after(in_gbk))
     expect outcome.exit_code == 2 and outcome.stdout == ""
     expect outcome.stderr.starts_with("trains: -:3:8: this isn't UTF-8")
+  })
+}
+
+test "a sketch is refused where it stops being UTF-8, in a name or a comment" (noise: List<u8>)
+    with scenarios {
+  // Every byte is made one that isn't ASCII, so that none of them draws anything.
+  bytes = noise.map(byte => byte | 0x80)
+  at = bytes.find_invalid_utf8() else return
+  (before, after) = each(("--[A", " 9m]--"), ("--- A", ""), ("--- # ", ""))
+  column = unicode.display_width(before + bytes[..at].utf8_lossy()) + 1
+  with_plan("", () => {
+    outcome = run_command("tracks -", input: concat(["---\n\n", before, bytes, after]))
+    expect outcome.exit_code == 2 and outcome.stdout == ""
+    expect outcome.stderr.starts_with("trains: -:3:{column}: this isn't UTF-8")
   })
 }
 
