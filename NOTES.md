@@ -39,6 +39,8 @@
 - Names are unique in a sketch, and their case matters. An open end's name is one word that starts
   with a letter, with at most one space between it and the line. A label's name can't hold `:`, `[` or `#`.
 - A track has at most one label. Lengths run from 1 m to 1,000,000,000 m.
+- A sketch has to be UTF-8, even in its comments, and U+FFFD is taken as a sign that it wasn't. A few
+  short names in other encodings pass for UTF-8, and `tracks` then shows them garbled.
 - Columns are counted as on a screen, so a wide character takes two.
 - These drawings are refused as unclear:
   - a three-way switch, or two switches on one character or side by side in a line

@@ -26,6 +26,7 @@ pub data Word { at: Cell, last: Cell, text: Text }
 pub data Sketch { marks: Map<Cell, Mark>, labels: List<Label>, words: List<Word> }
 
 pub table Problem  | message: Str {
+  not_utf8         | "this isn't UTF-8, so its columns can't be counted: save the sketch as UTF-8"
   tab              | "a tab has no fixed width, so use spaces"
   unknown_mark     | "track is drawn with - / \\ and X, and a name starts with a letter"
   unclosed_label   | "this label has no ]"
@@ -63,15 +64,26 @@ pub fn glyphs(line: Str) -> List<Glyph> {
   found
 }
 
+// What's left of bytes that weren't UTF-8. Even in a comment it casts doubt on the names, since
+// some text in another encoding passes for UTF-8 of another width.
+const lost_character = "\u{fffd}"
+
 pub fn read(text: Str) -> Sketch {
   var sketch = Sketch { marks: Map(), labels: [], words: [] }
   for row, line in text.lines() {
+    refuse_any(line, row, lost_character, :not_utf8)
     all = glyphs(line)
     var done = 0
     while done < all.size { done += sketch.read_token(all[done..], row) }
   }
 
   sketch
+}
+
+// Fails if this text is anywhere in the line, including its comment.
+fn refuse_any(line: Str, row: Int, unwanted: Str, problem: Problem) {
+  (before, some(_)) = line.cut_text(unwanted) else return
+  fail Mistake { at: Cell { column: unicode.display_width(before), row }, problem }
 }
 
 // Reads what `rest` begins with, and returns how many glyphs that took.
