@@ -38,6 +38,16 @@ test "a sketch that was saved as GBK isn't read with its columns out of line" wi
   })
 }
 
+test "an emoji that screens show at different widths is refused" with scenarios {
+  // A worker with a skin tone takes two columns on some screens, and four on others.
+  plan = crossing_after("Gang\u{1f477}\u{1f3fd}")
+  with_plan("", () => {
+    outcome = run_command("routes - Port:Pit -t 900", input: plan)
+    expect outcome.exit_code == 2 and outcome.stdout == ""
+    expect outcome.stderr.starts_with("trains: -:3:11: screens differ")
+  })
+}
+
 test "a sketch is refused where it stops being UTF-8, in a name or a comment" (noise: List<u8>)
     with scenarios {
   // Every byte is made one that isn't ASCII, so that none of them draws anything.
