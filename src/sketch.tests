@@ -1,3 +1,5 @@
+import random
+
 fn label_of(text: Str) -> (Text?, Int) {
   label = read(text).labels[0]
   (label.name, label.usable)
@@ -35,6 +37,31 @@ test "columns are the ones on the screen" {
   expect read("大同 -").marks.keys() == [Cell { column: 5, row: 0 }]
   expect read("Go\u{301}ra -").marks.keys() == [Cell { column: 5, row: 0 }]
   expect read("大同 -").words[0].last == Cell { column: 3, row: 0 }
+}
+
+test "a name is read if screens agree on its width, and then the track is where they show it" (
+  seed: u32,
+) {
+  var rng = random.new(seed)
+  letters = ["A", "1", "大", "\u{2139}", "\u{26a0}", "\u{1f469}", "\u{1f527}", "\u{1f1e6}"]
+  modifiers = ["\u{301}", "\u{200d}", "\u{20e3}", "\u{fe0e}", "\u{fe0f}", "\u{1f3fd}"]
+  name = List
+    .filled_by(rng.between(1, 3), _ => {
+      letter = letters[rng.below(letters.size)]
+      if rng.chance(0.5) { "{letter}{modifiers[rng.below(modifiers.size)]}" } else { "{letter}" }
+    })
+    .join("")
+
+  // Some screens join an emoji's characters into one picture, and others show each by itself.
+  line = "-[{name} 9m]-"
+  joined = unicode.graphemes(line).map(seen => unicode.display_width(seen))
+  apart = unicode.graphemes(line).map(seen => seen.char_list().sum(unicode.char_width))
+  sketch = read(line) catch _ {
+    expect joined != apart
+    return
+  }
+
+  expect joined == apart and sketch.marks.keys().last() == Cell { column: joined.sum() - 1, row: 0 }
 }
 
 test "comments and CR LF are skipped" {
