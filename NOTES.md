@@ -41,7 +41,8 @@
 - A track has at most one label. Lengths run from 1 m to 1,000,000,000 m.
 - A sketch has to be UTF-8, even in its comments, and U+FFFD is taken as a sign that it wasn't. A few
   short names in other encodings pass for UTF-8, and `tracks` then shows them garbled.
-- Columns are counted as on a screen, so a wide character takes two.
+- Columns are counted as on a screen, so a wide character takes two. An emoji whose width differs
+  between screens, such as one with a skin tone, is refused outside comments.
 - These drawings are refused as unclear:
   - a three-way switch, or two switches on one character or side by side in a line
   - a slash that leads nowhere, or points at a label or the other kind of slash

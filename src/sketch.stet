@@ -28,6 +28,7 @@ pub data Sketch { marks: Map<Cell, Mark>, labels: List<Label>, words: List<Word>
 pub table Problem  | message: Str {
   not_utf8         | "this isn't UTF-8, so its columns can't be counted: save the sketch as UTF-8"
   tab              | "a tab has no fixed width, so use spaces"
+  unsure_width     | "screens differ over how wide this emoji is, so leave it out"
   unknown_mark     | "track is drawn with - / \\ and X, and a name starts with a letter"
   unclosed_label   | "this label has no ]"
   bad_length       | "a label ends with 1 to 1000000000 whole metres, as in [Loop 900m]"
@@ -72,6 +73,7 @@ pub fn read(text: Str) -> Sketch {
   var sketch = Sketch { marks: Map(), labels: [], words: [] }
   for row, line in text.lines() {
     refuse_any(line, row, lost_character, :not_utf8)
+    check_widths(line.cut('#').0, row)
     all = glyphs(line)
     var done = 0
     while done < all.size { done += sketch.read_token(all[done..], row) }
@@ -84,6 +86,21 @@ pub fn read(text: Str) -> Sketch {
 fn refuse_any(line: Str, row: Int, unwanted: Str, problem: Problem) {
   (before, some(_)) = line.cut_text(unwanted) else return
   fail Mistake { at: Cell { column: unicode.display_width(before), row }, problem }
+}
+
+// Some screens show an emoji of several characters as one picture, and others show each of them.
+fn check_widths(drawn: Str, row: Int) {
+  if drawn.bytes.is_ascii() { return }
+
+  var column = 0
+  for seen in unicode.graphemes(drawn) {
+    width = unicode.display_width(seen)
+    if width != seen.char_list().sum(unicode.char_width) {
+      fail Mistake { at: Cell { column, row }, problem: :unsure_width }
+    }
+
+    column += width
+  }
 }
 
 // Reads what `rest` begins with, and returns how many glyphs that took.
