@@ -145,6 +145,14 @@ test "a bend that overshoots isn't taken for a switch" {
   expect read(plan) fails Mistake { at: Cell { column: 3, row: 0 }, problem: :overhang }
 }
 
+test "a bend with one slash above the other isn't taken for a loop" {
+  plan = `
+    West ---\
+            \--- East
+    `
+  expect read(plan) fails Mistake { at: Cell { column: 8, row: 0 }, .. }
+}
+
 test "two crossings that touch are a word, so their slashes are refused" {
   plan = `
     ---\---/----
