@@ -1,4 +1,5 @@
 import random
+import ./drawings { Drawing, east }
 import ./notation
 import ./shapes
 
@@ -202,6 +203,30 @@ test "a shape that makes a clear yard unclear is refused, at the place" (seed: u
     }
 
     expect unclear.is_empty()
+  }
+}
+
+test "a single line never gains a switch when part of it is typed a column out" (seed: u32) {
+  var rng = random.new(seed), drawing = Drawing {}
+  var at = drawing.stroke(Cell { column: 2, row: 12 }, east, 0, 4)
+  for _ in 0..4 {
+    at = drawing.stroke(at, east, if rng.chance(0.5) { -1 } else { 1 }, rng.between(1, 3))
+    at = drawing.stroke(at, east, 0, rng.between(4, 6))
+  }
+
+  drawing.ink(edit rng, F64(rng.below(3)) / 2.0)
+  expect read(drawing.text()).tracks.size == 1
+
+  // All that follows one change of row slips to the left or the right.
+  for (last, _) in drawing.steps.filter(((_, drop)) => drop != 0) {
+    for slip in [-1, 1] {
+      marks = drawing.marks.map((cell, mark) => {
+        (if cell.column > last.column { cell.moved(slip, 0) } else { cell }, mark)
+      })
+
+      railway = read(Drawing { marks: Map.of_pairs(marks) }.text()) catch _ { continue }
+      expect railway.junctions.is_empty()
+    }
   }
 }
 
