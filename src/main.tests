@@ -53,8 +53,11 @@ test "a sketch is refused where it stops being UTF-8, in a name or a comment" (n
   // Every byte is made one that isn't ASCII, so that none of them draws anything.
   bytes = noise.map(byte => byte | 0x80)
   at = bytes.find_invalid_utf8() else return
+
+  // A U+FFFD that's really in the file is refused too, so it may come first.
+  sound = bytes[..at].cut_bytes("\u{fffd}").0
   (before, after) = each(("--[A", " 9m]--"), ("--- A", ""), ("--- # ", ""))
-  column = unicode.display_width(before + bytes[..at].utf8_lossy()) + 1
+  column = unicode.display_width(before + sound.utf8_lossy()) + 1
   with_plan("", () => {
     outcome = run_command("tracks -", input: concat(["---\n\n", before, bytes, after]))
     expect outcome.exit_code == 2 and outcome.stdout == ""
