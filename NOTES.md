@@ -51,3 +51,4 @@
   - slashes side by side in a line, or diagonals that cross with no `X`
   - two crossings side by side as `XX`, which is read as a word
   - a single dash that overshoots a bend
+  - a bend that's drawn twice over in one column, as when one slash is directly above the other

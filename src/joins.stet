@@ -97,7 +97,24 @@ fn problem_at(marks: Marks, at: Cell, mark: Mark, joins: Joins) -> Problem? {
     return :unclear_junction
   }
 
+  if marks.has(below) and is_doubled_bend(marks, at, below) { return :doubled_bend }
+
   none
+}
+
+// Whether a track changes row through both of these marks, as it does if a bend has one slash above
+// the other. That would be read as a loop.
+fn is_doubled_bend(marks: Marks, upper: Cell, lower: Cell) -> Bool {
+  [before] = joined_cells(marks, upper, :west) else return false
+  [after] = joined_cells(marks, upper, :east) else return false
+  before.row != after.row
+    and joined_cells(marks, lower, :west) == [before]
+    and joined_cells(marks, lower, :east) == [after]
+}
+
+fn joined_cells(marks: Marks, at: Cell, heading: Heading) -> List<Cell> {
+  slopes = Slope.all.filter(slope => is_joined(marks, at, heading, slope))
+  slopes.map(slope => neighbour(at, heading, slope))
 }
 
 fn slash_problem(marks: Marks, at: Cell, mark: Mark, joins: Joins) -> Problem? {

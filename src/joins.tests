@@ -41,6 +41,15 @@ test "a diagonal that goes on past a track crosses it, however it's drawn" {
   expect joins_at(each(in_line, unbroken, diagonals), 2, 1).is_crossing()
 }
 
+test "an X between two lines is a scissors, though it's joined to the same dashes as they are" {
+  plan = `
+    -----
+      X
+    -----
+    `
+  expect joins_at(plan, 2, 1).is_crossing() and joins_at(plan, 1, 0).is_switch()
+}
+
 test "diagonals that run side by side aren't joined" {
   plan = `
          /--

@@ -63,7 +63,7 @@ pub fn is_unclear(drawing: Drawing, at: Cell) -> Bool {
   }
 
   match (before.size, after.size) {
-    (1, 1) => false
+    (1, 1) => is_doubled(drawing, at, before[0], after[0])
     (0, 1) => is_branch(drawing, beside(at, east, after[0]), west)
     (1, 0) => is_branch(drawing, beside(at, west, before[0]), east)
     (1, 2) | (2, 1) => [west, east].any(side => {
@@ -72,6 +72,14 @@ pub fn is_unclear(drawing: Drawing, at: Cell) -> Bool {
     (2, 2) => before != after
     else => true
   }
+}
+
+// Whether this is part of a bend, and the cell below takes the same two steps in the other order.
+fn is_doubled(drawing: Drawing, at: Cell, before: Int, after: Int) -> Bool {
+  below = at.moved(0, 1)
+  (before, after) is (0, 1) | (-1, 0)
+    and drawing.exits(below, west) == [after]
+    and drawing.exits(below, east) == [before]
 }
 
 // Whether there's a switch here whose branches are on this side.

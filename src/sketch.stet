@@ -42,6 +42,7 @@ pub table Problem  | message: Str {
   unclear_junction | "this is neither a switch with two branches nor a plain crossing"
   close_switches   | "this may be a crossing that's out of line: straighten it, or add a dash"
   overhang         | "this dash overshoots the bend: remove it, or make it longer for a siding"
+  doubled_bend     | "this bend is drawn twice over: make each slash point at the other"
   stray_word       | "a word names the one line end that it's next to: on a track, write [Name 900m]"
   loose_label      | "a label stands in its track, as in ---[Loop 900m]---"
   second_label     | "this track already has a label"

@@ -151,7 +151,7 @@ test "a bend with one slash above the other isn't taken for a loop" {
     West ---\
             \--- East
     `
-  expect read(plan) fails Mistake { at: Cell { column: 8, row: 0 }, .. }
+  expect read(plan) fails Mistake { at: Cell { column: 8, row: 0 }, problem: :doubled_bend }
 }
 
 test "two crossings that touch are a word, so their slashes are refused" {
@@ -206,15 +206,27 @@ test "a shape that makes a clear yard unclear is refused, at the place" (seed: u
   }
 }
 
-test "a single line never gains a switch when part of it is typed a column out" (seed: u32) {
-  var rng = random.new(seed), drawing = Drawing {}
+// A line with four bends, each end of which is a slash or a dash.
+fn winding_line(edit rng: random.Rng) -> Drawing {
+  var drawing = Drawing {}
   var at = drawing.stroke(Cell { column: 2, row: 12 }, east, 0, 4)
   for _ in 0..4 {
-    at = drawing.stroke(at, east, if rng.chance(0.5) { -1 } else { 1 }, rng.between(1, 3))
+    rows = rng.between(1, 3)
+    at = drawing.stroke(at, east, if rng.chance(0.5) { -1 } else { 1 }, rows)
     at = drawing.stroke(at, east, 0, rng.between(4, 6))
+
+    // A bend of one row needs a slash at one end, or it's a gap.
+    var inked = copy drawing
+    inked.ink(edit rng, 0.5)
+    if notation.is_clear(inked) { drawing = inked } else { drawing.ink(edit rng, 1.0) }
   }
 
-  drawing.ink(edit rng, F64(rng.below(3)) / 2.0)
+  drawing
+}
+
+test "a line with a bend that's typed a column out is refused, and not given switches" (seed: u32) {
+  var rng = random.new(seed)
+  drawing = winding_line(edit rng)
   expect read(drawing.text()).tracks.size == 1
 
   // All that follows one change of row slips to the left or the right.
@@ -224,8 +236,7 @@ test "a single line never gains a switch when part of it is typed a column out" 
         (if cell.column > last.column { cell.moved(slip, 0) } else { cell }, mark)
       })
 
-      railway = read(Drawing { marks: Map.of_pairs(marks) }.text()) catch _ { continue }
-      expect railway.junctions.is_empty()
+      expect read(Drawing { marks: Map.of_pairs(marks) }.text()) fails Mistake { .. }
     }
   }
 }
