@@ -169,6 +169,14 @@ test "a request that makes no sense is refused" with scenarios {
   })
 }
 
+test "a name is the same whether its accent is typed with its letter or after it" with scenarios {
+  with_plan("Port --[Go\u{301}ra 9m]--", () => {
+    expect run_command("routes plan Port:G\u{f3}ra -t 9").exit_code == 0
+    expect run_command("tracks -", input: "G\u{f3}ra --[Go\u{301}ra 9m]--").stderr
+      .contains("this name is used twice")
+  })
+}
+
 // Returns the end of the report on some routes, where the conflicts are.
 fn conflicts_among(requests: Str) -> Text {
   run_command("routes plan -t 800 {requests}").stdout.split_text("\n\n").last() else ""
