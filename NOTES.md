@@ -36,8 +36,9 @@
   pair is listed once, with the two roads that suit the trains best. So the list grows quickly on a
   line with many crossovers.
 - Roads that cross each other aren't a loop, and nor is a dead-end siding that a train could back into.
-- Names are unique in a sketch, and their case matters. An open end's name is one word that starts
-  with a letter, with at most one space between it and the line. A label's name can't hold `:`, `[` or `#`.
+- Names are unique in a sketch. Their case matters, but not how their accents and spaces are typed.
+- An open end's name is one word that starts with a letter, other than `X`, with at most one space
+  between it and the line. A label's name can't hold `:`, `[` or `#`.
 - A track has at most one label. Lengths run from 1 m to 1,000,000,000 m.
 - A sketch has to be UTF-8, even in its comments, and U+FFFD is taken as a sign that it wasn't. A few
   short names in other encodings pass for UTF-8, and `tracks` then shows them garbled.

@@ -6,7 +6,7 @@ import ./picture
 import ./report
 import ./routes { Place, Trip }
 import ./search
-import ./sketch { Metres }
+import ./sketch { Metres, standard_name }
 
 // `is_possible` is false if the trains can't do what was asked.
 pub data Answer { text: Text, is_possible: Bool = true }
@@ -58,7 +58,8 @@ pub fn find_loops(railway: Layout, lengths: [Metres]) -> Answer {
 
 spec fn is_asked_for(railway: Layout, trip: Trip, request: Str) -> Bool {
   (from, some(to)) = request.cut(':') else return false
-  trip.from.is_called(railway, from.bytes) and trip.to.is_called(railway, to.bytes)
+  trip.from.is_called(railway, standard_name(from).bytes)
+    and trip.to.is_called(railway, standard_name(to).bytes)
 }
 
 fn read_trips(railway: Layout, requests: [Text], trains: [Metres]) -> List<Trip> {
@@ -78,7 +79,7 @@ fn read_trips(railway: Layout, requests: [Text], trains: [Metres]) -> List<Trip>
   for i, request in requests {
     (from, some(to)) = request.cut(':')
       else fail BadRequest { message: "write the route \"{request}\" as FROM:TO" }
-    if from == to {
+    if standard_name(from) == standard_name(to) {
       fail BadRequest { message: "the route \"{request}\" ends where it starts" }
     }
 
@@ -90,6 +91,6 @@ fn read_trips(railway: Layout, requests: [Text], trains: [Metres]) -> List<Trip>
 }
 
 fn read_place(railway: Layout, name: Str) -> Place {
-  routes.place_named(railway, name)
+  routes.place_named(railway, standard_name(name))
     else fail BadRequest { message: "no track or open end is called \"{name}\"" }
 }

@@ -124,7 +124,7 @@ fn Sketch.read_token(edit self, rest: [Glyph], row: Int) -> Int {
   if unicode.is_letter(first) and not (first == 'X' and word_size == 1) {
     end = rest[word_size - 1]
     last = Cell { column: end.column + end.width - 1, row }
-    @words.push(Word { at, last, text: spell(rest[..word_size]) })
+    @words.push(Word { at, last, text: standard_name(spell(rest[..word_size])) })
     return word_size
   }
 
@@ -152,6 +152,9 @@ fn spell(run: [Glyph]) -> Text {
   text
 }
 
+// Gives a name one spelling, however its accents and spaces were typed.
+pub fn standard_name(typed: Str) -> Text { unicode.nfc(unicode.words(typed).join(" ")) }
+
 // The unit is required, or [Road 2] would be a road that's two metres long.
 fn read_label(inside: Str, at: Cell, last: Cell) -> Label {
   if inside.chars.any(char => char is ':' | '[' or char.is_unsafe_to_print() or char == '\t') {
@@ -164,5 +167,6 @@ fn read_label(inside: Str, at: Cell, last: Cell) -> Label {
   digits = words.pop() else fail bad_length
   number = digits.parse_digits(10) else fail bad_length
   usable = Metres.of(number) else fail bad_length
-  Label { at, last, name: if words.is_empty() { none } else { words.join(" ") }, usable }
+  name = standard_name(words.join(" "))
+  Label { at, last, name: if name.is_empty() { none } else { name }, usable }
 }
