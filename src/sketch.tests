@@ -68,6 +68,10 @@ test "comments and CR LF are skipped" {
   expect read("# a | b\r\n- # [\r\n").marks.keys() == [Cell { column: 0, row: 1 }]
 }
 
+test "a comment doesn't swallow the lines after it, if they end in CR alone" {
+  expect read("--- # up line\r\r---\r") fails Mistake { at: Cell { column: 13, row: 0 }, .. }
+}
+
 expect read("--\t--") fails Mistake { problem: :tab, .. }
 expect read("--+--") fails Mistake { at: Cell { column: 2, row: 0 }, problem: :unknown_mark }
 expect read("--900--") fails Mistake { problem: :unknown_mark, .. }
