@@ -72,6 +72,19 @@ test "a comment doesn't swallow the lines after it, if they end in CR alone" {
   expect read("--- # up line\r\r---\r") fails Mistake { at: Cell { column: 13, row: 0 }, .. }
 }
 
+test "a line is read or refused, and never lost, whatever ends the one before it" {
+  first = each("---", "--- # note", "# note", "--[A 9m]", "--- A")
+
+  // These are all that Unicode takes for the end of a line.
+  ending = each("\n", "\r\n", "\r", "\u{b}", "\u{c}", "\u{85}", "\u{2028}", "\u{2029}")
+  sketch = read("{first}{ending}--[Last 9m]--") catch mistake {
+    expect mistake.at == Cell { column: first.size, row: 0 } and not ending.ends_with("\n")
+    return
+  }
+
+  expect sketch.labels.any(label => label.name == "Last" and label.at.row == 1)
+}
+
 expect read("--\t--") fails Mistake { problem: :tab, .. }
 expect read("--+--") fails Mistake { at: Cell { column: 2, row: 0 }, problem: :unknown_mark }
 expect read("--900--") fails Mistake { problem: :unknown_mark, .. }
