@@ -42,6 +42,7 @@
 - A track has at most one label. Lengths run from 1 m to 1,000,000,000 m.
 - A sketch has to be UTF-8, even in its comments, and U+FFFD is taken as a sign that it wasn't. A few
   short names in other encodings pass for UTF-8, and `tracks` then shows them garbled.
+- Lines end with LF or CR LF. Any other line ending is refused, even in a comment.
 - Columns are counted as on a screen, so a wide character takes two. An emoji whose width differs
   between screens, such as one with a skin tone, is refused outside comments.
 - These drawings are refused as unclear:

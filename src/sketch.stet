@@ -27,6 +27,7 @@ pub data Sketch { marks: Map<Cell, Mark>, labels: List<Label>, words: List<Word>
 
 pub table Problem  | message: Str {
   not_utf8         | "this isn't UTF-8, so its columns can't be counted: save the sketch as UTF-8"
+  odd_line_end     | "end each line with LF or CR LF"
   tab              | "a tab has no fixed width, so use spaces"
   unsure_width     | "screens differ over how wide this emoji is, so leave it out"
   unknown_mark     | "track is drawn with - / \\ and X, and a name starts with a letter"
@@ -70,10 +71,14 @@ pub fn glyphs(line: Str) -> List<Glyph> {
 // some text in another encoding passes for UTF-8 of another width.
 const lost_character = "\u{fffd}"
 
+// An editor may begin a new line at any of these, where a comment would otherwise run on.
+const odd_line_ends: List<Text> = ["\r", "\u{b}", "\u{c}", "\u{85}", "\u{2028}", "\u{2029}"]
+
 pub fn read(text: Str) -> Sketch {
   var sketch = Sketch { marks: Map(), labels: [], words: [] }
   for row, line in text.lines() {
     refuse_any(line, row, lost_character, :not_utf8)
+    for ending in odd_line_ends { refuse_any(line, row, ending, :odd_line_end) }
     check_widths(line.cut('#').0, row)
     all = glyphs(line)
     var done = 0
