@@ -107,7 +107,7 @@ be drawn. NOTES.md has the finer rules.
 
 **Proved.** All of this is about the tracks as they were read, and stops short of the report's words.
 - With the switches set as a leg of a route lists them, a train can roll from each of its tracks into
-  the next, and into no other. No switch is listed twice for one leg.
+  the next, and into no other. A leg lists only the switches that it runs through, and each just once.
 - Given the slopes that meet at a switch, a branch is called straight if it's in line with the toe,
   and otherwise left or right as a driver sees it. Every junction that's accepted is a two-way switch
   or a plain crossing.
