@@ -29,9 +29,9 @@ spec fn is_open(
     and is_set_for(railway, settings, to, heading == :west)
 }
 
-// The switch lies between two of the leg's first `count` tracks.
-spec fn is_passed(railway: Layout, leg: Leg, count: Int, switch: JunctionId) -> Bool {
-  any i in 1..min(count, leg.tracks.size) {
+// The switch lies between two of the leg's tracks.
+spec fn is_passed(railway: Layout, leg: Leg, switch: JunctionId) -> Bool {
+  any i in 1..leg.tracks.size {
     railway.meeting(leg.tracks[i - 1], leg.heading == :east) is some((reached, _))
       and reached == switch
   }
@@ -54,11 +54,10 @@ pub fn settings_for(railway: Layout, leg: Leg) -> Settings {
   }
 
   // No switch is set but those that the train runs through, since another train may be on it.
-  claim every (switch, _) in result { is_passed(railway, leg, leg.tracks.size, switch) }
+  claim every (switch, _) in result { is_passed(railway, leg, switch) }
 
   var settings = Settings()
   for i in 1..leg.tracks.size {
-    invariant every (switch, _) in settings { is_passed(railway, leg, i, switch) }
     invariant every k in 1..i {
       is_open(railway, settings, leg.tracks[k - 1], leg.tracks[k], leg.heading)
     }
