@@ -1,6 +1,16 @@
 # Notes
 
 ## Open questions
+- **Is a loop at a dead end a passing place?** We say yes, since only its two roads are measured. So
+  a run-round with 50 m to the buffers gets "can pass" for 900 m trains, though none can come from
+  that side or run through. The alternative is to ask for an open end, or room for a train, beyond
+  both switches. A line's ends would then have to be named before its loops counted.
+- **Should a crossing that's drawn roughly be refused?** One that's a column out is. But slashes in
+  the same column above and below a line are read as two switches, since crossovers are drawn that
+  way, so a route may turn there. And a ladder's road with one dash too many is read as crossing the
+  ladder, so it has no route. `tracks` shows both. Refusing them would refuse some sound drawings.
+- **Is `[Loop 1 500m]` a 1,500 m loop?** We say that it's Loop 1, of 500 m, as in `[Road 2 900m]`.
+  That errs on the short side.
 - **May a train stand across a switch or a crossing?** We say yes: the usable lengths of the tracks
   that it stands on add up. Otherwise a siding off a loop would make the loop useless. The room at
   the switch itself, and on any track with no label, counts as nothing.
@@ -35,7 +45,8 @@
 - A loop is any two switches with two roads between them that share no track or crossing. Each such
   pair is listed once, with the two roads that suit the trains best. So the list grows quickly on a
   line with many crossovers.
-- Roads that cross each other aren't a loop, and nor is a dead-end siding that a train could back into.
+- Roads that cross each other aren't a loop, even if both trains could wait clear of the crossing. Nor
+  is a dead-end siding that a train could back into.
 - Names are unique in a sketch. Their case matters, but not how their accents and spaces are typed.
 - An open end's name is one word that starts with a letter, other than `X`, with at most one space
   between it and the line. A label's name can't hold `:`, `[` or `#`.

@@ -74,6 +74,9 @@ Between switches 1 and 2
 Trains of 1700 m and 1600 m can pass at 1 of 1 loop.
 ```
 
+A loop is judged by its two roads alone. It's up to you to see that a train can reach it from each
+side, which it can't if a buffer stop is close beyond.
+
 East is to the right. A switch is set straight, left or right, as a driver sees it from its toe,
 which is its single end. The sketch may be `-`, for standard input. The exit code is 1 if a route
 can't be made or the trains can pass nowhere, 2 for a mistake in the sketch or the command, and 3 if
@@ -89,7 +92,7 @@ the output couldn't be written.
   One with no label is taken to have no room for a train to stand.
 - A word next to the end of a line, as in `Port ---`, makes an open end, where trains come and go.
   Any other end is a buffer stop.
-- `#` begins a comment. Use spaces, and not tabs.
+- `#` begins a comment, even inside a label. Use spaces, and not tabs, and save the sketch as UTF-8.
 
 ```
    A switch, drawn two ways        A crossing, drawn three ways
@@ -98,6 +101,9 @@ the output couldn't be written.
    ---/-----         /         ---/----    --------         X
                  ---------     --/         --/           --/ \--
 ```
+
+A crossing's slashes have to be in line: two that are in the same column, above and below a track,
+are two switches.
 
 A drawing that's unclear is refused, with its line and column. Leaving a row between parallel
 tracks avoids most of those. Track only runs from side to side, so balloon loops and triangles can't
@@ -109,8 +115,8 @@ be drawn. NOTES.md has the finer rules.
 - With the switches set as a leg of a route lists them, a train can roll from each of its tracks into
   the next, and into no other. A leg lists only the switches that it runs through, and each just once.
 - Given the slopes that meet at a switch, a branch is called straight if it's in line with the toe,
-  and otherwise left or right as a driver sees it. Every junction that's accepted is a two-way switch
-  or a plain crossing.
+  and otherwise left or right of the other branch, as a driver sees them. Every junction that's
+  accepted is a two-way switch or a plain crossing.
 - The search never gives up on a trip that some route could make within the rules below, and no such
   route has fewer reversals than the one that it gives.
 - Each trip has the two places that its request names, and its own train.
@@ -133,6 +139,8 @@ were read fit together, and that a route has as many reversals as the search cou
 
 **Only tested:**
 - Reading the sketch, which all of the above relies on, and refusing an unclear one at the right place.
+- That a name is the same however its accents and spaces are typed.
+- That a conflict names everything that its two routes share.
 - The choice among routes with equally few reversals. The order in which their costs are compared is
   proved, but counting the branches and tracks isn't.
 - How far a train draws forward to reverse, and the longest train that's offered when there's no route.
