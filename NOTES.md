@@ -5,19 +5,6 @@
   a run-round with 50 m to the buffers gets "can pass" for 900 m trains, though none can come from
   that side or run through. The alternative is to ask for an open end, or room for a train, beyond
   both switches. A line's ends would then have to be named before its loops counted.
-- **Should a crossing that's drawn roughly be refused?** One that's a column out is. But slashes in
-  the same column above and below a line are read as two switches, since crossovers are drawn that
-  way, so a route may turn there. And a ladder's road with one dash too many is read as crossing the
-  ladder, so it has no route. `tracks` shows both. Refusing them would refuse some sound drawings.
-- **Is `[Loop 1 500m]` a 1,500 m loop?** We say that it's Loop 1, of 500 m, as in `[Road 2 900m]`.
-  That errs on the short side.
-- **May a train stand across a switch or a crossing?** We say yes: the usable lengths of the tracks
-  that it stands on add up. Otherwise a siding off a loop would make the loop useless. The room at
-  the switch itself, and on any track with no label, counts as nothing.
-- **Do two trains pass if only one of them fits in the loop?** We say yes, since the other needn't
-  stop. The report then says who has to arrive first.
-- **Are balloon loops and triangles needed?** Dashes and slashes only run from side to side, so a
-  sketch can't turn a train around. Any other mark, such as `|`, is refused.
 
 ## Rules that must always hold
 1. No route makes the sharp turn between a switch's two branches.
@@ -35,6 +22,8 @@
   neither branch is, they're left and right of each other, even if both bend the same way.
 - Of the routes with the fewest reversals, the one that takes the fewest left or right branches is
   chosen, and then the one with the fewest tracks. Drawing forward to reverse isn't counted in those.
+- A train may stand across switches and crossings, and the usable lengths of the tracks that it stands
+  on add up. The room at the switch itself counts as nothing.
 - To reverse, a train draws forward only until it fits, and goes straight on if there's room that way.
 - A train that starts in a track may leave by either end. It has to fit in that one track, and so
   does a train that stops in one.
@@ -45,6 +34,8 @@
 - A loop is any two switches with two roads between them that share no track or crossing. Each such
   pair is listed once, with the two roads that suit the trains best. So the list grows quickly on a
   line with many crossovers.
+- Two trains pass even if only one of them fits in the loop, since the other needn't stop. The report
+  then says who has to arrive first.
 - Roads that cross each other aren't a loop, even if both trains could wait clear of the crossing. Nor
   is a dead-end siding that a train could back into.
 - Names are unique in a sketch. Their case matters, but not how their accents and spaces are typed.
@@ -56,6 +47,7 @@
 - Lines end with LF or CR LF. Any other line ending is refused, even in a comment.
 - Columns are counted as on a screen, so a wide character takes two. An emoji whose width differs
   between screens, such as one with a skin tone, is refused outside comments.
+- Any mark other than `-`, `/`, `\` and `X`, such as `|`, is refused.
 - These drawings are refused as unclear:
   - a three-way switch, or two switches on one character or side by side in a line
   - a slash that leads nowhere, or points at a label or the other kind of slash

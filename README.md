@@ -102,8 +102,24 @@ the output couldn't be written.
                  ---------     --/         --/           --/ \--
 ```
 
-A crossing's slashes have to be in line: two that are in the same column, above and below a track,
-are two switches.
+**Beware of three slips that can't be refused,** since each makes a sound sketch of something else.
+`tracks` shows how yours was read.
+
+- A crossing's slashes have to be in line. Two that are in the same column, above and below a track,
+  are two switches, so a route may turn there.
+- A ladder's road has to stop at the ladder. With a dash too many it crosses the ladder, so no train
+  can turn into it.
+- Write a length with no space in it. `[Loop 1 500m]` is Loop 1, of 500 m, and not a 1,500 m loop.
+
+```
+   Two switches, and not a crossing        B crosses the ladder
+
+          /---                             --\---[A 700m]--
+      --------                                \
+       ---/                                   -\---[B 800m]--
+                                                \
+                                                 \---[C 900m]--
+```
 
 A drawing that's unclear is refused, with its line and column. Leaving a row between parallel
 tracks avoids most of those. Track only runs from side to side, so balloon loops and triangles can't

@@ -8,6 +8,7 @@ fn label_of(text: Str) -> (Text?, Int) {
 test "a label has a length, and perhaps a name" {
   expect label_of("--[Loop 900m]--") == ("Loop", 900)
   expect label_of("--[ Road  2 X-ray 1800 m ]--") == ("Road 2 X-ray", 1800)
+  expect label_of("--[Loop 1 500m]--") == ("Loop 1", 500)
   expect label_of("--[1000000000m]--") == (none, 1_000_000_000)
 }
 

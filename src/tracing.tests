@@ -137,6 +137,27 @@ test "a crossing that's a column out isn't taken for two switches" {
   expect problem_in(above + each("\n--/", "\n----/")) == :close_switches
 }
 
+test "slashes in one column are two switches, so a train can turn at them" {
+  plan = `
+        /---
+    --------
+     ---/
+    `
+  expect read(plan).junctions.map(junction => (junction.west.size, junction.east.size))
+    == [(1, 2), (2, 1)]
+}
+
+test "a ladder's road with a dash too many crosses the ladder" {
+  plan = `
+    --\---[A 700m]--
+       \
+       -\---[B 800m]--
+         \
+          \---[C 900m]--
+    `
+  expect moves(plan, :east) == ["T1>A", "T1>T2", "T2>C", "T3>B"]
+}
+
 test "a bend that overshoots isn't taken for a switch" {
   plan = `
        -----
