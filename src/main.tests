@@ -241,6 +241,26 @@ test "loops says how two trains can pass" with scenarios {
   })
 }
 
+test "a run-round at the buffers isn't a passing place" with scenarios {
+  plan = `
+              /--[Round 900m]--\
+             /                  \
+    Port ---/---[Main 1000m]-----\--[Neck 50m]--
+    `
+  expected = """
+    Between switches 1 and 2
+      long road: Main (1000 m)
+      short road: Round (900 m)
+      dead end: the 900 m train has only 50 m beyond switch 2, and no open end
+
+    Trains of 900 m and 900 m can pass at 0 of 1 loop.
+
+    """
+  with_plan(plan, () => {
+    expect run_command("loops plan --train 900") == CommandResult { exit_code: 1, stdout: expected }
+  })
+}
+
 test "--draw shows the route, and the rest of the track in dots" with scenarios {
   plan = `
                /--[大同 900m]--\      # a wide name
