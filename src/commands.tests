@@ -11,8 +11,8 @@ import ./yards { Link, Style, Yard }
 // A yard as it was drawn and as it was read. `ids` has the track for each piece.
 data Sample { yard: Yard, railway: Layout, ids: List<TrackId> }
 
-fn sample(edit rng: random.Rng) -> Sample {
-  yard = yards.draw(edit rng, each(Style.all))
+fn sample(edit rng: random.Rng, open_chance: F64 = 0.9) -> Sample {
+  yard = yards.draw(edit rng, each(Style.all), open_chance)
   railway = tracing.read(yard.drawing.text())
   ids = yard.pieces.map(piece => {
     at = railway.tracks.find_where(track => track.cells == piece.cells)
@@ -379,10 +379,10 @@ test "the longest train that's offered is the longest that the model can drive" 
   }
 }
 
-// Every eastward run that begins with this one.
-fn Sample.runs_from(self, run: [Int]) -> List<List<Int>> {
+// Every run that begins with this one.
+fn Sample.runs_from(self, run: [Int], heading: Heading) -> List<List<Int>> {
   var runs: List<List<Int>> = [copy run]
-  for next in @next(run[run.size - 1], :east) { runs.append(@runs_from(run + [next])) }
+  for next in @next(run[run.size - 1], heading) { runs.append(@runs_from(run + [next], heading)) }
   runs
 }
 
@@ -401,8 +401,8 @@ test "loops agree with a model that tries every two roads" (seed: u32) {
   var expected = Map<(Int, Int), List<[Int; 2]>>()
   for toe in 0..drawn.ids.size {
     [left, right] = drawn.next(toe, :east) else continue
-    other_runs = drawn.runs_from([right])
-    for one in drawn.runs_from([left]) {
+    other_runs = drawn.runs_from([right], :east)
+    for one in drawn.runs_from([left], :east) {
       for other in other_runs.filter(run => run.last() == one.last()) {
         roads = [one, other].map(run => copy run[..run.size - 1])
         parts = roads.map(road => Set.of(drawn.footprint(road, :east)))
@@ -467,6 +467,37 @@ test "each loop that's printed is on the drawing, and its advice suits its roads
 
   expect answer.is_possible == (passable > 0)
   expect answer.text == "There are no loops.\n" or answer.text.contains("can pass at {passable} of")
+}
+
+// Whether a train can run out of a road at one end until its tail is clear, or it leaves the
+// sketch. A train can only come in where it could go out, since it runs over the same rails.
+fn Sample.can_get_clear(self, road: [Int], heading: Heading, length: Int) -> Bool {
+  last = road[if heading == :east { road.size - 1 } else { 0 }]
+  @runs_from([last], heading).any(run => {
+    @room(run[1..]) >= length
+      or @yard.open_ends.any(end => end.piece == run.last() and end.side == heading)
+  })
+}
+
+test "trains are told to pass at just the loops where one can wait, and both can come and go" (
+  seed: u32,
+) {
+  var rng = random.new(seed), passable = 0
+  drawn = sample(edit rng, each(0.0, 0.5))
+  lengths: List<Metres> = [rng.between(1, 8), rng.between(1, 8)]
+  answer = find_loops(drawn.railway, lengths)
+  for block in answer.text.split_text("\n\n") {
+    [_, long_line, _, ..] = block.lines() else continue
+    road = drawn.read_road(long_line, "long")
+    can_wait = lengths.any(length => length <= drawn.room(road))
+    can_come_and_go =
+      lengths.all(length => Heading.all.all(side => drawn.can_get_clear(road, side, length)))
+    expect block.contains("can pass") == (can_wait and can_come_and_go)
+    expect block.contains("dead end") == (can_wait and not can_come_and_go)
+    if can_wait and can_come_and_go { passable += 1 }
+  }
+
+  expect answer.is_possible == (passable > 0)
 }
 
 test "a route's picture has dots for just the track that it doesn't use" (seed: u32) {

@@ -23,7 +23,8 @@ pub data Yard {
 
 pub type Style = three_lines | station | freehand
 
-pub fn draw(edit rng: Rng, style: Style) -> Yard {
+// `open_chance` is how likely the end of a line is to be named, and not left as a buffer stop.
+pub fn draw(edit rng: Rng, style: Style, open_chance: F64 = 0.9) -> Yard {
   drawing = match style {
     :three_lines => shapes.three_lines(edit rng)
     :station => shapes.station(edit rng)
@@ -36,7 +37,7 @@ pub fn draw(edit rng: Rng, style: Style) -> Yard {
   for piece in 0..yard.pieces.size {
     if rng.chance(0.8) { yard.add_label(edit rng, piece) }
     for side in Heading.all {
-      if rng.chance(0.9) { yard.add_open_end(piece, side) }
+      if rng.chance(open_chance) { yard.add_open_end(piece, side) }
     }
   }
 
