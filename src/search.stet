@@ -9,10 +9,7 @@ import ./joins { Heading }
 import ./layout { Layout, TrackId }
 import ./routes { Leg, Place, Route, Trip }
 import ./sketch { Metres }
-
-data Move { track: TrackId, heading: Heading }
-
-fn Move.reversed(self) -> Move { Move { track: @track, heading: @heading.opposite() } }
+import ./ways { Move, misses_no_room, room_at }
 
 // Routes are compared field by field. A usable length isn't a distance, so it plays no part.
 data Cost { reversals: Int = 0, turnouts: Int = 0, tracks: Int = 0 }
@@ -42,7 +39,7 @@ pub fn best_route(railway: Layout, trip: Trip) -> Route? {
     return none
   }
 
-  room_ahead = measure_room(railway)
+  room_ahead = ways.measure_room(railway)
   way = try cheapest_way(railway, trip, room_ahead)
   route = Route { legs: split_into_legs(railway, way.moves, trip.train, room_ahead) }
   if not route.is_safe(railway, trip) { panic("the search proposed a route that breaks a rule") }
@@ -65,39 +62,6 @@ pub fn longest_train(railway: Layout, trip: Trip) -> Metres? {
   }
 
   Metres.of(possible)
-}
-
-// For each move, the most room on any run that begins with it.
-fn measure_room(railway: Layout) -> Map<Move, Int> {
-  proved require railway.is_well_formed()
-  claim misses_no_room(railway, result)
-
-  var room = Map<Move, Int>()
-  count = railway.tracks.size
-  for heading in Heading.all {
-    // The tracks that lie ahead have to be measured first.
-    for i in 0..count {
-      invariant every move: Move {
-        room.has(move)
-          == (0 <= Int(move.track) < count
-            and if move.heading != heading {
-              heading == :west
-            } else if heading == :west {
-              Int(move.track) < i
-            } else {
-              Int(move.track) >= count - i
-            })
-      }
-
-      invariant every move, _ in room { is_measured(railway, room, move.track, move.heading) }
-
-      track = TrackId.at(railway.tracks, if heading == :west { i } else { count - 1 - i })
-      beyond = railway.onward(track, heading).map(next => room[Move { track: next, heading }])
-      room[Move { track, heading }] = railway.tracks[track].room() + (beyond.max() else 0)
-    }
-  }
-
-  room
 }
 
 fn first_moves(from: Place) -> List<Move> {

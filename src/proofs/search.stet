@@ -4,35 +4,6 @@
 // leave the settled moves by way of a candidate in the queue, and the cheapest is taken first.
 part of search
 
-spec fn room_at(room: Map<Move, Int>, track: TrackId, heading: Heading) -> Int {
-  room.get(Move { track, heading }) else 0
-}
-
-spec fn usable(railway: Layout, track: TrackId) -> Int {
-  railway.tracks.get(Int(track))?.usable else 0
-}
-
-// The room that was measured from this track is at least its own and the next one's.
-spec fn is_measured(
-  railway: Layout,
-  room: Map<Move, Int>,
-  track: TrackId,
-  heading: Heading,
-) -> Bool {
-  room_at(room, track, heading) >= usable(railway, track) and every next: TrackId {
-    if railway.stays_on_rails(track, next, heading) {
-      room.has(Move { track: next, heading })
-        and room_at(room, track, heading) >= usable(railway, track) + room_at(room, next, heading)
-    }
-  }
-}
-
-spec fn misses_no_room(railway: Layout, room: Map<Move, Int>) -> Bool {
-  every track: TrackId {
-    every heading: Heading { is_measured(railway, room, track, heading) }
-  }
-}
-
 spec fn is_settled(settled: Settled, track: TrackId, heading: Heading, reversals: Int) -> Bool {
   settled.get(Move { track, heading }) is some(best) and best.cost.reversals <= reversals
 }
