@@ -1,10 +1,7 @@
 # Notes
 
 ## Open questions
-- **Is a loop at a dead end a passing place?** We say yes, since only its two roads are measured. So
-  a run-round with 50 m to the buffers gets "can pass" for 900 m trains, though none can come from
-  that side or run through. The alternative is to ask for an open end, or room for a train, beyond
-  both switches. A line's ends would then have to be named before its loops counted.
+None.
 
 ## Rules that must always hold
 1. No route makes the sharp turn between a switch's two branches.
@@ -16,6 +13,9 @@
 7. A drawing that's unclear is refused, with its line and column.
 8. A route runs between the places that were asked for, and a loop's roads between its two switches.
 9. With the switches set as printed, a train takes the printed tracks. No switch moves under a train.
+10. Two trains are never told that they can pass where either couldn't come in from its side or get
+    clear on the other.
+11. A loop that has an open end or room enough on both sides is never called a dead end.
 
 ## Other rules
 - A branch is straight if it's in line with the toe, so along a ladder the diagonal is straight. If

@@ -74,8 +74,27 @@ Between switches 1 and 2
 Trains of 1700 m and 1600 m can pass at 1 of 1 loop.
 ```
 
-A loop is judged by its two roads alone. It's up to you to see that a train can reach it from each
-side, which it can't if a buffer stop is close beyond.
+Trains can pass at a loop only if the longer one has somewhere to be beyond each of its two switches.
+Going on from the switch, away from the loop, some way has to reach an open end, or have usable
+lengths that add up to at least that train's length. A way keeps to the rails as a route does, and
+doesn't reverse. It may run through switches, crossings and other loops. A track with no label adds
+nothing, and nor do the loop's own roads.
+
+**So name the open ends of your line,** as in `Port ---`. An end with no name is a buffer stop.
+
+A loop that fails is still listed, but isn't counted as a place to pass. For each side that fails,
+west first, it gives the most room on any one way. If neither train fits in the loop, it only says
+"too short".
+
+```
+$ trains loops examples/terminal.txt --train 900
+Between switches 1 and 2
+  long road: Main (1000 m)
+  short road: Round (900 m)
+  dead end: the 900 m train has only 50 m beyond switch 2, and no open end
+
+Trains of 900 m and 900 m can pass at 0 of 1 loop.
+```
 
 East is to the right. A switch is set straight, left or right, as a driver sees it from its toe,
 which is its single end. The sketch may be `-`, for standard input. The exit code is 1 if a route
@@ -161,6 +180,7 @@ were read fit together, and that a route has as many reversals as the search cou
   proved, but counting the branches and tracks isn't.
 - How far a train draws forward to reverse, and the longest train that's offered when there's no route.
 - That the next leg's settings move no switch under a train that has stopped to reverse.
+- Which loops are at a dead end, and how much room they have beyond.
 - That no loop is missed, and that each has the two roads that suit the trains best.
 - Putting the report together, its wording, and the pictures.
 - That the checks above never stop the program.

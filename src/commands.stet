@@ -43,6 +43,8 @@ pub fn find_routes(railway: Layout, requests: [Text], trains: [Metres], draw_on:
 }
 
 pub fn find_loops(railway: Layout, lengths: [Metres]) -> Answer {
+  proved require railway.is_well_formed()
+
   trains = match lengths {
     [both] => Trains { longer: both, shorter: both }
     [one, other] => Trains { longer: max(one, other), shorter: min(one, other) }
@@ -52,7 +54,7 @@ pub fn find_loops(railway: Layout, lengths: [Metres]) -> Answer {
   found = loops.find(railway, trains)
   Answer {
     text: report.loop_list(railway, trains, found),
-    is_possible: found.any(each => each.verdict != :too_short),
+    is_possible: found.any(each => each.can_pass()),
   }
 }
 

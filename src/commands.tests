@@ -438,14 +438,30 @@ fn Sample.read_road(self, line: Str, title: Str) -> List<Int> {
   pieces
 }
 
+fn Sample.leaves_sketch(self, run: [Int], heading: Heading) -> Bool {
+  @yard.open_ends.any(end => end.piece == run.last() and end.side == heading)
+}
+
+// The line that the report should have, if this side of a loop fails the train.
+fn Sample.dead_end(self, road: [Int], heading: Heading, length: Int) -> Text? {
+  last = road[if heading == :east { road.size - 1 } else { 0 }]
+  [toe] = @next(last, heading) else panic("a road leads to a toe")
+  ways = @runs_from([toe], heading)
+  most = ways.map(way => @room(way)).max() else panic("a switch has a toe")
+  if most >= length or ways.any(way => @leaves_sketch(way, heading)) { return none }
+
+  switch = @number(@link(last, toe, heading))
+  "  dead end: the {length} m train has only {most} m beyond switch {switch}, and no open end"
+}
+
 test "each loop that's printed is on the drawing, and its advice suits its roads" (seed: u32) {
   var rng = random.new(seed), passable = 0
-  drawn = sample(edit rng)
+  drawn = sample(edit rng, each(0.3, 0.9))
   (one, other) = (rng.between(1, 8), rng.between(1, 8))
   (longer, shorter) = (max(one, other), min(one, other))
   answer = find_loops(drawn.railway, [one, other])
   for block in answer.text.split_text("\n\n") {
-    [title, long_line, short_line, advice] = block.lines() else continue
+    [title, long_line, short_line, ..] = block.lines() else continue
     (long, short) = (drawn.read_road(long_line, "long"), drawn.read_road(short_line, "short"))
     expect drawn.room(long) >= drawn.room(short)
     expect not Set.of(drawn.footprint(long, :east)).has_any(Set.of(drawn.footprint(short, :east)))
@@ -455,6 +471,14 @@ test "each loop that's printed is on the drawing, and its advice suits its roads
       expect title == "Between switches {drawn.number(west)} and {drawn.number(east)}"
     }
 
+    findings = copy block.lines()[3..]
+    dead_ends = [Heading.west, Heading.east].filter_map(side => drawn.dead_end(long, side, longer))
+    if drawn.room(long) >= shorter and not dead_ends.is_empty() {
+      expect findings.join("\n") == dead_ends.join("\n")
+      continue
+    }
+
+    [advice] = findings else panic("a loop has one line of advice")
     expected = [
       "too short",
       "only if the {shorter} m train waits on the long road",
@@ -473,10 +497,7 @@ test "each loop that's printed is on the drawing, and its advice suits its roads
 // sketch. A train can only come in where it could go out, since it runs over the same rails.
 fn Sample.can_get_clear(self, road: [Int], heading: Heading, length: Int) -> Bool {
   last = road[if heading == :east { road.size - 1 } else { 0 }]
-  @runs_from([last], heading).any(run => {
-    @room(run[1..]) >= length
-      or @yard.open_ends.any(end => end.piece == run.last() and end.side == heading)
-  })
+  @runs_from([last], heading).any(run => @room(run[1..]) >= length or @leaves_sketch(run, heading))
 }
 
 test "trains are told to pass at just the loops where one can wait, and both can come and go" (

@@ -1,13 +1,15 @@
 // Finds the loops where two trains can pass.
 //
 // A loop is two switches with two roads between them that share no track or crossing. A road may
-// have other switches in it.
+// have other switches in it. Trains can only pass there if they have somewhere to be beyond it.
+import ./joins { Heading }
 import ./layout { JunctionId, Layout, TrackId }
 import ./sketch { Metres }
+import ./ways { Move }
 
 pub data Trains { longer: Metres, shorter: Metres } where longer >= shorter
 
-// These are in order from worst to best. A train that doesn't wait runs through without stopping.
+// What a loop's roads allow, from worst to best. A train that doesn't wait doesn't stop.
 pub type Verdict =
   | too_short
   | shorter_waits  // Only the shorter train fits, so it has to arrive first.
@@ -46,6 +48,10 @@ fn judge(trains: Trains, long_room: Int, short_room: Int) -> Verdict {
   }
 }
 
+// No way on from this switch reaches an open end or holds the longer train. `room` is the most that
+// any of them has.
+pub data DeadEnd { switch: JunctionId, room: Int }
+
 // Each road's tracks run from west to east, and the long road has at least the short one's room.
 pub data Loop {
   west: JunctionId,
@@ -53,7 +59,10 @@ pub data Loop {
   long_road: List<TrackId>,
   short_road: List<TrackId>,
   verdict: Verdict,
+  dead_ends: List<DeadEnd> = [],  // These are from west to east.
 }
+
+pub fn Loop.can_pass(self) -> Bool { @verdict != :too_short and @dead_ends.is_empty() }
 
 spec fn never_meet(railway: Layout, one: [TrackId], other: [TrackId]) -> Bool {
   every a in one {
@@ -95,8 +104,11 @@ spec fn Loop.keeps_rules(self, railway: Layout, trains: Trains) -> Bool {
 // Returns every loop, from west to east. If there are more than two roads between its switches, it
 // has the two that suit the trains best.
 pub fn find(railway: Layout, trains: Trains) -> List<Loop> {
+  proved require railway.is_well_formed()
   claim every each in result { each.keeps_rules(railway, trains) }
 
+  // There's room for any train beyond an open end.
+  room_ahead = ways.measure_room(railway, off_sketch: trains.longer)
   var found = List<Loop>()
   for west: JunctionId, junction in railway.junctions {
     if junction.west.size != 1 { continue }
@@ -107,11 +119,27 @@ pub fn find(railway: Layout, trains: Trains) -> List<Loop> {
         panic("the search proposed a loop that breaks a rule")
       }
 
-      found.push(best)
+      dead_ends = [(west, Heading.west), (east, Heading.east)].filter_map(
+        ((switch, heading)) => dead_end(railway, room_ahead, switch, heading, trains)
+      )
+      found.push(Loop { ..best, dead_ends })
     }
   }
 
   found
+}
+
+// Looks on from a switch whose toe points this way.
+fn dead_end(
+  railway: Layout,
+  room_ahead: Map<Move, Int>,
+  switch: JunctionId,
+  heading: Heading,
+  trains: Trains,
+) -> DeadEnd? {
+  [toe] = railway.junctions[switch].toward(heading) else panic("a switch has one toe")
+  room = room_ahead[Move { track: toe, heading }]
+  if room < trains.longer { DeadEnd { switch, room } } else { none }
 }
 
 // Whether trains can run between the switches on both roads, can't meet on them, and fit where they

@@ -143,12 +143,22 @@ pub fn loop_list(railway: Layout, trains: Trains, found: [Loop]) -> Text {
     text.add("Between switches {layout.number(each.west)} and {layout.number(each.east)}\n")
     text.add("  long road: {road_text(railway, each.long_road)}\n")
     text.add("  short road: {road_text(railway, each.short_road)}\n")
-    text.add("  {advice(trains, each.verdict)}\n\n")
+    for line in findings(trains, each) { text.add("  {line}\n") }
+    text.add("\n")
   }
 
-  usable = found.count(each => each.verdict != :too_short)
+  usable = found.count(each => each.can_pass())
   text
     + "Trains of {trains.longer} m and {trains.shorter} m can pass at {usable.with_commas()} of {found.size.with_noun("loop", "loops")}.\n"
+}
+
+// If neither train fits in the loop, what lies beyond it doesn't matter.
+fn findings(trains: Trains, found: Loop) -> List<Text> {
+  if found.can_pass() or found.verdict == :too_short { return [advice(trains, found.verdict)] }
+
+  found.dead_ends.map(end => {
+    "dead end: the {trains.longer} m train has only {end.room} m beyond switch {layout.number(end.switch)}, and no open end"
+  })
 }
 
 fn advice(trains: Trains, verdict: loops.Verdict) -> Text {

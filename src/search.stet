@@ -39,7 +39,7 @@ pub fn best_route(railway: Layout, trip: Trip) -> Route? {
     return none
   }
 
-  room_ahead = ways.measure_room(railway)
+  room_ahead = ways.measure_room(railway, off_sketch: 0)
   way = try cheapest_way(railway, trip, room_ahead)
   route = Route { legs: split_into_legs(railway, way.moves, trip.train, room_ahead) }
   if not route.is_safe(railway, trip) { panic("the search proposed a route that breaks a rule") }

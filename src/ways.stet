@@ -6,8 +6,9 @@ pub data Move { track: TrackId, heading: Heading }
 
 pub fn Move.reversed(self) -> Move { Move { track: @track, heading: @heading.opposite() } }
 
-// For each move, the most room on any run that begins with it.
-pub fn measure_room(railway: Layout) -> Map<Move, Int> {
+// For each move, the most room on any run that begins with it. The line beyond an open end is taken
+// to have `off_sketch` metres.
+pub fn measure_room(railway: Layout, off_sketch: Size) -> Map<Move, Int> {
   proved require railway.is_well_formed()
   claim misses_no_room(railway, result)
 
@@ -32,7 +33,9 @@ pub fn measure_room(railway: Layout) -> Map<Move, Int> {
 
       track = TrackId.at(railway.tracks, if heading == :west { i } else { count - 1 - i })
       beyond = railway.onward(track, heading).map(next => room[Move { track: next, heading }])
-      room[Move { track, heading }] = railway.tracks[track].room() + (beyond.max() else 0)
+      is_open = railway.tracks[track].end(heading) is :open(_)
+      ahead = if is_open { off_sketch } else { beyond.max() else 0 }
+      room[Move { track, heading }] = railway.tracks[track].room() + ahead
     }
   }
 

@@ -52,7 +52,7 @@ expect_text out 'reverse on T2 + M0001 (1200 m)'
 
 expect_exit 1 "$PROGRAM" loops line --train 1501
 
-# A yard with 100 roads, every two of which make a loop.
+# A yard with 100 roads, every two of which make a loop. Its line ends at buffer stops.
 awk 'BEGIN {
   for (i = 0; i < 100; i++) {
     printf "%s\\-[R%02d 900m]-\\%s\n", (i == 0 ? "--" : indent), i, (i == 99 ? "--" : "")
@@ -60,5 +60,23 @@ awk 'BEGIN {
   }
 }' > yard
 
-expect_exit 0 "$PROGRAM" loops yard --train 900
+expect_exit 1 "$PROGRAM" loops yard --train 900
+expect_text out 'can pass at 0 of 4,950 loops'
+
+sed -e '1s/^/West /' -e '2,$s/^/     /' -e '$s/$/ East/' yard > open_yard
+expect_exit 0 "$PROGRAM" loops open_yard --train 900
 expect_text out 'can pass at 4,950 of 4,950 loops'
+
+# A double line with 100 crossovers and no open end has far too many ways to try each one. It has
+# 100 m before each crossover and after the last, so every way is too short for the longer train.
+awk 'BEGIN {
+  for (i = 0; i < 50; i++) printf "-[100m]-\\----[100m]---/-"
+  print "-[100m]-"
+  for (i = 0; i < 50; i++) printf "         \\           /  "
+  print ""
+  for (i = 0; i < 50; i++) printf "-[100m]---\\--[100m]-/---"
+  print "-[100m]-"
+}' > double
+
+expect_exit 1 "$PROGRAM" loops double --train 100 --train 20000
+expect_text out 'the 20000 m train has only 9900 m beyond switch 4,'
