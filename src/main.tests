@@ -17,6 +17,14 @@ test "a mistake is shown in its line" with scenarios {
   })
 }
 
+test "a label that's cut off by a comment is refused at the #" with scenarios {
+  line = "Port ---[Road #2 900m]--- Inland"
+  with_plan("{line}\n", () => {
+    expect run_command("tracks plan")
+      == refusal("plan:1:15: # begins a comment, even inside a label\n{line}\n              ^")
+  })
+}
+
 // Port to Pit can't be done, since the lines only cross. The name takes six columns.
 fn crossing_after(name: [u8]) -> List<u8> {
   concat([
