@@ -69,6 +69,35 @@ test "comments and CR LF are skipped" {
   expect read("# a | b\r\n- # [\r\n").marks.keys() == [Cell { column: 0, row: 1 }]
 }
 
+test "a label is only said to have no ] if none follows, and else the # that cut it off is shown" (
+  seed: u32,
+) {
+  var rng = random.new(seed)
+  parts = ["A", "大", "o\u{301}", " ", "9m", "-", "[", "#"]
+  [name, comment, rest] = List.filled_by(3, _ => {
+    List.filled_by(rng.below(4), _ => "{parts[rng.below(parts.size)]}").join("")
+  }) else panic("there are three")
+
+  before = each("", "--", "大同 -[B 9m]-")
+  line = "{before}[{name}{each("#", "")}{comment}{each("]", "")}{rest}"
+  label = line[before.size..]
+  (drawn, _) = label.cut('#')
+  if drawn.has(']') { return }
+
+  (shown, words) = if label.has(']') {
+    (unicode.display_width(before + drawn), "begins a comment, even inside a label")
+  } else {
+    (unicode.display_width(before), "this label has no ]")
+  }
+
+  _ = read("-- # ]\n{line}\n-- # ]") catch mistake {
+    expect mistake.problem.message.contains(words) and mistake.at == Cell { column: shown, row: 1 }
+    return
+  }
+
+  panic("a label that isn't closed was accepted")
+}
+
 test "a comment doesn't swallow the lines after it, if they end in CR alone" {
   expect read("--- # up line\r\r---\r") fails Mistake { at: Cell { column: 13, row: 0 }, .. }
 }
