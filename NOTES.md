@@ -41,6 +41,8 @@ None.
 - Names are unique in a sketch. Their case matters, but not how their accents and spaces are typed.
 - An open end's name is one word that starts with a letter, other than `X`, with at most one space
   between it and the line. A label's name can't hold `:`, `[` or `#`.
+- A label that's cut off by a `#` is refused at the `#` if a `]` follows on that line. Any other
+  unclosed label is refused at its `[`.
 - A track has at most one label. Lengths run from 1 m to 1,000,000,000 m.
 - A sketch has to be UTF-8, even in its comments, and U+FFFD is taken as a sign that it wasn't. A few
   short names in other encodings pass for UTF-8, and `tracks` then shows them garbled.

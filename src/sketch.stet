@@ -32,6 +32,7 @@ pub table Problem  | message: Str {
   unsure_width     | "screens differ over how wide this emoji is, so leave it out"
   unknown_mark     | "track is drawn with - / \\ and X, and a name starts with a letter"
   unclosed_label   | "this label has no ]"
+  comment_in_label | "# begins a comment, even inside a label"
   bad_length       | "a label ends with 1 to 1000000000 whole metres, as in [Loop 900m]"
   bad_name         | "a name can't hold : or [, or anything unprintable"
   loose_slash      | "this slash leads nowhere: it has to join track at both ends"
@@ -79,10 +80,11 @@ pub fn read(text: Str) -> Sketch {
   for row, line in text.lines() {
     refuse_any(line, row, lost_character, :not_utf8)
     for ending in odd_line_ends { refuse_any(line, row, ending, :odd_line_end) }
-    check_widths(line.cut('#').0, row)
+    (drawn, comment) = line.cut('#')
+    check_widths(drawn, row)
     all = glyphs(line)
     var done = 0
-    while done < all.size { done += sketch.read_token(all[done..], row) }
+    while done < all.size { done += sketch.read_token(all[done..], comment else "", row) }
   }
 
   sketch
@@ -110,15 +112,14 @@ fn check_widths(drawn: Str, row: Int) {
 }
 
 // Reads what `rest` begins with, and returns how many glyphs that took.
-fn Sketch.read_token(edit self, rest: [Glyph], row: Int) -> Int {
+fn Sketch.read_token(edit self, rest: [Glyph], comment: Str, row: Int) -> Int {
   first = rest[0].char
   at = Cell { column: rest[0].column, row }
   if first == ' ' { return 1 }
   if first == '\t' { fail Mistake { at, problem: :tab } }
 
   if first == '[' {
-    close = rest.find_where(glyph => glyph.char == ']')
-      else fail Mistake { at, problem: :unclosed_label }
+    close = rest.find_where(glyph => glyph.char == ']') else fail unclosed(rest, comment, row)
     last = Cell { column: rest[close].column, row }
     @labels.push(read_label(spell(rest[1..close]), at, last))
     for column in at.column..=last.column { @marks[Cell { column, row }] = :label }
@@ -135,6 +136,14 @@ fn Sketch.read_token(edit self, rest: [Glyph], row: Int) -> Int {
 
   @marks[at] = mark_for(first) else fail Mistake { at, problem: :unknown_mark }
   1
+}
+
+// Says what's wrong with a label that runs on to the end of its line, or to the comment there.
+fn unclosed(label: [Glyph], comment: Str, row: Int) -> Mistake {
+  at = Cell { column: label[0].column, row }
+  if not comment.has(']') { return Mistake { at, problem: :unclosed_label } }
+
+  Mistake { at: at.moved(label.sum(glyph => glyph.width), 0), problem: :comment_in_label }
 }
 
 table mark_for(char: Char) -> Mark? {
