@@ -159,6 +159,10 @@ be drawn. NOTES.md has the finer rules.
   conflicts, and no others are.
 - Given the room on a loop's two roads, the verdict never has a train wait where it doesn't fit, and
   is the best of the four verdicts that does so.
+- Of the loops that were found, trains can pass at just those where one of them fits and, beyond each
+  switch, both have a way that reaches an open end or holds their whole length.
+- A side of a loop is a dead end just if the longer train has no such way there, and the room that's
+  given for it is the most on any one way.
 
 **Checked on every run.** The program stops if one of these checks fails, so a slip here would show
 as a crash, and not as a wrong plan. The checks on routes and loops are proved to pass exactly those
@@ -169,8 +173,9 @@ that keep these rules:
   track that was named as its start or its destination.
 - A loop's two roads share no track or crossing, and its verdict is the best for them.
 
-The proofs about settings and the search rely on two more checks: that the tracks and junctions that
-were read fit together, and that a route has as many reversals as the search counted.
+The proofs about settings, the search and dead ends rely on those, and on three more checks: that the
+tracks and junctions that were read fit together, that a route has as many reversals as the search
+counted, and that just one track leads on from each end of a loop.
 
 **Only tested:**
 - Reading the sketch, which all of the above relies on, and refusing an unclear one at the right place.
@@ -180,9 +185,8 @@ were read fit together, and that a route has as many reversals as the search cou
   proved, but counting the branches and tracks isn't.
 - How far a train draws forward to reverse, and the longest train that's offered when there's no route.
 - That the next leg's settings move no switch under a train that has stopped to reverse.
-- Which loops are at a dead end, and how much room they have beyond.
 - That no loop is missed, and that each has the two roads that suit the trains best.
-- Putting the report together, its wording, and the pictures.
+- Putting the report together, its wording and order, the exit code, and the pictures.
 - That the checks above never stop the program.
 
 Besides examples, the tests use slow models on random yards, which have ladders, bent loops, every

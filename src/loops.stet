@@ -5,7 +5,7 @@
 import ./joins { Heading }
 import ./layout { JunctionId, Layout, TrackId }
 import ./sketch { Metres }
-import ./ways { Move }
+import ./ways { Move, Way }
 
 pub data Trains { longer: Metres, shorter: Metres } where longer >= shorter
 
@@ -48,9 +48,9 @@ fn judge(trains: Trains, long_room: Int, short_room: Int) -> Verdict {
   }
 }
 
-// No way on from this switch reaches an open end or holds the longer train. `room` is the most that
-// any of them has.
-pub data DeadEnd { switch: JunctionId, room: Int }
+// On this side of a loop, no way reaches an open end or holds the longer train. `room` is the most
+// that any of them has.
+pub data DeadEnd { side: Heading, room: Int }
 
 // Each road's tracks run from west to east, and the long road has at least the short one's room.
 pub data Loop {
@@ -60,6 +60,10 @@ pub data Loop {
   short_road: List<TrackId>,
   verdict: Verdict,
   dead_ends: List<DeadEnd> = [],  // These are from west to east.
+}
+
+pub fn Loop.switch(self, side: Heading) -> JunctionId {
+  if side == :west { @west } else { @east }
 }
 
 pub fn Loop.can_pass(self) -> Bool { @verdict != :too_short and @dead_ends.is_empty() }
@@ -101,11 +105,52 @@ spec fn Loop.keeps_rules(self, railway: Layout, trains: Trains) -> Bool {
     }
 }
 
+// The way leaves the switch on this side by its toe, and keeps to the rails.
+spec fn Loop.leads_away(self, railway: Layout, side: Heading, way: Way) -> Bool {
+  way.is_run(railway, side)
+    and railway.meeting(way.tracks[0], side == :west) is some((left, :toe))
+    and left == (if side == :east { @east } else { @west })
+}
+
+// The train has somewhere to be on this side, so it can come in or get clear there.
+spec fn Loop.has_space(self, railway: Layout, side: Heading, train: Int) -> Bool {
+  any way: Way {
+    @leads_away(railway, side, way)
+      and (way.ends_open(railway, side) or way.length(railway) >= train)
+  }
+}
+
+spec fn Loop.is_most_room(self, railway: Layout, side: Heading, room: Int) -> Bool {
+  (any way: Way {
+    @leads_away(railway, side, way) and way.length(railway) == room
+  })
+    and every way: Way {
+      if @leads_away(railway, side, way) { way.length(railway) <= room }
+    }
+}
+
+// It lists just the sides that fail the train, each with the most room on any one way.
+spec fn Loop.lists_dead_ends(self, railway: Layout, train: Int) -> Bool {
+  (every side: Heading {
+    @has_space(railway, side, train) != any end in @dead_ends { end.side == side }
+  }) and every end in @dead_ends { @is_most_room(railway, end.side, end.room) }
+}
+
+spec fn Loop.lets_trains_pass(self, railway: Layout, trains: Trains) -> Bool {
+  railway.labeled_length(@long_road) >= trains.shorter and every side: Heading {
+    @has_space(railway, side, trains.longer) and @has_space(railway, side, trains.shorter)
+  }
+}
+
 // Returns every loop, from west to east. If there are more than two roads between its switches, it
 // has the two that suit the trains best.
 pub fn find(railway: Layout, trains: Trains) -> List<Loop> {
   proved require railway.is_well_formed()
   claim every each in result { each.keeps_rules(railway, trains) }
+  claim every each in result { each.lists_dead_ends(railway, trains.longer) }
+
+  // Trains are told to pass just where one can wait, and both can come in and get clear.
+  claim every each in result { each.can_pass() == each.lets_trains_pass(railway, trains) }
 
   // There's room for any train beyond an open end.
   room_ahead = ways.measure_room(railway, off_sketch: trains.longer)
@@ -119,27 +164,54 @@ pub fn find(railway: Layout, trains: Trains) -> List<Loop> {
         panic("the search proposed a loop that breaks a rule")
       }
 
-      dead_ends = [(west, Heading.west), (east, Heading.east)].filter_map(
-        ((switch, heading)) => dead_end(railway, room_ahead, switch, heading, trains)
-      )
-      found.push(Loop { ..best, dead_ends })
+      found.push(best.with_dead_ends(railway, room_ahead, trains))
     }
   }
 
   found
 }
 
-// Looks on from a switch whose toe points this way.
-fn dead_end(
+fn Loop.with_dead_ends(
+  take self,
   railway: Layout,
   room_ahead: Map<Move, Int>,
-  switch: JunctionId,
-  heading: Heading,
+  trains: Trains,
+) -> Loop {
+  proved require railway.is_well_formed() and @keeps_rules(railway, trains)
+  proved require ways.is_exact(railway, room_ahead, trains.longer)
+  claim result.keeps_rules(railway, trains) and result.lists_dead_ends(railway, trains.longer)
+  claim result.can_pass() == result.lets_trains_pass(railway, trains)
+
+  var dead_ends = List<DeadEnd>()
+  if @dead_end(railway, room_ahead, :west, trains) is some(end) { dead_ends.push(end) }
+  if @dead_end(railway, room_ahead, :east, trains) is some(end) { dead_ends.push(end) }
+  Loop { ..self, dead_ends }
+}
+
+fn Loop.dead_end(
+  self,
+  railway: Layout,
+  room_ahead: Map<Move, Int>,
+  side: Heading,
   trains: Trains,
 ) -> DeadEnd? {
-  [toe] = railway.junctions[switch].toward(heading) else panic("a switch has one toe")
-  room = room_ahead[Move { track: toe, heading }]
-  if room < trains.longer { DeadEnd { switch, room } } else { none }
+  proved require railway.is_well_formed() and runs_between(railway, @long_road, @west, @east)
+  proved require ways.is_exact(railway, room_ahead, trains.longer)
+  claim (result is none) == @has_space(railway, side, trains.longer)
+  claim if result is some(end) { end.side == side and @is_most_room(railway, side, end.room) }
+
+  last = if side == :west { 0 } else { @long_road.size - 1 }
+  [toe] = railway.onward(@long_road[last], side) else panic("a branch only leads to its toe")
+  room = room_ahead[Move { track: toe, heading: side }]
+  proof ways.some_way_has_it(railway, room_ahead, trains.longer, toe, side)
+  prove every way: Way {
+    if @leads_away(railway, side, way) { way.room(railway, side, trains.longer) <= room }
+  } by {
+    prove railway.stays_on_rails(@long_road[last], way.tracks[0], side)
+    ways.no_way_has_more(railway, room_ahead, trains.longer, way, side)
+  }
+
+  if room < trains.longer { DeadEnd { side, room } } else { none }
 }
 
 // Whether trains can run between the switches on both roads, can't meet on them, and fit where they

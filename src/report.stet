@@ -157,7 +157,8 @@ fn findings(trains: Trains, found: Loop) -> List<Text> {
   if found.can_pass() or found.verdict == :too_short { return [advice(trains, found.verdict)] }
 
   found.dead_ends.map(end => {
-    "dead end: the {trains.longer} m train has only {end.room} m beyond switch {layout.number(end.switch)}, and no open end"
+    switch = layout.number(found.switch(end.side))
+    "dead end: the {trains.longer} m train has only {end.room} m beyond switch {switch}, and no open end"
   })
 }
 

@@ -1,4 +1,6 @@
 // Measures the room that lies ahead of a train, on the ways that it can take without reversing.
+part proofs/ways
+
 import ./joins { Heading }
 import ./layout { Layout, TrackId }
 
@@ -11,6 +13,7 @@ pub fn Move.reversed(self) -> Move { Move { track: @track, heading: @heading.opp
 pub fn measure_room(railway: Layout, off_sketch: Size) -> Map<Move, Int> {
   proved require railway.is_well_formed()
   claim misses_no_room(railway, result)
+  claim is_exact(railway, result, off_sketch)
 
   var room = Map<Move, Int>()
   count = railway.tracks.size
@@ -30,6 +33,9 @@ pub fn measure_room(railway: Layout, off_sketch: Size) -> Map<Move, Int> {
       }
 
       invariant every move, _ in room { is_measured(railway, room, move.track, move.heading) }
+      invariant every move, _ in room {
+        is_attained(railway, room, off_sketch, move.track, move.heading)
+      }
 
       track = TrackId.at(railway.tracks, if heading == :west { i } else { count - 1 - i })
       beyond = railway.onward(track, heading).map(next => room[Move { track: next, heading }])
@@ -42,31 +48,16 @@ pub fn measure_room(railway: Layout, off_sketch: Size) -> Map<Move, Int> {
   room
 }
 
-pub spec fn room_at(room: Map<Move, Int>, track: TrackId, heading: Heading) -> Int {
-  room.get(Move { track, heading }) else 0
+// Any tracks at all, for claims that speak of every way or of some way.
+pub spec data Way { tracks: List<TrackId> }
+
+// A train can run through its tracks in turn.
+pub spec fn Way.is_run(self, railway: Layout, heading: Heading) -> Bool {
+  @tracks.size > 0 and railway.follows_rails(@tracks, heading)
 }
 
-spec fn usable(railway: Layout, track: TrackId) -> Int {
-  railway.tracks.get(Int(track))?.usable else 0
+pub spec fn Way.ends_open(self, railway: Layout, heading: Heading) -> Bool {
+  @tracks.last() is some(last) and leads_off(railway, last, heading)
 }
 
-// The room that was measured from this track is at least its own and the next one's.
-spec fn is_measured(
-  railway: Layout,
-  room: Map<Move, Int>,
-  track: TrackId,
-  heading: Heading,
-) -> Bool {
-  room_at(room, track, heading) >= usable(railway, track) and every next: TrackId {
-    if railway.stays_on_rails(track, next, heading) {
-      room.has(Move { track: next, heading })
-        and room_at(room, track, heading) >= usable(railway, track) + room_at(room, next, heading)
-    }
-  }
-}
-
-pub spec fn misses_no_room(railway: Layout, room: Map<Move, Int>) -> Bool {
-  every track: TrackId {
-    every heading: Heading { is_measured(railway, room, track, heading) }
-  }
-}
+pub spec fn Way.length(self, railway: Layout) -> Int { railway.labeled_length(@tracks) }
