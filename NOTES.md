@@ -1,7 +1,8 @@
 # Notes
 
 ## Open questions
-None.
+- When `meet` compares plans by the left or right branches in step 2, should those that a train takes
+  as it draws forward to reverse count? They don't now, as they don't in `routes`.
 
 ## Rules that must always hold
 1. No route makes the sharp turn between a switch's two branches.
@@ -16,6 +17,10 @@ None.
 10. Two trains are never told that they can pass where either couldn't come in from its side or get
     clear on the other.
 11. A loop that has an open end or room enough on both sides is never called a dead end.
+12. No step of a plan takes a train onto a track or crossing where the other stands, or out by an end
+    where the other has yet to come in.
+13. A train in a plan waits only where its whole length fits, and no switch moves under it.
+14. If there's a plan with at most one wait, one is found, with no more reversals than it needs.
 
 ## Other rules
 - A branch is straight if it's in line with the toe, so along a ladder the diagonal is straight. If
@@ -37,7 +42,14 @@ None.
 - Two trains pass even if only one of them fits in the loop, since the other needn't stop. The report
   then says who has to arrive first.
 - Roads that cross each other aren't a loop, even if both trains could wait clear of the crossing. Nor
-  is a dead-end siding that a train could back into.
+  is a dead-end siding that a train could back into. `meet` may use either.
+- To get into or out of a waiting place of several tracks, a train may reverse while it's still on
+  some of them, as often as it has to. It then draws forward along those tracks, straight or not.
+- In step 3, branches and tracks are counted from the train's front, as after a reversal.
+- If a train could come to its waiting place from either side, and the plans are otherwise as good,
+  the better route for step 1 decides, and then the better one for step 3.
+- `--at` may name a track with no label, or the track that leads to a trip's open end. With `--at`, a
+  plan always has a wait, even if the trains could do without.
 - Names are unique in a sketch. Their case matters, but not how their accents and spaces are typed.
 - An open end's name is one word that starts with a letter, other than `X`, with at most one space
   between it and the line. A label's name can't hold `:`, `[` or `#`.
