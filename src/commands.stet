@@ -3,8 +3,10 @@ import ./conflicts
 import ./layout { Layout }
 import ./loops { Trains }
 import ./picture
+import ./planner
+import ./plans { Plan, Trips }
 import ./report
-import ./routes { Place, Trip }
+import ./routes { Place, Route, Trip }
 import ./search
 import ./sketch { Metres, standard_name }
 
@@ -26,8 +28,7 @@ pub fn find_routes(railway: Layout, requests: [Text], trains: [Metres], draw_on:
   var parts = List<Text>()
   for i, trip in trips {
     outcome = if found[i] is some(route) {
-      drawing = draw_on.map(text => "\n" + picture.of_route(text, railway, route)) else ""
-      report.directions(railway, route) + drawing
+      report.directions(railway, route) + drawing(railway, route, draw_on)
     } else {
       report.no_route(railway, trip, search.longest_train(railway, trip))
     }
@@ -36,10 +37,14 @@ pub fn find_routes(railway: Layout, requests: [Text], trains: [Metres], draw_on:
   }
 
   if found.count(route => route is not none) > 1 {
-    parts.push(report.conflict_list(railway, conflicts.find(railway, found)))
+    parts.push(report.conflict_list(railway, "routes", conflicts.find(railway, found)))
   }
 
   Answer { text: parts.join("\n"), is_possible: found.all(route => route is not none) }
+}
+
+fn drawing(railway: Layout, route: Route, draw_on: Str?) -> Text {
+  draw_on.map(text => "\n" + picture.of_route(text, railway, route)) else ""
 }
 
 pub fn find_loops(railway: Layout, lengths: [Metres]) -> Answer {
@@ -56,6 +61,57 @@ pub fn find_loops(railway: Layout, lengths: [Metres]) -> Answer {
     text: report.loop_list(railway, trains, found),
     is_possible: found.any(each => each.can_pass()),
   }
+}
+
+// It draws each step on the sketch, if it's given one.
+pub fn meet(railway: Layout, requests: [Text], trains: [Metres], draw_on: Str?) -> Answer {
+  proved require railway.is_well_formed()
+
+  trips = read_two_trips(railway, requests, trains)
+  plan = planner.best_plan(railway, trips)
+    else return Answer { text: explain_no_plan(railway, trips), is_possible: false }
+  Answer { text: describe_plan(railway, trips, plan, draw_on) }
+}
+
+fn describe_plan(railway: Layout, trips: Trips, plan: Plan, draw_on: Str?) -> Text {
+  proved require railway.is_well_formed()
+
+  steps = report.steps(railway, trips, plan)
+  var parts = steps.map(((text, route)) => text + drawing(railway, route, draw_on))
+  found = conflicts.find(railway, steps.map(((_, route)) => some(route)))
+  parts.push(report.conflict_list(railway, "steps", found))
+  parts.join("\n")
+}
+
+fn explain_no_plan(railway: Layout, trips: Trips) -> Text {
+  proved require railway.is_well_formed()
+
+  var parts: List<Text> = [report.no_plan()]
+  for i, trip in trips {
+    if search.best_route(railway, trip) is not none { continue }
+    why = report.no_route(railway, trip, search.longest_train(railway, trip))
+    parts.push(report.route_title(railway, i + 1, trip) + why)
+  }
+
+  parts.join("\n")
+}
+
+fn read_two_trips(railway: Layout, requests: [Text], trains: [Metres]) -> Trips {
+  if requests.size != 2 {
+    fail BadRequest { message: "name two trips, each as FROM:TO" }
+  }
+
+  trips = read_trips(railway, requests, trains)
+  (one, other) = (trips[0], trips[1])
+  if one.from is :track(id) and one.from == other.from {
+    fail BadRequest { message: "both trains start in {railway.tracks[id].name}" }
+  }
+
+  if one.to is :track(id) and one.to == other.to {
+    fail BadRequest { message: "both trains stop in {railway.tracks[id].name}" }
+  }
+
+  [one, other]
 }
 
 spec fn is_asked_for(railway: Layout, trip: Trip, request: Str) -> Bool {

@@ -14,6 +14,8 @@ type Command =
   | routes(sketch: cli.FileOrDash, routes: List<Text>, RouteOptions)
   // list the loops, and whether two trains can pass in each
   | loops(sketch: cli.FileOrDash, LoopOptions)
+  // plan how two trains get past each other, each with a trip given as FROM:TO
+  | meet(sketch: cli.FileOrDash, trips: List<Text>, MeetOptions)
 
 data RouteOptions {
   trains: Trains,  // the train's length: one for all the routes, or one for each
@@ -24,11 +26,17 @@ data LoopOptions {
   trains: Trains,  // each train's length: give it once if they're the same
 }
 
+data MeetOptions {
+  trains: Trains,  // each train's length: give it once if they're the same
+  draw: Bool,      // show each step on the sketch
+}
+
 type Trains = List<Metres> where it.size > 0, "is required"
 
 Command is cli.Cli
 RouteOptions is cli.Cli { trains as "-t --train METRES" }
 LoopOptions is cli.Cli { trains as "-t --train METRES" }
+MeetOptions is cli.Cli { trains as "-t --train METRES" }
 
 const not_possible: u8 = 1
 const bad_input: u8 = 2
@@ -37,7 +45,7 @@ const closed_pipe: u8 = 141
 
 fn Command.file(self) -> read cli.FileOrDash {
   match self {
-    :tracks(file) | :routes(file, _, _) | :loops(file, _) => file
+    :tracks(file) | :routes(file, _, _) | :loops(file, _) | :meet(file, _, _) => file
   }
 }
 
@@ -51,6 +59,10 @@ fn Command.answer(self, text: Str, railway: Layout) -> Answer {
       commands.find_routes(railway, requests, options.trains, draw_on)
     }
     :loops(_, options) => commands.find_loops(railway, options.trains)
+    :meet(_, requests, options) => {
+      draw_on = if options.draw { some(text) } else { none }
+      commands.meet(railway, requests, options.trains, draw_on)
+    }
   }
 }
 

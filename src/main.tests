@@ -409,3 +409,91 @@ test "a reader that goes away ends the command with 141" with scenarios {
     expect process.wait_for_exit(1m) == 141
   })
 }
+
+test "a train leaves a track before the other comes into it" with scenarios {
+  expected = """
+    Step 1: train 2 (1200 m), Bin to Port
+      set 3 straight, 4 right
+      run east: Bin, T3, Neck
+      reverse on Neck (1200 m)
+      set 4 straight, 2 straight, 1 straight
+      run west: Neck, T2, Main, T1
+
+    Step 2: train 1 (1200 m), Inland to Bin
+      set 4 right, 3 straight
+      run west: Neck, T3, Bin
+
+    Conflicts
+      steps 1 and 2 share Bin, T3, Neck
+
+    """
+  with_colliery(() => {
+    expect run_command("meet plan Inland:Bin Bin:Port --train 1200")
+      == CommandResult { stdout: expected }
+  })
+}
+
+test "trains that keep apart go in order, and their steps don't conflict" with scenarios {
+  expected = """
+    Step 1: train 1 (800 m), UpWest to UpEast
+      set 1 straight, 4 straight
+      run east: A, T1, B
+
+    Step 2: train 2 (700 m), D to C
+      set 5 straight, 2 straight
+      run west: D, T4, C
+
+    No steps conflict.
+
+    """
+  with_plan(scissors.utf8_lossy(), () => {
+    expect run_command("meet plan UpWest:UpEast D:C -t 800 -t 700")
+      == CommandResult { stdout: expected }
+  })
+}
+
+test "of two trains that come in by one end, train 2 can't go first" with scenarios {
+  with_plan("Port --[Flat 900m]-- Inland", () => {
+    expect run_command("meet plan Port:Inland Port:Flat -t 900").exit_code == 0
+    expect run_command("meet plan Port:Flat Port:Inland -t 900")
+      == CommandResult { exit_code: 1, stdout: "There is no plan with at most one wait.\n" }
+  })
+}
+
+test "with no plan, each trip that has no route even alone is explained" with scenarios {
+  expected = """
+    There is no plan with at most one wait.
+
+    Route 1: Port to Bin, 1201 m train
+      no route
+      the longest train that can make this trip is 1200 m
+
+    Route 2: Port to Empties, 1201 m train
+      no route
+      Empties only holds 1100 m
+      the longest train that can make this trip is 1100 m
+
+    """
+  with_colliery(() => {
+    expect run_command("meet plan Port:Bin Port:Empties -t 1201")
+      == CommandResult { exit_code: 1, stdout: expected }
+  })
+}
+
+test "a meeting that makes no sense is refused" with scenarios {
+  with_colliery(() => {
+    expect run_command("meet plan -t 9 {each("", "Port:Bin", "Port:Bin Bin:Port Loop:Main")}")
+      == refusal("name two trips, each as FROM:TO")
+    expect run_command("meet plan Port:Bin Inland:Bin --train 600")
+      == refusal("both trains stop in Bin")
+    expect run_command("meet plan Bin:Port Bin:Inland -t 600")
+      == refusal("both trains start in Bin")
+    expect run_command("meet plan Port:Bin Pit:Port -t 9")
+      == refusal(`no track or open end is called "Pit"`)
+    expect run_command("meet plan Port:Bin Loop:Loop -t 9")
+      == refusal(`the route "Loop:Loop" ends where it starts`)
+    expect run_command("meet plan Port:Bin Bin:Port -t 9 -t 8 -t 7")
+      == refusal("give --train once, or once for each route")
+    expect run_command("meet plan Port:Bin Bin:Port").exit_code == 2
+  })
+}

@@ -4,6 +4,7 @@ import ./conflicts { Conflict }
 import ./joins { Heading }
 import ./layout { End, JunctionId, Layout, TrackId }
 import ./loops { Loop, Trains }
+import ./plans { Plan, Train, Trips }
 import ./routes { Place, Route, Trip }
 import ./sketch { Metres }
 import ./switches
@@ -119,8 +120,28 @@ pub fn no_route(railway: Layout, trip: Trip, longest: Metres?) -> Text {
     }
 }
 
-pub fn conflict_list(railway: Layout, found: [Conflict]) -> Text {
-  if found.is_empty() { return "No routes conflict.\n" }
+// Words each step of a plan, and gives its route.
+pub fn steps(railway: Layout, trips: Trips, plan: Plan) -> List<(Text, Route)> {
+  proved require railway.is_well_formed()
+
+  (first, second) = (plan.first, 1 - plan.first)
+  (from, to) = (place_name(railway, trips[first].from), place_name(railway, trips[first].to))
+  passing = "{place_name(railway, trips[second].from)} to {place_name(railway, trips[second].to)}"
+  [
+    (step_title(1, trips, first, "{from} to {to}") + directions(railway, plan.step_1), plan.step_1),
+    (step_title(2, trips, second, passing) + directions(railway, plan.step_2), plan.step_2),
+  ]
+}
+
+fn step_title(number: Int, trips: Trips, train: Train, places: Str) -> Text {
+  "Step {number}: train {train + 1} ({trips[train].train} m), {places}\n"
+}
+
+pub fn no_plan() -> Text { "There is no plan with at most one wait.\n" }
+
+// `things` is what conflicts: "routes" or "steps".
+pub fn conflict_list(railway: Layout, things: Str, found: [Conflict]) -> Text {
+  if found.is_empty() { return "No {things} conflict.\n" }
 
   var text = "Conflicts\n"
   for conflict in found {
@@ -129,7 +150,9 @@ pub fn conflict_list(railway: Layout, found: [Conflict]) -> Text {
       :crossing(id) => "crossing {layout.number(id)}"
     })
 
-    text.add("  routes {conflict.first + 1} and {conflict.second + 1} share {shared.join(", ")}\n")
+    text.add(
+      "  {things} {conflict.first + 1} and {conflict.second + 1} share {shared.join(", ")}\n"
+    )
   }
 
   text

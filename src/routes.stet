@@ -60,6 +60,8 @@ pub fn Leg.stand(self) -> [TrackId] { @tracks[@tracks.size - @standing..] }
 
 pub data Route { legs: List<Leg> }
 
+pub fn Route.reversals(self) -> Int { @legs.size - 1 }
+
 // The train stands on enough labeled track, and then goes back over those very tracks.
 spec fn reverses_with_room(railway: Layout, before: Leg, after: Leg, train: Int) -> Bool {
   size = before.tracks.size
