@@ -346,6 +346,8 @@ test "a route has the fewest reversals, then branches to a side, and then tracks
   for (from, to, length) in drawn.requests(edit rng) {
     route = search.best_route(drawn.railway, drawn.trip(from, to, length)) else continue
     expect drawn.cost(route) == drawn.least_cost(from, to, length)
+    counted = search.cost_of(drawn.railway, route)
+    expect (counted.reversals, counted.turnouts, counted.tracks) == drawn.cost(route)
   }
 }
 

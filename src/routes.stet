@@ -62,6 +62,17 @@ pub data Route { legs: List<Leg> }
 
 pub fn Route.reversals(self) -> Int { @legs.size - 1 }
 
+// The same route, run from its end to its start.
+pub fn Route.reversed(self) -> Route {
+  var legs = List<Leg>()
+  for i, leg in reverse @legs {
+    standing = if i == 0 { 0 } else { @legs[i - 1].standing }
+    legs.push(Leg { heading: leg.heading.opposite(), tracks: leg.tracks.reversed(), standing })
+  }
+
+  Route { legs }
+}
+
 // The train stands on enough labeled track, and then goes back over those very tracks.
 spec fn reverses_with_room(railway: Layout, before: Leg, after: Leg, train: Int) -> Bool {
   size = before.tracks.size

@@ -12,9 +12,9 @@ import ./sketch { Metres }
 import ./ways { Move, misses_no_room, room_at }
 
 // Routes are compared field by field. A usable length isn't a distance, so it plays no part.
-data Cost { reversals: Int = 0, turnouts: Int = 0, tracks: Int = 0 }
+pub data Cost { reversals: Int = 0, turnouts: Int = 0, tracks: Int = 0 }
 
-Cost is Ordered
+pub Cost is Ordered
 
 data Candidate { cost: Cost, move: Move, previous: Move? }
 
@@ -62,6 +62,46 @@ pub fn longest_train(railway: Layout, trip: Trip) -> Metres? {
   }
 
   Metres.of(possible)
+}
+
+// What the search would count for a route, whose train begins on this many of its tracks. Drawing
+// forward to reverse isn't counted, and nor is coming back over those tracks.
+pub fn cost_of(railway: Layout, route: Route, first_standing: Size = 1) -> Cost {
+  var total = Cost { reversals: route.reversals() }, standing = first_standing
+  for leg in route.legs {
+    for i in standing..leg.tracks.size - max(leg.standing - 1, 0) {
+      total.tracks += 1
+      if is_turnout(railway, leg.tracks[i - 1], leg.tracks[i], leg.heading) { total.turnouts += 1 }
+    }
+
+    standing = leg.standing
+  }
+
+  total
+}
+
+// The fewest reversals that it takes to make each move, for a train that starts at this place.
+pub fn fewest_reversals(
+  railway: Layout,
+  from: Place,
+  train: Metres,
+  room_ahead: Map<Move, Int>,
+) -> Map<Move, Int> {
+  proved require railway.is_well_formed()
+
+  var queue = Heap<Candidate>(), fewest = Map<Move, Int>()
+  if not from.holds(railway, train) { return fewest }
+  for move in first_moves(from) {
+    offer(edit queue, Candidate { cost: Cost {}, move, previous: none })
+  }
+
+  while take_cheapest(edit queue) is some(best) {
+    if fewest.has(best.move) { continue }
+    fewest[best.move] = best.cost.reversals
+    offer_next_moves(edit queue, railway, train, room_ahead, best)
+  }
+
+  fewest
 }
 
 fn first_moves(from: Place) -> List<Move> {
@@ -121,7 +161,7 @@ fn cheapest_way(railway: Layout, trip: Trip, room_ahead: Map<Move, Int>) -> Way?
       return Way { moves: moves_up_to(best.move, settled), reversals: best.cost.reversals }
     }
 
-    offer_next_moves(edit queue, railway, trip, room_ahead, best)
+    offer_next_moves(edit queue, railway, trip.train, room_ahead, best)
     prove offers_remain(was_settled, waited, settled, queue.items())
     prove is_followed(
       railway,
@@ -138,7 +178,7 @@ fn cheapest_way(railway: Layout, trip: Trip, room_ahead: Map<Move, Int>) -> Way?
 fn offer_next_moves(
   edit queue: Heap<Candidate>,
   railway: Layout,
-  trip: Trip,
+  train: Metres,
   room_ahead: Map<Move, Int>,
   last: Candidate,
 ) {
@@ -151,7 +191,7 @@ fn offer_next_moves(
     }
   }
 
-  claim if room_at(room_ahead, last.move.track, last.move.heading) >= trip.train {
+  claim if room_at(room_ahead, last.move.track, last.move.heading) >= train {
     is_waiting(
       queue.items(),
       last.move.track,
@@ -175,7 +215,7 @@ fn offer_next_moves(
     offer(edit queue, Candidate { cost: onward, move: Move { ..move, track }, previous: move })
   }
 
-  if room_ahead[move] >= trip.train {
+  if room_ahead[move] >= train {
     back = Cost { ..cost, reversals: cost.reversals + 1 }
     offer(edit queue, Candidate { cost: back, move: move.reversed(), previous: move })
   }
@@ -249,7 +289,7 @@ fn split_into_legs(
 
 // Returns the tracks that a train stands on once its tail is inside the first. At each switch it
 // goes straight on, if there's room that way.
-fn draw_forward(
+pub fn draw_forward(
   railway: Layout,
   first: Move,
   train: Metres,

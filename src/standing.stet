@@ -12,6 +12,10 @@ pub fn at(place: Place) -> Stand {
   Stand { heading: :east, tracks: if place is :track(id) { [id] } else { [] } }
 }
 
+pub fn Stand.reversed(self) -> Stand {
+  Stand { heading: @heading.opposite(), tracks: @tracks.reversed() }
+}
+
 // The switches and crossings between the tracks of a run.
 fn junctions_along(railway: Layout, tracks: [TrackId], heading: Heading) -> Set<JunctionId> {
   var passed = Set<JunctionId>()
