@@ -1,6 +1,6 @@
 // What each command does, once the sketch has been read.
 import ./conflicts
-import ./layout { Layout }
+import ./layout { Layout, TrackId }
 import ./loops { Trains }
 import ./picture
 import ./planner
@@ -64,12 +64,19 @@ pub fn find_loops(railway: Layout, lengths: [Metres]) -> Answer {
 }
 
 // It draws each step on the sketch, if it's given one.
-pub fn meet(railway: Layout, requests: [Text], trains: [Metres], draw_on: Str?) -> Answer {
+pub fn meet(
+  railway: Layout,
+  requests: [Text],
+  trains: [Metres],
+  wait_on: Str?,
+  draw_on: Str?,
+) -> Answer {
   proved require railway.is_well_formed()
 
   trips = read_two_trips(railway, requests, trains)
-  plan = planner.best_plan(railway, trips)
-    else return Answer { text: explain_no_plan(railway, trips), is_possible: false }
+  at = wait_on.map(name => read_waiting_track(railway, trips, name))
+  plan = planner.best_plan(railway, trips, at)
+    else return Answer { text: explain_no_plan(railway, trips, at), is_possible: false }
   Answer { text: describe_plan(railway, trips, plan, draw_on) }
 }
 
@@ -79,14 +86,17 @@ fn describe_plan(railway: Layout, trips: Trips, plan: Plan, draw_on: Str?) -> Te
   steps = report.steps(railway, trips, plan)
   var parts = steps.map(((text, route)) => text + drawing(railway, route, draw_on))
   found = conflicts.find(railway, steps.map(((_, route)) => some(route)))
-  parts.push(report.conflict_list(railway, "steps", found))
+
+  // Steps 1 and 3 are the same train's.
+  in_turn = found.filter(conflict => conflict.second == conflict.first + 1)
+  parts.push(report.conflict_list(railway, "steps", in_turn))
   parts.join("\n")
 }
 
-fn explain_no_plan(railway: Layout, trips: Trips) -> Text {
+fn explain_no_plan(railway: Layout, trips: Trips, at: TrackId?) -> Text {
   proved require railway.is_well_formed()
 
-  var parts: List<Text> = [report.no_plan()]
+  var parts: List<Text> = [report.no_plan(railway, at)]
   for i, trip in trips {
     if search.best_route(railway, trip) is not none { continue }
     why = report.no_route(railway, trip, search.longest_train(railway, trip))
@@ -112,6 +122,18 @@ fn read_two_trips(railway: Layout, requests: [Text], trains: [Metres]) -> Trips 
   }
 
   [one, other]
+}
+
+fn read_waiting_track(railway: Layout, trips: Trips, name: Str) -> TrackId {
+  some(:track(id)) = routes.place_named(railway, standard_name(name))
+    else fail BadRequest { message: "no track is called \"{name}\"" }
+  if trips.any(trip => trip.from == :track(id) or trip.to == :track(id)) {
+    fail BadRequest {
+      message: "--at can't be {railway.tracks[id].name}, where a trip starts or stops",
+    }
+  }
+
+  id
 }
 
 spec fn is_asked_for(railway: Layout, trip: Trip, request: Str) -> Bool {

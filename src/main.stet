@@ -28,6 +28,7 @@ data LoopOptions {
 
 data MeetOptions {
   trains: Trains,  // each train's length: give it once if they're the same
+  at: Text?,       // have one of the trains wait on this track
   draw: Bool,      // show each step on the sketch
 }
 
@@ -36,7 +37,7 @@ type Trains = List<Metres> where it.size > 0, "is required"
 Command is cli.Cli
 RouteOptions is cli.Cli { trains as "-t --train METRES" }
 LoopOptions is cli.Cli { trains as "-t --train METRES" }
-MeetOptions is cli.Cli { trains as "-t --train METRES" }
+MeetOptions is cli.Cli { trains as "-t --train METRES", at as "--at TRACK" }
 
 const not_possible: u8 = 1
 const bad_input: u8 = 2
@@ -61,7 +62,7 @@ fn Command.answer(self, text: Str, railway: Layout) -> Answer {
     :loops(_, options) => commands.find_loops(railway, options.trains)
     :meet(_, requests, options) => {
       draw_on = if options.draw { some(text) } else { none }
-      commands.meet(railway, requests, options.trains, draw_on)
+      commands.meet(railway, requests, options.trains, options.at, draw_on)
     }
   }
 }

@@ -1,17 +1,26 @@
 // Finds the best plan for two trains to get past each other.
-import ./layout { Layout }
-import ./plans { Plan, Train, Trips, may_move_first, meets_head_on }
-import ./standing
+import ./layout { Layout, TrackId }
+import ./plans { Plan, Train, Trips, Wait, may_move_first, meets_head_on }
+import ./search
+import ./shunting { Access }
+import ./standing { Stand }
+import ./waiting { Problem }
 
-pub fn best_plan(railway: Layout, trips: Trips) -> Plan? {
+// If `at` is given, the plan has a waiting place that includes that track.
+pub fn best_plan(railway: Layout, trips: Trips, at: TrackId?) -> Plan? {
   proved require railway.is_well_formed()
 
   // Of plans with equally few reversals, the one that's tried first is kept.
   var best: Plan? = none
+  if at is none {
+    best = [0, 1]
+      .filter_map(first => without_wait(railway, trips, first))
+      .min_by(plan => plan.reversals())
+  }
+
   for first in 0..2 {
-    plan = without_wait(railway, trips, first) else continue
-    if best is some(rival) and rival.reversals() <= plan.reversals() { continue }
-    best = plan
+    known = best.map(plan => plan.reversals())
+    if with_wait(railway, trips, first, at, known) is some(better) { best = better }
   }
 
   if best is some(plan) and not plan.is_safe(railway, trips) {
@@ -31,4 +40,33 @@ fn without_wait(railway: Layout, trips: Trips, first: Train) -> Plan? {
     step_1: try standing.at(other.from).route_around(railway, trip),
     step_2: try standing.at(trip.to).route_around(railway, other),
   }
+}
+
+// The best plan in which this train waits, if it has fewer reversals than one that's known already.
+fn with_wait(railway: Layout, trips: Trips, first: Train, at: TrackId?, known: Int?) -> Plan? {
+  proved require railway.is_well_formed()
+
+  if not may_move_first(trips, first) { return none }
+  (trip, other) = (trips[first], trips[1 - first])
+  start = Access(railway, trip.from, trip.train, other.from)
+  destination = Access(railway, trip.to, trip.train, other.to)
+  problem = Problem { railway, train: trip.train, start, destination, passing: other, at }
+  found = try waiting.best_place(problem, known)
+
+  eastward = Stand { heading: :east, tracks: found.tracks }
+  choices = [eastward, eastward.reversed()].filter_map(stand => Plan {
+    first,
+    step_1: try start.route_in(stand),
+    step_2: found.passing,
+    wait: Wait { stand, step_3: try destination.route_out(stand) },
+  })
+
+  choices.min_by(plan => rank(railway, plan)) else panic("the train can come and go")
+}
+
+// Orders plans that differ in which way the train comes to its waiting place.
+fn rank(railway: Layout, plan: Plan) -> (Int, search.Cost, Int, Int) {
+  wait = plan.wait else panic("the plan has a wait")
+  onward = search.cost_of(railway, wait.step_3, wait.stand.tracks.size)
+  (plan.reversals(), search.cost_of(railway, plan.step_1), onward.turnouts, onward.tracks)
 }

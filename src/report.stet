@@ -125,19 +125,34 @@ pub fn steps(railway: Layout, trips: Trips, plan: Plan) -> List<(Text, Route)> {
   proved require railway.is_well_formed()
 
   (first, second) = (plan.first, 1 - plan.first)
-  (from, to) = (place_name(railway, trips[first].from), place_name(railway, trips[first].to))
-  passing = "{place_name(railway, trips[second].from)} to {place_name(railway, trips[second].to)}"
-  [
-    (step_title(1, trips, first, "{from} to {to}") + directions(railway, plan.step_1), plan.step_1),
-    (step_title(2, trips, second, passing) + directions(railway, plan.step_2), plan.step_2),
-  ]
+  [from, to, other_from, other_to] = [
+    trips[first].from,
+    trips[first].to,
+    trips[second].from,
+    trips[second].to,
+  ].map(place => place_name(railway, place)) else panic("there are four places")
+  passing = step_title(2, trips, second, other_from, other_to) + directions(railway, plan.step_2)
+  wait = plan.wait else {
+    whole = step_title(1, trips, first, from, to) + directions(railway, plan.step_1)
+    return [(whole, plan.step_1), (passing, plan.step_2)]
+  }
+
+  place = railway.names(wait.stand.tracks).join(" + ")
+  arriving = step_title(1, trips, first, from, place)
+    + directions(railway, plan.step_1)
+    + "  wait on {road_text(railway, wait.stand.tracks)}\n"
+  leaving = step_title(3, trips, first, place, to) + directions(railway, wait.step_3)
+  [(arriving, plan.step_1), (passing, plan.step_2), (leaving, wait.step_3)]
 }
 
-fn step_title(number: Int, trips: Trips, train: Train, places: Str) -> Text {
-  "Step {number}: train {train + 1} ({trips[train].train} m), {places}\n"
+fn step_title(number: Int, trips: Trips, train: Train, from: Str, to: Str) -> Text {
+  "Step {number}: train {train + 1} ({trips[train].train} m), {from} to {to}\n"
 }
 
-pub fn no_plan() -> Text { "There is no plan with at most one wait.\n" }
+pub fn no_plan(railway: Layout, at: TrackId?) -> Text {
+  wait = at.map(id => "a wait on {railway.tracks[id].name}") else "at most one wait"
+  "There is no plan with {wait}.\n"
+}
 
 // `things` is what conflicts: "routes" or "steps".
 pub fn conflict_list(railway: Layout, things: Str, found: [Conflict]) -> Text {

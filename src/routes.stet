@@ -37,6 +37,9 @@ pub fn place_named(railway: Layout, name: Str) -> Place? {
   none
 }
 
+// Treats one end of any track as an open end, for a part of a trip. The train needn't fit there.
+pub fn beyond(track: TrackId, side: Heading) -> Place { :open_end(track, side) }
+
 // Whether a train can wait here. The line beyond an open end is outside the plan.
 pub fn Place.holds(self, railway: Layout, train: Metres) -> Bool {
   match self {

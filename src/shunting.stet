@@ -89,7 +89,7 @@ pub fn Access.reversals_in(self, stand: Stand) -> Int? { @reversals_out(stand.re
 // The best route from a stand to the place. It begins with all of the stand's tracks.
 pub fn Access.route_out(self, stand: Stand) -> Route? {
   choices = @routes_out(stand, move => {
-    search.best_route(@railway, Trip { from: beyond(move.reversed()), to: @place, train: @train })
+    search.best_route(@railway, Trip { from: entrance(move), to: @place, train: @train })
   })
 
   best = try choices.min_by(route => search.cost_of(@railway, route, stand.tracks.size))
@@ -102,7 +102,7 @@ pub fn Access.route_out(self, stand: Stand) -> Route? {
 // The best route from the place to a stand. It ends with all of the stand's tracks.
 pub fn Access.route_in(self, stand: Stand) -> Route? {
   retraced = @routes_out(stand.reversed(), move => {
-    trip = Trip { from: @place, to: beyond(move.reversed()), train: @train }
+    trip = Trip { from: @place, to: entrance(move), train: @train }
     (try search.best_route(@railway, trip)).reversed()
   })
 
@@ -110,8 +110,7 @@ pub fn Access.route_in(self, stand: Stand) -> Route? {
   try choices.min_by(route => search.cost_of(@railway, route))
 }
 
-// Lets the search treat the end of a track as an open end, so that the train needn't fit there.
-fn beyond(move: Move) -> Place { :open_end(move.track, move.heading) }
+fn entrance(move: Move) -> Place { routes.beyond(move.track, move.heading.opposite()) }
 
 // A route by each of the exits that need the fewest reversals. `go_on` gives the rest of one.
 fn Access.routes_out(self, stand: Stand, go_on: fn(Move) -> Route?) -> List<Route> {
@@ -125,10 +124,10 @@ fn Access.routes_out(self, stand: Stand, go_on: fn(Move) -> Route?) -> List<Rout
 
 // The last of these legs ends with the exit's track.
 fn Access.legs_up_to(self, stand: Stand, exits: [Exit], exit: Exit) -> List<Leg> {
-  position = exit.previous else return [Leg { heading: stand.heading, tracks: stand.tracks }]
+  position = exit.previous else return [Leg { heading: stand.heading, tracks: copy stand.tracks }]
   previous = exits[position]
   behind: List<TrackId> = if exit.index < previous.index {
-    stand.tracks[exit.index..previous.index]
+    copy stand.tracks[exit.index..previous.index]
   } else {
     stand.tracks[previous.index + 1..exit.index + 1].reversed()
   }
