@@ -85,26 +85,20 @@ fn Sample.trip(self, from: Spot, to: Spot, length: Int) -> Trip {
 // A train and the pieces that it's on, from its tail to its front.
 data Train { pieces: List<Int>, heading: Heading }
 
-// Drives a train everywhere that it can go, and then everywhere after one more reversal, and so on.
-fn Sample.fewest_reversals(self, from: Spot, to: Spot, length: Int) -> Int? {
-  if [from, to].any(spot => spot.side is none and @room([spot.piece]) < length) { return none }
-
-  var seen = Set<Train>(), reversals = 0
-  var trains = Heading.all
-    .filter(heading => heading != from.side)
-    .map(heading => Train { pieces: [from.piece], heading })
+// Drives trains everywhere that they can go, and then everywhere after one more reversal, and so
+// on. Returns the fewest reversals for each position.
+fn Sample.drive(self, take starts: List<Train>, length: Int) -> Map<Train, Int> {
+  var seen = Map<Train, Int>(), reversals = 0, trains = starts
   while not trains.is_empty() {
     var reversed = List<Train>()
     while trains.pop() is some(train) {
       if seen.has(train) { continue }
-      seen.add(train)
-      front = train.pieces[train.pieces.size - 1]
-      if front == to.piece and (to.side is none or to.side == train.heading) { return reversals }
+      seen[train] = reversals
       if @room(train.pieces) >= length {
         reversed.push(Train { pieces: train.pieces.reversed(), heading: train.heading.opposite() })
       }
 
-      for next in @next(front, train.heading) {
+      for next in @next(train.pieces[train.pieces.size - 1], train.heading) {
         var pieces = train.pieces + [next]
         while @room(pieces[1..]) >= length { _ = pieces.remove(0) }
         trains.push(Train { pieces, heading: train.heading })
@@ -115,7 +109,31 @@ fn Sample.fewest_reversals(self, from: Spot, to: Spot, length: Int) -> Int? {
     reversals += 1
   }
 
-  none
+  seen
+}
+
+fn Sample.fits(self, spot: Spot, length: Int) -> Bool {
+  spot.side is not none or @room([spot.piece]) >= length
+}
+
+fn Sample.drive_from(self, from: Spot, length: Int) -> Map<Train, Int> {
+  headings = Heading.all.filter(heading => heading != from.side and @fits(from, length))
+  @drive(headings.map(heading => Train { pieces: [from.piece], heading }), length)
+}
+
+fn Sample.reversals_to(self, driven: Map<Train, Int>, to: Spot, length: Int) -> Int? {
+  if not @fits(to, length) { return none }
+  driven
+    .filter_map((train, reversals) => {
+      has_arrived =
+        train.pieces.last() == to.piece and (to.side is none or to.side == train.heading)
+      if has_arrived { some(reversals) } else { none }
+    })
+    .min()
+}
+
+fn Sample.fewest_reversals(self, from: Spot, to: Spot, length: Int) -> Int? {
+  @reversals_to(@drive_from(from, length), to, length)
 }
 
 fn Sample.pieces_of(self, tracks: [TrackId]) -> List<Int> {
@@ -178,12 +196,15 @@ test "the report lists every two routes that share anything, and all that they s
 
   names = requests.map(((from, to, _)) => "{from.name}:{to.name}")
   lengths: List<Metres> = requests.map(((_, _, length)) => length)
-  listed = find_routes(drawn.railway, names, lengths, none).text.lines().filter_map(line => {
-    (pair, shared) = (try line.strip_prefix("  routes ")).cut_text(" share ")
+  expect listed_conflicts(find_routes(drawn.railway, names, lengths, none), "routes") == expected
+}
+
+// Each has the numbers of its two routes or steps, and what they share.
+fn listed_conflicts(answer: Answer, things: Str) -> List<(Text, List<Text>)> {
+  answer.text.lines().filter_map(line => {
+    (pair, shared) = (try line.strip_prefix("  {things} ")).cut_text(" share ")
     ("{pair}", split_list(try shared).sorted())
   })
-
-  expect listed == expected
 }
 
 fn Sample.name(self, piece: Int) -> Text { @railway.tracks[@ids[piece]].name }
@@ -225,39 +246,54 @@ fn Sample.setting_for(self, from: Int, to: Int, heading: Heading) -> Text? {
 
 fn split_list(text: Str) -> List<Text> { text.split_text(", ").map(item => "{item}") }
 
+// Drives a train by a report's directions, and returns the legs that it ran. It begins on `start`,
+// from its tail to its front, and can't begin by heading toward `entered_by`.
+fn Sample.follow(
+  self,
+  lines: [Str],
+  start: [Int],
+  entered_by: Heading?,
+  length: Int,
+) -> List<Train> {
+  var standing = copy start, barred = entered_by, settings = List<Text>(), legs = List<Train>()
+  for line in lines {
+    if line.strip_prefix("  set ") is some(listed) {
+      settings = split_list(listed)
+    } else if line.strip_prefix("  run ") is some(rest) {
+      (way, some(listed)) = rest.cut_text(": ") else panic("a run has a heading")
+      heading = Heading.from_name(way) else panic("a run has a heading")
+      names = split_list(listed)
+      (run, used) = @roll(standing[0], heading, settings, names.size)
+      expect run.map(piece => @name(piece)) == names and used == settings
+
+      // So no switch was moved under the train.
+      expect run.first_items(standing.size) == standing and heading != barred
+      (standing, barred, settings) = (run, some(heading), [])
+      legs.push(Train { pieces: run, heading })
+    } else {
+      stand = standing.last_items(line.count(" + ") + 1)
+      expect line == "  reverse on {@road(stand)} ({@room(stand)} m)" and @room(stand) >= length
+      standing = stand.reversed()
+    }
+  }
+
+  legs
+}
+
+fn Sample.road(self, pieces: [Int]) -> Text { pieces.map(piece => @name(piece)).join(" + ") }
+
+fn ends_at(legs: [Train], to: Spot) -> Bool {
+  last = legs[legs.size - 1]
+  last.pieces.last() == to.piece and (to.side is none or to.side == last.heading)
+}
+
 test "a train goes where the report says, if the switches are set as it says" (seed: u32) {
   var rng = random.new(seed)
   drawn = sample(edit rng)
   for (from, to, length) in drawn.requests(edit rng) {
     answer = find_routes(drawn.railway, ["{from.name}:{to.name}"], [length], none)
     if not answer.is_possible { continue }
-
-    // These are the pieces under the train from its tail to its front, and the way that it can't
-    // go.
-    var standing: List<Int> = [from.piece], barred = from.side, settings = List<Text>()
-    for line in answer.text.lines()[1..] {
-      if line.strip_prefix("  set ") is some(listed) {
-        settings = split_list(listed)
-      } else if line.strip_prefix("  run ") is some(rest) {
-        (way, some(listed)) = rest.cut_text(": ") else panic("a run has a heading")
-        heading = Heading.from_name(way) else panic("a run has a heading")
-        names = split_list(listed)
-        (run, used) = drawn.roll(standing[0], heading, settings, names.size)
-        expect run.map(piece => drawn.name(piece)) == names and used == settings
-
-        // So no switch was moved under the train.
-        expect run.first_items(standing.size) == standing and heading != barred
-        (standing, barred, settings) = (run, some(heading), [])
-      } else {
-        stand = standing.last_items(line.count(" + ") + 1)
-        names = stand.map(piece => drawn.name(piece)).join(" + ")
-        expect line == "  reverse on {names} ({drawn.room(stand)} m)"
-          and drawn.room(stand) >= length
-        standing = stand.reversed()
-      }
-    }
-
-    expect standing.last() == to.piece and (to.side is none or to.side == barred)
+    expect ends_at(drawn.follow(answer.text.lines()[1..], [from.piece], from.side, length), to)
   }
 }
 
@@ -563,5 +599,200 @@ test "a name is one place, however its accents and spaces are typed" (seed: u32)
   expect find_routes(railway, ["{asked_end}:{asked}", "{again}:{asked_end}"], [9], none).is_possible
   expect find_routes(railway, ["{asked}:{again}"], [9], none) fails BadRequest {
     message: "the route \"{asked}:{again}\" ends where it starts",
+  }
+}
+
+data Journey { from: Spot, to: Spot, length: Int }
+
+// Two journeys, and perhaps a piece that the waiting place has to include.
+data Meeting { journeys: [Journey; 2], at: Int? }
+
+// Most of the journeys could be made alone, and the trains are often in each other's way.
+fn Sample.meetings(self, edit rng: random.Rng) -> List<Meeting> {
+  var meetings = List<Meeting>()
+  for _ in 0..40 {
+    lengths = [rng.between(1, 12), rng.between(1, 4)]
+    spots = @spots().filter(spot => @fits(spot, lengths[0]) or rng.chance(0.02))
+    [a, b] = rng.sample(spots, 2) else continue
+    [c, d] = rng.sample(@spots().filter(spot => @fits(spot, lengths[1])), 2) else continue
+    (from, to) = [(b, a), (b, a), (a, b), (b, d), (c, a), (c, d)][rng.below(6)]
+    is_refused = from == to or (a == from and a.side is none) or (b == to and b.side is none)
+    if is_refused { continue }
+
+    var journeys = [
+      Journey { from: a, to: b, length: lengths[0] },
+      Journey { from, to, length: lengths[1] },
+    ]
+    has_routes =
+      journeys.all(each => @fewest_reversals(each.from, each.to, each.length) is not none)
+    if not has_routes and rng.chance(0.95) { continue }
+
+    rng.shuffle(edit journeys)
+    piece = rng.below(@ids.size)
+    is_free = [a, b, from, to].all(spot => not occupied(spot).has(piece))
+    meetings.push(Meeting { journeys, at: if is_free and rng.chance(0.4) { piece } else { none } })
+  }
+
+  meetings
+}
+
+fn Sample.meet(self, meeting: Meeting) -> Answer {
+  requests = meeting.journeys.map(journey => "{journey.from.name}:{journey.to.name}")
+  lengths: List<Metres> = meeting.journeys.map(journey => journey.length)
+  at = meeting.at.map(piece => @name(piece))
+  meet(@railway, requests, lengths, at, none)
+}
+
+fn occupied(spot: Spot) -> List<Int> {
+  if spot.side is none { [spot.piece] } else { [] }
+}
+
+// The yard without a standing train's pieces, which run from west to east, or any crossing between
+// them. There's none if the other train would have to start on one of them.
+fn Sample.around(self, pieces: [Int], start: Int) -> Sample? {
+  if pieces.has(start) { return none }
+
+  var rest = self
+  rest.yard.links.retain(link => not pieces.has(link.west) and not pieces.has(link.east))
+  for i in 1..pieces.size {
+    under = @link(pieces[i - 1], pieces[i], :east)
+    if under.setting is none { rest.yard.links.retain(link => link.at != under.at) }
+  }
+
+  rest
+}
+
+// The reversals and the left or right branches of a whole journey past a standing train.
+fn Sample.cost_around(self, pieces: [Int], journey: Journey) -> (Int, Int)? {
+  rest = try @around(pieces, journey.from.piece)
+  reversals = try rest.fewest_reversals(journey.from, journey.to, journey.length)
+  (reversals, (try rest.least_cost(journey.from, journey.to, journey.length)).1)
+}
+
+// The ticket's six ways to compare plans, in order.
+data Merit {
+  reversals: Int,
+  steps: Int,
+  first: Int,
+  turnouts: Int,
+  place: List<TrackId>,
+  first_reversals: Int,
+}
+
+Merit is Ordered
+
+fn Train.west_to_east(self) -> List<Int> {
+  if @heading == :east { @pieces } else { @pieces.reversed() }
+}
+
+fn Sample.is_waiting_place(self, pieces: [Int], length: Int) -> Bool {
+  @room(pieces) >= length
+    and @room(pieces[1..]) < length
+    and @room(pieces[..pieces.size - 1]) < length
+}
+
+// Tries both orders, with no wait and with a wait in every position that the first train can reach.
+fn Sample.all_plans(self, meeting: Meeting) -> List<Merit> {
+  var found = List<Merit>()
+  for first in 0..2 {
+    (one, other) = (meeting.journeys[first], meeting.journeys[1 - first])
+    if first == 1 and one.from == other.from { continue }
+    before = @around(occupied(other.from), one.from.piece) else continue
+    driven = before.drive_from(one.from, one.length)
+    if meeting.at is none
+        and (one.to.side is none or one.to != other.from)
+        and before.reversals_to(driven, one.to, one.length) is some(first_reversals)
+        and @cost_around(occupied(one.to), other) is some((second, turnouts)) {
+      reversals = first_reversals + second
+      found.push(Merit { reversals, steps: 2, first, turnouts, place: [], first_reversals })
+    }
+
+    for train, first_reversals in driven {
+      if not @is_waiting_place(train.pieces, one.length) { continue }
+      if meeting.at is some(piece) and not train.pieces.has(piece) { continue }
+      (second, turnouts) = @cost_around(train.west_to_east(), other) else continue
+      after = @around(occupied(other.to), train.pieces[0]) else continue
+      third = after.reversals_to(after.drive([train], one.length), one.to, one.length) else continue
+      place = train.west_to_east().map(piece => @ids[piece])
+      reversals = first_reversals + second + third
+      found.push(Merit { reversals, steps: 3, first, turnouts, place, first_reversals })
+    }
+  }
+
+  found
+}
+
+test "the plan is the best of all those that a model finds by driving both trains" (seed: u32) {
+  var rng = random.new(seed)
+  drawn = sample(edit rng)
+  for meeting in drawn.meetings(edit rng) {
+    trips = meeting.journeys.map(each => drawn.trip(each.from, each.to, each.length))
+    at = meeting.at.map(piece => drawn.ids[piece])
+    merit = planner.best_plan(drawn.railway, [trips[0], trips[1]], at).map(plan => Merit {
+      reversals: plan.reversals(),
+      steps: if plan.wait is none { 2 } else { 3 },
+      first: plan.first,
+      turnouts: drawn.cost(plan.step_2).1,
+      place: plan.wait.map(wait => wait.stand.tracks.sorted()) else [],
+      first_reversals: plan.step_1.legs.size - 1,
+    })
+
+    expect merit == drawn.all_plans(meeting).min()
+  }
+}
+
+fn Sample.parts(self, legs: [Train]) -> Set<Text> {
+  Set.of(legs.flat_map(leg => @footprint(leg.pieces, leg.heading)))
+}
+
+fn Sample.keeps_off(self, legs: [Train], pieces: [Int]) -> Bool {
+  not @parts(legs).has_any(Set.of(@footprint(pieces, :east)))
+}
+
+test "both trains can follow the printed plan, and neither touches the other" (seed: u32) {
+  var rng = random.new(seed)
+  drawn = sample(edit rng)
+  for meeting in drawn.meetings(edit rng) {
+    answer = drawn.meet(meeting)
+    expect answer.is_possible != answer.text.starts_with("There is no plan")
+    if not answer.is_possible { continue }
+
+    blocks = answer.text.split_text("\n\n").map(block => block.lines())
+    first = if blocks[0][0].starts_with("Step 1: train 1") { 0 } else { 1 }
+    (one, other) = (meeting.journeys[first], meeting.journeys[1 - first])
+    directions = blocks[0][1..].filter(line => not line.starts_with("  wait on "))
+    var steps: List<List<Train>> = [
+      drawn.follow(directions, [one.from.piece], one.from.side, one.length),
+      drawn.follow(blocks[1][1..], [other.from.piece], other.from.side, other.length),
+    ]
+    expect drawn.keeps_off(steps[0], occupied(other.from)) and ends_at(steps[1], other.to)
+    if blocks.size == 3 {
+      expect ends_at(steps[0], one.to) and drawn.keeps_off(steps[1], occupied(one.to))
+      expect one.to.side is none or one.to != other.from
+    } else {
+      (arrival, wait_line) = (steps[0][steps[0].size - 1], blocks[0][blocks[0].size - 1])
+      place = copy arrival.pieces.last_items(wait_line.count(" + ") + 1)
+      waiting = Train { pieces: place, heading: arrival.heading }
+      expect wait_line == "  wait on {drawn.road(place)} ({drawn.room(place)} m)"
+      expect drawn.room(place) >= one.length and drawn.keeps_off(steps[1], waiting.west_to_east())
+
+      run = blocks[2].first_where(line => line.starts_with("  run ")) else panic("it has to move")
+      leaving = if run.starts_with("  run {arrival.heading.name}") {
+        place
+      } else {
+        place.reversed()
+      }
+
+      steps.push(drawn.follow(blocks[2][1..], leaving, none, one.length))
+      expect drawn.keeps_off(steps[2], occupied(other.to)) and ends_at(steps[2], one.to)
+    }
+
+    var expected = List<(Text, List<Text>)>()
+    for i in 1..steps.size {
+      shared = drawn.parts(steps[i - 1]).intersection(drawn.parts(steps[i])).keys().sorted()
+      if shared.size > 0 { expected.push(("{i} and {i + 1}", shared)) }
+    }
+
+    expect listed_conflicts(answer, "steps") == expected
   }
 }
