@@ -1,0 +1,65 @@
+// Remembers why runs of track led to no better waiting place, so that others like them are skipped.
+//
+// Where lines cross over, the number of runs doubles at every switch. But most of them fail for a
+// reason that lies in their last few tracks, or in how much room they have.
+import ./layout { TrackId }
+
+// The beginning of a waiting place, from west to east.
+pub data Run {
+  tracks: List<TrackId>,
+  room: Int,
+  room_after_first: Int,
+  includes_at: Bool,  // This is true too if no track was asked for.
+}
+
+fn Run.last(self) -> TrackId { @tracks[@tracks.size - 1] }
+
+// How far another run may differ from one that failed, and still be sure to fail. It has to end
+// with the same `tail` tracks, and agree on `includes_at`. Its room may be `more_room` greater, and
+// each of its two measures of room may be `less_room` smaller. A limit that's none doesn't apply.
+pub data Margin { tail: Int = 1, more_room: Int? = none, less_room: Int? = none }
+
+// Adds the margin of a run that's one track longer.
+pub fn Margin.narrow(edit self, longer: Margin) {
+  @tail = max(@tail, longer.tail - 1)
+  @more_room = tighter(@more_room, longer.more_room)
+  @less_room = tighter(@less_room, longer.less_room)
+}
+
+fn tighter(one: Int?, other: Int?) -> Int? {
+  if one is some(a) and other is some(b) { min(a, b) } else { one else other }
+}
+
+// The run has only the tracks that matter.
+data Lesson { failed: Run, margin: Margin }
+
+// Each is kept under its last track.
+pub type Lessons { by_track: Map<TrackId, List<Lesson>> = Map() }
+
+pub fn Lessons.new() -> Lessons { Lessons {} }
+
+pub fn Lessons.add(edit self, run: Run, margin: Margin) {
+  failed = Run { ..run, tracks: run.tracks.last_items(margin.tail) }
+  @by_track.get_or_insert(run.last(), []).push(Lesson { failed, margin })
+}
+
+// Returns a run's own margin, if it's sure to fail.
+pub fn Lessons.rule_out(self, run: Run) -> Margin? {
+  for lesson in try @by_track.get(run.last()) {
+    if lesson.margin_of(run) is some(margin) { return margin }
+  }
+
+  none
+}
+
+fn Lesson.margin_of(self, run: Run) -> Margin? {
+  gained = run.room - @failed.room
+  lost = max(-gained, @failed.room_after_first - run.room_after_first)
+  more_room = @margin.more_room.map(room => room - gained)
+  less_room = @margin.less_room.map(room => room - lost)
+  is_alike = (more_room else 0) >= 0
+    and (less_room else 0) >= 0
+    and run.includes_at == @failed.includes_at
+    and run.tracks.last_items(@margin.tail) == @failed.tracks
+  if is_alike { Margin { ..@margin, more_room, less_room } } else { none }
+}
