@@ -1,7 +1,7 @@
 // Remembers why runs of track led to no better waiting place, so that others like them are skipped.
 //
 // Where lines cross over, the number of runs doubles at every switch. But most of them fail for a
-// reason that lies in their last few tracks, or in how much room they have.
+// reason that lies in a few tracks at their ends, or in how much room they have.
 import ./layout { TrackId }
 
 // The beginning of a waiting place, from west to east.
@@ -14,23 +14,33 @@ pub data Run {
 
 fn Run.last(self) -> TrackId { @tracks[@tracks.size - 1] }
 
-// How far another run may differ from one that failed, and still be sure to fail. It has to end
-// with the same `tail` tracks, and agree on `includes_at`. Its room may be `more_room` greater, and
-// each of its two measures of room may be `less_room` smaller. A limit that's none doesn't apply.
-pub data Margin { tail: Int = 1, more_room: Int? = none, less_room: Int? = none }
+// How far another run may differ from one that failed, and still be sure to fail. It also has to
+// agree on `includes_at`. A limit that's none doesn't apply.
+pub data Margin {
+  first: Int = 0,          // It begins with this many of the same tracks.
+  last: Int = 1,           // It ends with this many of the same tracks.
+  more_room: Int? = none,  // Its room is at most this much greater.
+  less_room: Int? = none,  // Each of its two measures of room is at most this much smaller.
+}
 
-// Adds the margin of a run that's one track longer.
-pub fn Margin.narrow(edit self, longer: Margin) {
-  @tail = max(@tail, longer.tail - 1)
-  @more_room = tighter(@more_room, longer.more_room)
-  @less_room = tighter(@less_room, longer.less_room)
+pub fn Margin.and_within(self, other: Margin) -> Margin {
+  Margin {
+    first: max(@first, other.first),
+    last: max(@last, other.last),
+    more_room: tighter(@more_room, other.more_room),
+    less_room: tighter(@less_room, other.less_room),
+  }
+}
+
+// Of two margins that are both true, the one with fewer tracks is likely to rule out more.
+pub fn Margin.or_wider(self, other: Margin) -> Margin {
+  if other.first + other.last < @first + @last { other } else { self }
 }
 
 fn tighter(one: Int?, other: Int?) -> Int? {
   if one is some(a) and other is some(b) { min(a, b) } else { one else other }
 }
 
-// The run has only the tracks that matter.
 data Lesson { failed: Run, margin: Margin }
 
 // Each is kept under its last track.
@@ -39,8 +49,7 @@ pub type Lessons { by_track: Map<TrackId, List<Lesson>> = Map() }
 pub fn Lessons.new() -> Lessons { Lessons {} }
 
 pub fn Lessons.add(edit self, run: Run, margin: Margin) {
-  failed = Run { ..run, tracks: run.tracks.last_items(margin.tail) }
-  @by_track.get_or_insert(run.last(), []).push(Lesson { failed, margin })
+  @by_track.get_or_insert(run.last(), []).push(Lesson { failed: run, margin })
 }
 
 // Returns a run's own margin, if it's sure to fail.
@@ -60,6 +69,7 @@ fn Lesson.margin_of(self, run: Run) -> Margin? {
   is_alike = (more_room else 0) >= 0
     and (less_room else 0) >= 0
     and run.includes_at == @failed.includes_at
-    and run.tracks.last_items(@margin.tail) == @failed.tracks
+    and run.tracks.first_items(@margin.first) == @failed.tracks.first_items(@margin.first)
+    and run.tracks.last_items(@margin.last) == @failed.tracks.last_items(@margin.last)
   if is_alike { Margin { ..@margin, more_room, less_room } } else { none }
 }

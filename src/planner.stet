@@ -1,9 +1,10 @@
 // Finds the best plan for two trains to get past each other.
+import ./joins { Heading }
 import ./layout { Layout, TrackId }
 import ./plans { Plan, Train, Trips, Wait, may_move_first, meets_head_on }
 import ./search
 import ./shunting { Access }
-import ./standing { Stand }
+import ./standing
 import ./waiting { Problem }
 
 // If `at` is given, the plan has a waiting place that includes that track.
@@ -53,8 +54,8 @@ fn with_wait(railway: Layout, trips: Trips, first: Train, at: TrackId?, known: I
   problem = Problem { railway, train: trip.train, start, destination, passing: other, at }
   found = try waiting.best_place(problem, known)
 
-  eastward = Stand { heading: :east, tracks: found.tracks }
-  choices = [eastward, eastward.reversed()].filter_map(stand => Plan {
+  stands = Heading.all.map(heading => standing.on(found.tracks, heading))
+  choices = stands.filter_map(stand => Plan {
     first,
     step_1: try start.route_in(stand),
     step_2: found.passing,

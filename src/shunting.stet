@@ -36,15 +36,21 @@ pub fn Access.new(whole: Layout, place: Place, train: Metres, other: Place) -> A
 // `previous` is the position of the exit from which it drew forward and reversed.
 data Exit { index: Size, move: Move, reversals: Int, previous: Size? }
 
-// Returns each exit once, in order of their reversals. The second is going back from a standstill.
-fn Access.exits(self, stand: Stand) -> List<Exit> {
+// A train's exits depend on this many of the tracks at its tail and at its front. Of any tracks
+// between those only the room matters, and it would take `shortfall` more to give a better exit.
+pub data Leeway { at_tail: Int, at_front: Int, shortfall: Int }
+
+// They're in order of their reversals. The second is going back from a standstill.
+data Exits { all: List<Exit>, leeway: Leeway }
+
+fn Access.exits(self, stand: Stand) -> Exits {
   var room_before: List<Int> = [0]
   for i, track in stand.tracks {
     room_before.push(room_before[i] + @railway.tracks[track].room())
   }
 
   // The switches from `low` to `high` haven't been cleared yet.
-  var low = 1, high = stand.tracks.size - 2, done = 0
+  var low = 1, high = stand.tracks.size - 2, done = 0, shortfall: Int = @train
   front = Move { track: stand.tracks[high + 1], heading: stand.heading }
   var exits: List<Exit> = [Exit { index: high + 1, move: front, reversals: 0, previous: none }]
   exits.push(turn_back(stand, exits, 0, 0))
@@ -56,18 +62,27 @@ fn Access.exits(self, stand: Stand) -> List<Exit> {
         exits.push(turn_back(stand, exits, done, low))
         low += 1
       }
+
+      shortfall = min(shortfall, overhang - (room_before[index] - room_before[low]))
     } else {
       while high > index and room_before[high + 1] - room_before[index + 1] >= overhang {
         exits.push(turn_back(stand, exits, done, high))
         high -= 1
       }
+
+      shortfall = min(shortfall, overhang - (room_before[high + 1] - room_before[index + 1]))
     }
 
     done += 1
   }
 
-  exits
+  Exits {
+    all: exits,
+    leeway: Leeway { at_tail: low, at_front: stand.tracks.size - 1 - high, shortfall },
+  }
 }
+
+pub fn Access.leeway(self, stand: Stand) -> Leeway { @exits(stand).leeway }
 
 // The train draws forward from an exit until its tail is on the track at `index`, and reverses.
 fn turn_back(stand: Stand, exits: [Exit], previous: Size, index: Size) -> Exit {
@@ -81,7 +96,7 @@ fn Access.reversals_by(self, exit: Exit) -> Int? {
 
 // The fewest reversals from a stand to the place. Going back counts as one.
 pub fn Access.reversals_out(self, stand: Stand) -> Int? {
-  @exits(stand).filter_map(exit => @reversals_by(exit)).min()
+  @exits(stand).all.filter_map(exit => @reversals_by(exit)).min()
 }
 
 pub fn Access.reversals_in(self, stand: Stand) -> Int? { @reversals_out(stand.reversed()) }
@@ -115,7 +130,7 @@ fn entrance(move: Move) -> Place { routes.beyond(move.track, move.heading.opposi
 // A route by each of the exits that need the fewest reversals. `go_on` gives the rest of one.
 fn Access.routes_out(self, stand: Stand, go_on: fn(Move) -> Route?) -> List<Route> {
   fewest = @reversals_out(stand) else return []
-  exits = @exits(stand)
+  exits = @exits(stand).all
   exits.filter(exit => @reversals_by(exit) == fewest).map(exit => {
     rest = go_on(exit.move) else panic("its reversals were counted")
     Route { legs: joined(@legs_up_to(stand, exits, exit), rest.legs) }

@@ -12,6 +12,11 @@ pub fn at(place: Place) -> Stand {
   Stand { heading: :east, tracks: if place is :track(id) { [id] } else { [] } }
 }
 
+// The tracks are given from west to east.
+pub fn on(tracks: [TrackId], heading: Heading) -> Stand {
+  Stand { heading, tracks: if heading == :east { tracks } else { tracks.reversed() } }
+}
+
 pub fn Stand.reversed(self) -> Stand {
   Stand { heading: @heading.opposite(), tracks: @tracks.reversed() }
 }

@@ -3,13 +3,14 @@
 // Places are tried in the order that `tracks` lists them, and grow eastward a track at a time. Any
 // part of a place costs no more than the whole, since it leaves both trains more freedom. So a run
 // of tracks is dropped as soon as it costs as much as the best place so far.
+import ./joins { Heading }
 import ./layout { Layout, TrackId }
 import ./lessons { Lessons, Margin, Run }
 import ./routes { Route, Trip }
 import ./search
-import ./shunting { Access }
+import ./shunting { Access, Leeway }
 import ./sketch { Metres }
-import ./standing { Stand }
+import ./standing
 import ./ways { Move }
 
 // A train that has to wait, and one that has to get past it.
@@ -114,47 +115,99 @@ fn Search.grow(edit self, problem: Problem, run: Run, passing: Route) -> Margin 
   }
 
   for next in railway.onward(last, :east) {
-    margin.narrow(@visit(problem, run.tracks + [next], route))
+    longer = @visit(problem, run.tracks + [next], route)
+    margin = margin.and_within(Margin { ..longer, last: longer.last - 1 })
   }
 
   margin
 }
 
-// Given a run that isn't under the limit, finds how few of its last tracks aren't either.
+// Given a run that isn't under the limit, finds the fewest of its tracks that are the cause.
 fn Search.blame(self, problem: Problem, run: [TrackId]) -> Margin {
   proved require problem.railway.is_well_formed()
 
-  var too_few = 0, enough = run.size
-  while enough - too_few > 1 {
-    tail = (too_few + enough) / 2
-    if @assess(problem, run.last_items(tail), @alone) is none {
-      enough = tail
-    } else {
-      too_few = tail
-    }
+  // The cause is usually near its east end, but it may be that the run has too little room for the
+  // train to draw clear of a switch at the other.
+  var in_parts = problem.margin_for(run, :east).and_within(problem.margin_for(run, :west))
+
+  if problem.reversals_for(run) is some(reversals) {
+    blocking = shortest_end(run, end => @get_past(problem, end, reversals, @alone) is none)
+    in_parts = in_parts.and_within(Margin { last: blocking })
   }
 
-  Margin { tail: enough }
+  last = shortest_end(run, end => @assess(problem, end, @alone) is none)
+  Margin { last }.or_wider(in_parts)
+}
+
+// How far a run may differ from this one, and save no reversal for a train that stands this way
+// round. If it can't get in or can't get out, that's cause enough.
+fn Problem.margin_for(self, run: [TrackId], heading: Heading) -> Margin {
+  stand = standing.on(run, heading)
+  way_in = shunting_margin(@start, run, heading.opposite())
+  way_out = shunting_margin(@destination, run, heading)
+  match (@start.reversals_in(stand), @destination.reversals_out(stand)) {
+    (none, none) => way_in.or_wider(way_out)
+    (none, _) => way_in
+    (_, none) => way_out
+    else => way_in.and_within(way_out)
+  }
+}
+
+// How far a run may differ from this one, and need no fewer reversals to get out of.
+fn shunting_margin(access: Access, run: [TrackId], heading: Heading) -> Margin {
+  stand = standing.on(run, heading)
+  reversals = access.reversals_out(stand)
+  last = shortest_end(run, end => access.reversals_out(standing.on(end, heading)) == reversals)
+
+  Leeway { at_tail, at_front, shortfall } = access.leeway(stand)
+  (west, east) = if heading == :east { (at_tail, at_front) } else { (at_front, at_tail) }
+  Margin { last }.or_wider(Margin { first: west, last: east, more_room: shortfall - 1 })
+}
+
+// How few of a run's last tracks pass a test that the whole run passes.
+fn shortest_end(run: [TrackId], passes: fn([TrackId]) -> Bool) -> Int {
+  var too_few = 0, enough = run.size
+  while enough - too_few > 1 {
+    count = (too_few + enough) / 2
+    if passes(run.last_items(count)) { enough = count } else { too_few = count }
+  }
+
+  enough
 }
 
 // What a wait on a run costs, and the other train's route past it, if that's under the limit.
-// `passing` is the best route past some part of the run, so no route past all of it is better.
 fn Search.assess(self, problem: Problem, run: [TrackId], passing: Route) -> (Cost, Route)? {
   proved require problem.railway.is_well_formed()
 
+  @get_past(problem, run, try problem.reversals_for(run), passing)
+}
+
+// The waiting train's fewest reversals, whichever way round it stands.
+fn Problem.reversals_for(self, run: [TrackId]) -> Int? {
+  stands = Heading.all.map(heading => standing.on(run, heading))
+  stands
+    .filter_map(stand => (try @start.reversals_in(stand)) + (try @destination.reversals_out(stand)))
+    .min()
+}
+
+// Like `assess`, given the waiting train's reversals. `passing` is the best route past some part of
+// the run, so no route past all of it is better.
+fn Search.get_past(
+  self,
+  problem: Problem,
+  run: [TrackId],
+  reversals: Int,
+  passing: Route,
+) -> (Cost, Route)? {
+  proved require problem.railway.is_well_formed()
+
   railway = problem.railway
-  stand = Stand { heading: :east, tracks: run }
-  reversals = try [stand, stand.reversed()].filter_map(each => problem.reversals_by(each)).min()
+  stand = standing.on(run, :east)
   least = try @cost_under_limit(railway, reversals, passing)
   if not stand.blocks(railway, passing) { return (least, passing) }
 
   detour = try stand.route_around(railway, problem.passing)
   (try @cost_under_limit(railway, reversals, detour), detour)
-}
-
-// The waiting train's reversals, if it stands this way round.
-fn Problem.reversals_by(self, stand: Stand) -> Int? {
-  (try @start.reversals_in(stand)) + (try @destination.reversals_out(stand))
 }
 
 fn Search.cost_under_limit(self, railway: Layout, reversals: Int, passing: Route) -> Cost? {

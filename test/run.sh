@@ -80,3 +80,51 @@ awk 'BEGIN {
 
 expect_exit 1 "$PROGRAM" loops double --train 100 --train 20000
 expect_text out 'the 20000 m train has only 9900 m beyond switch 4,'
+
+# A line with 200 loops. The last is the only one that holds a 1,500 m train.
+awk 'BEGIN {
+  printf "     "
+  for (i = 1; i <= 200; i++) printf "          /[L%03d %dm]\\   ", i, (i == 200 ? 1500 : 1000 + i)
+  printf "\nWest "
+  for (i = 1; i <= 200; i++) printf "-[400m]--/-[M%03d 1200m]-\\--", i
+  print " East"
+}' > loops
+
+expect_exit 0 timeout 30 "$PROGRAM" meet loops West:East East:West --train 1500
+expect_text out 'wait on L200 (1500 m)'
+expect_exit 1 timeout 30 "$PROGRAM" meet loops West:East East:West --train 1501
+expect_exit 1 timeout 30 "$PROGRAM" meet loops West:East East:West --train 150000
+
+# A double line with 100 crossovers has far too many waiting places to try each one. Its tracks have
+# 100 m each, but for 50 m in the first on each line.
+awk 'BEGIN {
+  printf "UW -[U000  50m]-"
+  for (i = 1; i < 100; i += 2) printf "\\---[U%03d 100m]---/-[U%03d 100m]-", i, i + 1
+  printf " UE\n                "
+  for (i = 1; i < 100; i += 2) printf " \\               /              "
+  printf "\nDW -[D000  50m]-"
+  for (i = 1; i < 100; i += 2) printf "--\\-[D%03d 100m]-/---[D%03d 100m]-", i, i + 1
+  print " DE"
+}' > weave
+
+meet() {
+  wanted_code=$1
+  shift
+  expect_exit "$wanted_code" timeout 30 "$PROGRAM" meet weave "$@"
+}
+
+meet 0 UW:UE UE:UW --train 5000
+expect_text out 'UW to D001 + D002 + D003'
+meet 1 UW:UE UE:UW --train 10000
+
+# The other train keeps to one end, so the one that waits is free to weave.
+meet 0 UW:UE DE:D099 --train 5000 --train 100 --at U090
+meet 1 UW:UE DE:U098 --train 5000 --train 100 --at T99
+
+# Every place that begins with 50 m has that track to spare, and none is longer than the line.
+meet 1 UW:UE DE:D099 --train 5000 --train 100 --at U000
+meet 1 UW:UE DE:D099 --train 10100 --train 100 --at T50
+
+# A train that has to turn back, with barely the room to draw clear of a switch, or just too little.
+meet 0 UW:DW U074:UE --train 9650 --train 100 --at D058
+meet 1 DW:UW D021:DE --train 9900 --train 100 --at T58

@@ -1,0 +1,80 @@
+// The search skips most places, so this compares it with trying every one.
+import random { Rng }
+import ./routes { Place }
+import ./tracing
+
+// Two lines with crossovers of every kind between them, so that there are many ways to weave.
+fn double_line(edit rng: Rng) -> Text {
+  var rows: List<Text> = ["UW ", "   ", "DW "]
+  longest = rng.between(1, 9)
+  crossovers = [[`\--`, ` \ `, `--\`], [`--/`, ` / `, `/--`], [`\-/`, ` X `, `/-\`]]
+  for section in 0..rng.between(4, 8) {
+    if section > 0 {
+      for i, marks in crossovers[rng.below(3)] { rows[i].add(marks) }
+    }
+
+    rows[1].add("        ")
+    for i in [0, 2] {
+      rows[i].add(if rng.chance(0.2) { "--------" } else { "--[{rng.between(1, longest)}m]--" })
+    }
+  }
+
+  "{rows[0]} UE\n{rows[1]}\n{rows[2]} DE"
+}
+
+// Mostly between open ends, since those suit a train of any length.
+fn random_trip(edit rng: Rng, railway: Layout) -> Trip {
+  var places: List<Place> = []
+  for name in ["UW", "UE", "DW", "DE"] {
+    places.push(routes.place_named(railway, name) else panic("the ends are named"))
+  }
+
+  places.push(:track(TrackId.at(railway.tracks, rng.below(railway.tracks.size))))
+  [from, to] = rng.sample(places, 2) else panic("there are five places")
+  is_through = [from, to].all(place => place is :open_end(_, _))
+  Trip { from, to, train: if is_through { rng.between(1, 25) } else { 1 } }
+}
+
+// Every waiting place that begins with a run, in the order that `tracks` lists them.
+fn places_from(railway: Layout, run: [TrackId], train: Int) -> List<List<TrackId>> {
+  if railway.room(run) >= train {
+    return if railway.room(run[1..]) < train { [copy run] } else { [] }
+  }
+
+  railway.onward(run[run.size - 1], :east)
+    .flat_map(next => places_from(railway, run + [next], train))
+}
+
+fn try_every_place(problem: Problem) -> List<TrackId>? {
+  railway = problem.railway
+  var choices = List<(Int, Int, List<TrackId>)>()
+  for first: TrackId, _ in railway.tracks {
+    for place in places_from(railway, [first], problem.train) {
+      if problem.at is some(at) and not place.has(at) { continue }
+      reversals = problem.reversals_for(place) else continue
+      route = standing.on(place, :east).route_around(railway, problem.passing) else continue
+      choices.push((reversals + route.reversals(), search.cost_of(railway, route).turnouts, place))
+    }
+  }
+
+  choices.min().map(((_, _, place)) => place)
+}
+
+test "the place that's found is the best of all, on a line with many ways to weave" (seed: u32) {
+  var rng = random.new(seed)
+  railway = tracing.read(double_line(edit rng))
+  for _ in 0..8 {
+    (trip, passing) = (random_trip(edit rng, railway), random_trip(edit rng, railway))
+    at = TrackId.at(railway.tracks, rng.below(railway.tracks.size))
+    problem = Problem {
+      railway,
+      train: trip.train,
+      start: Access(railway, trip.from, trip.train, passing.from),
+      destination: Access(railway, trip.to, trip.train, passing.to),
+      passing,
+      at: if rng.chance(0.5) { at } else { none },
+    }
+
+    expect best_place(problem, none)?.tracks == try_every_place(problem)
+  }
+}
