@@ -4,6 +4,7 @@ import unicode
 import ./helpers
 import ./joins { Heading }
 import ./layout { TrackId }
+import ./plans { Wait }
 import ./routes { Route }
 import ./tracing
 import ./yards { Link, Style, Yard }
@@ -643,6 +644,11 @@ fn Sample.meet(self, meeting: Meeting) -> Answer {
   meet(@railway, requests, lengths, at, none)
 }
 
+fn Sample.best_plan(self, meeting: Meeting) -> Plan? {
+  trips = meeting.journeys.map(each => @trip(each.from, each.to, each.length))
+  planner.best_plan(@railway, [trips[0], trips[1]], meeting.at.map(piece => @ids[piece]))
+}
+
 fn occupied(spot: Spot) -> List<Int> {
   if spot.side is none { [spot.piece] } else { [] }
 }
@@ -726,9 +732,7 @@ test "the plan is the best of all those that a model finds by driving both train
   var rng = random.new(seed)
   drawn = sample(edit rng)
   for meeting in drawn.meetings(edit rng) {
-    trips = meeting.journeys.map(each => drawn.trip(each.from, each.to, each.length))
-    at = meeting.at.map(piece => drawn.ids[piece])
-    merit = planner.best_plan(drawn.railway, [trips[0], trips[1]], at).map(plan => Merit {
+    merit = drawn.best_plan(meeting).map(plan => Merit {
       reversals: plan.reversals(),
       steps: if plan.wait is none { 2 } else { 3 },
       first: plan.first,
@@ -738,6 +742,40 @@ test "the plan is the best of all those that a model finds by driving both train
     })
 
     expect merit == drawn.all_plans(meeting).min()
+  }
+}
+
+// A spot that a train comes to or leaves by one end of a piece, whether or not it fits there.
+fn piece_end(piece: Int, side: Heading) -> Spot { Spot { name: "", piece, side } }
+
+// On several tracks a train may do better than these, by reversing while it's still on them.
+test "steps 1 and 3 are as good as any route that runs the whole length of the waiting place" (
+  seed: u32,
+) {
+  var rng = random.new(seed)
+  drawn = sample(edit rng)
+  for meeting in drawn.meetings(edit rng) {
+    plan = drawn.best_plan(meeting) else continue
+    Wait { stand, step_3 } = plan.wait else continue
+    (one, other) = (meeting.journeys[plan.first], meeting.journeys[1 - plan.first])
+    place = drawn.pieces_of(stand.tracks)
+    tail = piece_end(place[0], stand.heading)
+    front = piece_end(place[place.size - 1], stand.heading.opposite())
+
+    before = drawn.around(occupied(other.from), one.from.piece) else panic("it has started")
+    if before.least_cost(one.from, tail, one.length) is some((reversals, turnouts, moves)) {
+      plain = (reversals, turnouts + drawn.turnouts(place, stand.heading), moves + place.size - 1)
+      counted = search.cost_of(drawn.railway, plan.step_1)
+      expect (counted.reversals, counted.turnouts, counted.tracks) <= plain
+    }
+
+    after = drawn.around(occupied(other.to), place[0]) else panic("it has waited")
+    counted = search.cost_of(drawn.railway, step_3, place.size)
+    onward = plan.reversals() - plan.step_1.reversals() - plan.step_2.reversals()
+    for going_back, start in [front, tail] {
+      (reversals, turnouts, moves) = after.least_cost(start, one.to, one.length) else continue
+      expect (onward, counted.turnouts, counted.tracks) <= (going_back + reversals, turnouts, moves)
+    }
   }
 }
 

@@ -63,3 +63,12 @@ test "each siding that a train frees may let it draw far enough to free another"
   expect way_out(plan, "A B C", "Out", 1000) == ("A B C East | East C B West | West B T2", 2)
   expect way_in(plan, "Out", "C B A", 1000) == ("T2 B West | West B C East | East C B A", 2)
 }
+
+test "a train may reverse again before it has drawn clear of its waiting place" {
+  plan = `
+    --[West 500m]--\          --\             /-- Out      /--[East 300m]--
+    ------[A 300m]--\--[B 300m]--\--[C 200m]-/--[D 200m]------
+    `
+  expect way_out(plan, "A B C D", "Out", 1000)
+    == ("A B C D East | East D C B West | West B C T3", 2)
+}

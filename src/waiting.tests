@@ -78,3 +78,33 @@ test "the place that's found is the best of all, on a line with many ways to wea
     expect best_place(problem, none)?.tracks == try_every_place(problem)
   }
 }
+
+// Every run that begins with this one, until it holds the train.
+fn runs_from(railway: Layout, tracks: [TrackId], train: Int) -> List<Run> {
+  room = railway.room(tracks)
+  var runs: List<Run> = [Run { tracks: copy tracks, room, room_after_first: 0, includes_at: true }]
+  if room >= train { return runs }
+  for next in railway.onward(tracks[tracks.size - 1], :east) {
+    runs.append(runs_from(railway, tracks + [next], train))
+  }
+
+  runs
+}
+
+test "no run that's within another's shunting margin is easier to get out of" (seed: u32) {
+  var rng = random.new(seed)
+  railway = tracing.read(double_line(edit rng))
+  (trip, heading) = (random_trip(edit rng, railway), each(Heading.all))
+  access = Access(railway, trip.from, trip.train, trip.to)
+  runs = runs_from(railway, [TrackId.at(railway.tracks, rng.below(4))], trip.train)
+  reversals = runs.map(run => access.reversals_out(standing.on(run.tracks, heading)))
+  for i, run in runs {
+    var known = Lessons()
+    known.add(run, shunting_margin(access, run.tracks, heading))
+    for j, other in runs {
+      if known.rule_out(other) is not none and reversals[j] is some(count) {
+        expect reversals[i] is some(least) and least <= count
+      }
+    }
+  }
+}
