@@ -81,7 +81,7 @@ pub fn meet(
 }
 
 fn describe_plan(railway: Layout, trips: Trips, plan: Plan, draw_on: Str?) -> Text {
-  proved require railway.is_well_formed()
+  proved require railway.is_well_formed() and plan.keeps_rules(railway, trips)
 
   steps = report.steps(railway, trips, plan)
   var parts = steps.map(((text, route)) => text + drawing(railway, route, draw_on))
@@ -107,6 +107,14 @@ fn explain_no_plan(railway: Layout, trips: Trips, at: TrackId?) -> Text {
 }
 
 fn read_two_trips(railway: Layout, requests: [Text], trains: [Metres]) -> Trips {
+  // The first trip is train 1's, and each has its own train.
+  claim if succeeds {
+    requests.size == 2 and every i in 0..2 {
+      is_asked_for(railway, result[i], requests[i])
+        and result[i].train == trains[min(i, trains.size - 1)]
+    }
+  }
+
   if requests.size != 2 {
     fail BadRequest { message: "name two trips, each as FROM:TO" }
   }

@@ -10,6 +10,7 @@ import ./waiting { Problem }
 // If `at` is given, the plan has a waiting place that includes that track.
 pub fn best_plan(railway: Layout, trips: Trips, at: TrackId?) -> Plan? {
   proved require railway.is_well_formed()
+  claim if result is some(plan) { plan.keeps_rules(railway, trips) }
 
   // Of plans with equally few reversals, the one that's tried first is kept.
   var best: Plan? = none

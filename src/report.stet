@@ -122,7 +122,7 @@ pub fn no_route(railway: Layout, trip: Trip, longest: Metres?) -> Text {
 
 // Words each step of a plan, and gives its route.
 pub fn steps(railway: Layout, trips: Trips, plan: Plan) -> List<(Text, Route)> {
-  proved require railway.is_well_formed()
+  proved require railway.is_well_formed() and plan.keeps_rules(railway, trips)
 
   (first, second) = (plan.first, 1 - plan.first)
   [from, to, other_from, other_to] = [

@@ -1,7 +1,7 @@
 // What a standing train occupies, and how another gets around it.
 import ./joins { Heading }
 import ./layout { JunctionId, Layout, TrackId }
-import ./routes { Place, Route, Trip }
+import ./routes { Leg, Place, Route, Trip }
 import ./search
 
 // The tracks under a train, from its tail to its front. It has none if it's off the sketch.
@@ -21,8 +21,31 @@ pub fn Stand.reversed(self) -> Stand {
   Stand { heading: @heading.opposite(), tracks: @tracks.reversed() }
 }
 
-// The switches and crossings between the tracks of a run.
+// The switch or crossing lies between two of a run's tracks.
+pub spec fn is_along(railway: Layout, tracks: [TrackId], heading: Heading, id: JunctionId) -> Bool {
+  any i in 1..tracks.size {
+    railway.meeting(tracks[i - 1], heading == :east) is some((reached, _)) and reached == id
+  }
+}
+
+pub spec fn Stand.covers(self, railway: Layout, id: JunctionId) -> Bool {
+  is_along(railway, @tracks, @heading, id)
+}
+
+spec fn Stand.is_clear_of_leg(self, railway: Layout, leg: Leg) -> Bool {
+  (every track in leg.tracks { not @tracks.has(track) }) and every id: JunctionId {
+    not (@covers(railway, id) and is_along(railway, leg.tracks, leg.heading, id))
+  }
+}
+
+// The route uses no track, switch or crossing that's under the train.
+pub spec fn Stand.is_clear_of(self, railway: Layout, route: Route) -> Bool {
+  every leg in route.legs { @is_clear_of_leg(railway, leg) }
+}
+
 fn junctions_along(railway: Layout, tracks: [TrackId], heading: Heading) -> Set<JunctionId> {
+  claim every id: JunctionId { result.has(id) == is_along(railway, tracks, heading, id) }
+
   var passed = Set<JunctionId>()
   for i in 1..tracks.size {
     if railway.tracks[tracks[i - 1]].end(heading) is :junction(id, _) { passed.add(id) }
@@ -31,8 +54,9 @@ fn junctions_along(railway: Layout, tracks: [TrackId], heading: Heading) -> Set<
   passed
 }
 
-// Whether a route uses any track, switch or crossing that's under the train.
 pub fn Stand.blocks(self, railway: Layout, route: Route) -> Bool {
+  claim result == not @is_clear_of(railway, route)
+
   tracks = Set.of(@tracks)
   junctions = junctions_along(railway, @tracks, @heading)
   route.legs.any(leg => {
