@@ -12,28 +12,37 @@ pub fn best_plan(railway: Layout, trips: Trips, at: TrackId?) -> Plan? {
   proved require railway.is_well_formed()
   claim if result is some(plan) { plan.keeps_rules(railway, trips) }
 
-  // Of plans with equally few reversals, the one that's tried first is kept.
-  var best: Plan? = none
+  // If the trains can do without a wait, a plan is found, and it has no more reversals.
+  claim every other: Plan {
+    if at is none and other.wait is none and other.keeps_rules(railway, trips) {
+      result is some(plan) and plan.reversals() <= other.reversals()
+    }
+  }
+
+  // Of plans with equally few reversals, the one that's found first is chosen.
+  var found = List<Plan>()
   if at is none {
-    best = [0, 1]
-      .filter_map(first => without_wait(railway, trips, first))
-      .min_by(plan => plan.reversals())
+    if without_wait(railway, trips, 0) is some(plan) { found.push(plan) }
+    if without_wait(railway, trips, 1) is some(plan) { found.push(plan) }
   }
 
   for first in 0..2 {
-    known = best.map(plan => plan.reversals())
-    if with_wait(railway, trips, first, at, known) is some(better) { best = better }
+    known = found.map(plan => plan.reversals()).min()
+    if with_wait(railway, trips, first, at, known) is some(plan) { found.push(plan) }
   }
 
-  if best is some(plan) and not plan.is_safe(railway, trips) {
-    panic("the planner proposed a plan that breaks a rule")
-  }
-
+  best = try found.min_by(plan => plan.reversals())
+  if not best.is_safe(railway, trips) { panic("the planner proposed a plan that breaks a rule") }
   best
 }
 
 fn without_wait(railway: Layout, trips: Trips, first: Train) -> Plan? {
   proved require railway.is_well_formed()
+  claim every other: Plan {
+    if other.first == first and other.wait is none and other.keeps_rules(railway, trips) {
+      result is some(plan) and plan.reversals() <= other.reversals()
+    }
+  }
 
   (trip, other) = (trips[first], trips[1 - first])
   if not may_move_first(trips, first) or meets_head_on(trip, other) { return none }

@@ -37,6 +37,13 @@ pub fn place_named(railway: Layout, name: Str) -> Place? {
   none
 }
 
+// The track that a route from or to this place begins or ends on.
+pub fn Place.track_id(self) -> TrackId {
+  match self {
+    :track(id) | :open_end(id, _) => id
+  }
+}
+
 // Treats one end of any track as an open end, for a part of a trip. The train needn't fit there.
 pub fn beyond(track: TrackId, side: Heading) -> Place { :open_end(track, side) }
 

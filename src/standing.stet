@@ -1,4 +1,6 @@
 // What a standing train occupies, and how another gets around it.
+part proofs/standing
+
 import ./joins { Heading }
 import ./layout { JunctionId, Layout, TrackId }
 import ./routes { Leg, Place, Route, Trip }
@@ -69,7 +71,7 @@ pub fn Stand.blocks(self, railway: Layout, route: Route) -> Bool {
 // one, and all around the switches and crossings between them.
 pub fn Stand.close_off(self, railway: Layout) -> Layout {
   proved require railway.is_well_formed()
-  claim result.is_well_formed()
+  claim result.is_well_formed() and @is_closed_off(railway, result)
 
   tracks = Set.of(@tracks)
   junctions = junctions_along(railway, @tracks, @heading)
@@ -90,9 +92,23 @@ pub fn Stand.close_off(self, railway: Layout) -> Layout {
 // The best route for another train, of those that keep clear of this one.
 pub fn Stand.route_around(self, railway: Layout, trip: Trip) -> Route? {
   proved require railway.is_well_formed()
+  claim every other: Route {
+    if other.keeps_rules(railway, trip) and @is_clear_of(railway, other) {
+      result is some(route) and route.legs.size <= other.legs.size
+    }
+  }
 
-  route = try search.best_route(@close_off(railway), trip)
+  // Buffers wouldn't stop a trip that begins and ends on one of the tracks under the train.
+  if @tracks.has(trip.from.track_id()) { return none }
 
-  // Buffers don't stop a trip that begins and ends on one of the tracks under the train.
-  if @blocks(railway, route) { none } else { route }
+  rest = @close_off(railway)
+  prove every other: Route {
+    if other.keeps_rules(railway, trip) and @is_clear_of(railway, other) {
+      other.keeps_rules(rest, trip)
+    }
+  } by {
+    clear_route_remains(railway, rest, self, trip, other)
+  }
+
+  search.best_route(rest, trip)
 }
