@@ -203,7 +203,10 @@ fn offer_next_moves(
   Candidate { cost, move, .. } = last
   choices = railway.onward(move.track, move.heading)
   for i, track in choices {
+    // The queue stays a heap. Without this, the proof takes a long search.
     invariant is_heap(queue.items(), is_cheaper)
+
+    // It loses nothing, and gains nothing with fewer reversals than the last move.
     invariant only_gains(old queue.items(), queue.items(), cost.reversals)
     invariant every j in 0..i {
       is_waiting(queue.items(), choices[j], move.heading, cost.reversals)

@@ -49,7 +49,7 @@ fn Access.exits(self, stand: Stand) -> Exits {
     room_before.push(room_before[i] + @railway.tracks[track].room())
   }
 
-  // The switches from `low` to `high` haven't been cleared yet.
+  // The train has yet to reverse with its tail on any of the tracks from `low` to `high`.
   var low = 1, high = stand.tracks.size - 2, done = 0, shortfall: Int = @train
   front = Move { track: stand.tracks[high + 1], heading: stand.heading }
   var exits: List<Exit> = [Exit { index: high + 1, move: front, reversals: 0, previous: none }]
