@@ -2,7 +2,7 @@
 
 Reads a sketch of railway tracks, respecting which way each switch faces. It finds routes for a
 train of a given length, with their switch settings, reversals and conflicts, and the loops where
-two trains can pass.
+two trains can pass. It also plans who waits where, so that two trains get past each other.
 
 Build it with `stet build -o tmp/trains`, and put that file on your PATH.
 
@@ -96,10 +96,57 @@ Between switches 1 and 2
 Trains of 900 m and 900 m can pass at 0 of 1 loop.
 ```
 
+`meet` plans two trips, with one train moving at a time. Trips, `--train` and `--draw` are as for
+`routes`, and the first trip is train 1's.
+
+```
+$ trains meet examples/colliery.txt Port:Inland Inland:Port --train 1400 --train 1700
+Step 1: train 1 (1400 m), Port to Loop
+  set 1 left
+  run east: T1, Loop
+  wait on Loop (1500 m)
+
+Step 2: train 2 (1700 m), Inland to Port
+  set 4 straight, 2 straight, 1 straight
+  run west: Neck, T2, Main, T1
+
+Step 3: train 1 (1400 m), Loop to Inland
+  set 2 right, 4 straight
+  run east: Loop, T2, Neck
+
+Conflicts
+  steps 1 and 2 share T1
+  steps 2 and 3 share Neck, T2
+```
+
+A plan has two whole trips, or three steps with one wait, as here. Steps that conflict just have to
+be taken in turn.
+
+- A train stands on its starting track until it moves, and on its destination track afterward. The
+  other keeps off those, off its waiting place and off any crossing that it stands across.
+- A train that has yet to come in by an open end occupies nothing, but the other can't leave by that
+  end. If both come in by one end, train 1 moves first. They can't both start, or both stop, in one
+  track.
+- A waiting place is one track, or several in a row that together hold the train, with none to spare
+  at either end. It needn't be in a loop. The train may leave either way, and going back counts as a
+  reversal, though it has no `reverse` line.
+- `--at TRACK` allows only plans whose waiting place includes that track. It can't be one where a trip
+  starts or stops.
+
+The plan with the fewest reversals is chosen. After that come two steps before three, train 1 moving
+first, the fewest left or right branches in step 2, the waiting place that `tracks` lists first, and
+the fewest reversals in step 1. If there's no plan, it says why for any trip that has no route even
+alone.
+
+On a line with 200 loops or a double line with 100 crossovers, `meet` usually takes well under a
+second. With no plan to find, ten times the loops take about a hundred times as long. Nothing bounds
+the time on every sketch: among many crossovers a long train has far too many waiting places to try
+each one, and the search relies on ruling most of them out.
+
 East is to the right. A switch is set straight, left or right, as a driver sees it from its toe,
 which is its single end. The sketch may be `-`, for standard input. The exit code is 1 if a route
-can't be made or the trains can pass nowhere, 2 for a mistake in the sketch or the command, and 3 if
-the output couldn't be written.
+can't be made, the trains can pass nowhere or there's no plan, 2 for a mistake in the sketch or the
+command, and 3 if the output couldn't be written.
 
 ## Drawing a sketch
 
@@ -163,17 +210,25 @@ be drawn. NOTES.md has the finer rules.
   switch, both have a way that reaches an open end or holds their whole length.
 - A side of a loop is a dead end just if the longer train has no such way there, and the room that's
   given for it is the most on any one way.
+- If two trips can be made with no wait, and there's no `--at`, `meet` finds a plan, and no plan
+  without a wait has fewer reversals. Finding the plans that have a wait is only tested.
+- No switch that step 2 sets is under the train that's waiting.
 
 **Checked on every run.** The program stops if one of these checks fails, so a slip here would show
-as a crash, and not as a wrong plan. The checks on routes and loops are proved to pass exactly those
-that keep these rules:
+as a crash, and not as a wrong plan. The checks on routes, loops and plans are proved to pass exactly
+those that keep these rules:
 - A route begins and ends at its trip's places, and a loop's roads run between its two switches.
 - No route or road makes the sharp turn between a switch's branches, or changes track at a crossing.
 - A train reverses or waits only on tracks whose labels add up to its whole length, and fits in any
   track that was named as its start or its destination.
 - A loop's two roads share no track or crossing, and its verdict is the best for them.
+- A plan makes both trips, and each of its steps keeps the rules of a route.
+- No step takes a train onto a track or crossing where the other stands, or out by an end where the
+  other has yet to come in. If both come in by one end, train 1 moves first.
+- A waiting place has no track to spare. Step 1 ends with all of its tracks, and step 3 begins with
+  them.
 
-The proofs about settings, the search and dead ends rely on those, and on three more checks: that the
+The proofs about settings, the searches and dead ends rely on those, and on three more checks: that the
 tracks and junctions that were read fit together, that a route has as many reversals as the search
 counted, and that just one track leads on from each end of a loop.
 
@@ -186,9 +241,13 @@ counted, and that just one track leads on from each end of a loop.
 - How far a train draws forward to reverse, and the longest train that's offered when there's no route.
 - That the next leg's settings move no switch under a train that has stopped to reverse.
 - That no loop is missed, and that each has the two roads that suit the trains best.
+- That a plan with a wait is found whenever there is one, with no more reversals than it needs, and
+  that its waiting place includes the `--at` track.
+- The choice among plans with equally few reversals, and which of their steps' conflicts are listed.
 - Putting the report together, its wording and order, the exit code, and the pictures.
 - That the checks above never stop the program.
 
 Besides examples, the tests use slow models on random yards, which have ladders, bent loops, every
 shape of switch and crossing, and tracks on adjacent rows. One of them drives a train over the
-drawing with the switches set as the report prints them.
+drawing with the switches set as the report prints them. Another tries both trains of a plan in
+every position that they can reach.
