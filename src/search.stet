@@ -203,7 +203,7 @@ fn offer_next_moves(
   Candidate { cost, move, .. } = last
   choices = railway.onward(move.track, move.heading)
   for i, track in choices {
-    // The queue stays a heap. Without this, the proof takes a long search.
+    // The queue stays a heap, so its cheapest candidate is still taken first.
     invariant is_heap(queue.items(), is_cheaper)
 
     // It loses nothing, and gains nothing with fewer reversals than the last move.
