@@ -1,8 +1,7 @@
 # Notes
 
 ## Open questions
-- When `meet` compares plans by the left or right branches in step 2, should those that a train takes
-  as it draws forward to reverse count? They don't now, as they don't in `routes`.
+None.
 
 ## Rules that must always hold
 1. No route makes the sharp turn between a switch's two branches.
@@ -14,6 +13,7 @@
 7. A drawing that's unclear is refused, with its line and column.
 8. A route runs between the places that were asked for, and a loop's roads between its two switches.
 9. With the switches set as printed, a train takes the printed tracks. No switch moves under a train.
+   With `--brief`, that's given that every switch that can lies straight as the route or plan begins.
 10. Two trains are never told that they can pass where either couldn't come in from its side or get
     clear on the other.
 11. A loop that has an open end or room enough on both sides is never called a dead end.
@@ -21,6 +21,8 @@
     where the other has yet to come in.
 13. A train in a plan waits only where its whole length fits, and no switch moves under it.
 14. If there's a plan with at most one wait, one is found, with no more reversals than it needs.
+15. `--brief` never changes which route or plan is chosen, or which conflicts are listed.
+16. No `left` or `right` setting is ever left out.
 
 ## Other rules
 - A branch is straight if it's in line with the toe, so along a ladder the diagonal is straight. If
@@ -45,11 +47,15 @@
   is a dead-end siding that a train could back into. `meet` may use either.
 - To get into or out of a waiting place of several tracks, a train may reverse while it's still on
   some of them, as often as it has to. It then draws forward along those tracks, straight or not.
+- When `meet` compares plans, the branches that a train takes as it draws forward to reverse don't
+  count.
 - In step 3, branches and tracks are counted from the train's front, as after a reversal.
 - If a train could come to its waiting place from either side, and the plans are otherwise as good,
   the better route for step 1 decides, and then the better one for step 3.
 - `--at` may name a track with no label, or the track that leads to a trip's open end. With `--at`, a
   plan always has a wait, even if the trains could do without.
+- A switch stays as it was last set, across reversals and from one step of a plan to the next. So
+  `--brief` keeps a `straight` just if that switch was last set left or right in the same route or plan.
 - Names are unique in a sketch. Their case matters, but not how their accents and spaces are typed.
 - An open end's name is one word that starts with a letter, other than `X`, with at most one space
   between it and the line. A label's name can't hold `:`, `[` or `#`.
