@@ -9,6 +9,7 @@ import ./report
 import ./routes { Place, Route, Trip }
 import ./search
 import ./sketch { Metres, standard_name }
+import ./switches { Crew }
 
 // `is_possible` is false if the trains can't do what was asked.
 pub data Answer { text: Text, is_possible: Bool = true }
@@ -20,7 +21,13 @@ pub fn tracks(text: Str, railway: Layout) -> Answer {
 }
 
 // It draws each route on the sketch, if it's given one.
-pub fn find_routes(railway: Layout, requests: [Text], trains: [Metres], draw_on: Str?) -> Answer {
+pub fn find_routes(
+  railway: Layout,
+  requests: [Text],
+  trains: [Metres],
+  draw_on: Str?,
+  is_brief: Bool = false,
+) -> Answer {
   proved require railway.is_well_formed()
 
   trips = read_trips(railway, requests, trains)
@@ -28,7 +35,8 @@ pub fn find_routes(railway: Layout, requests: [Text], trains: [Metres], draw_on:
   var parts = List<Text>()
   for i, trip in trips {
     outcome = if found[i] is some(route) {
-      report.directions(railway, route) + drawing(railway, route, draw_on)
+      var crew = Crew(is_brief)
+      report.directions(railway, route, edit crew) + drawing(railway, route, draw_on)
     } else {
       report.no_route(railway, trip, search.longest_train(railway, trip))
     }

@@ -834,3 +834,60 @@ test "both trains can follow the printed plan, and neither touches the other" (s
     expect listed_conflicts(answer, "steps") == expected
   }
 }
+
+// Takes the needless settings out of the full report on one route or one plan. A straight is only
+// needed if the last word on its switch was left or right.
+fn shortened(full: Str) -> Text {
+  var text = "", earlier = List<Text>()
+  for line in full.lines() {
+    listed = line.strip_prefix("  set ") else {
+      text.add("{line}\n")
+      continue
+    }
+
+    needed = split_list(listed).filter(setting => {
+      switch = setting.strip_suffix(" straight") else return true
+      earlier.last_where(each => each.starts_with("{switch} ")) is some(last) and last != setting
+    })
+
+    if not needed.is_empty() { text.add("  set {needed.join(", ")}\n") }
+    earlier.append(split_list(listed))
+  }
+
+  text
+}
+
+// Throws just the switches that a report lists, and expects each run to find its way set.
+fn Sample.work_switches(self, report: Str) {
+  var thrown = Map<Text, Text>()
+  for line in report.lines() {
+    if line.strip_prefix("  set ") is some(listed) {
+      for setting in split_list(listed) {
+        (switch, some(way)) = setting.cut(' ') else panic("a setting has two words")
+        thrown[switch] = way
+      }
+    } else if line.strip_prefix("  run ") is some(rest) {
+      (way, some(listed)) = rest.cut_text(": ") else panic("a run has a heading")
+      heading = Heading.from_name(way) else panic("a run has a heading")
+      run = @pieces_of(helpers.ids(@railway, listed.replace(",", "")))
+      for i in 1..run.size {
+        link = @link(run[i - 1], run[i], heading)
+        needed = link.setting else continue
+        expect (thrown.get("{@number(link)}") else "straight") == needed
+      }
+    }
+  }
+}
+
+test "brief routes lose just their needless settings, and no train goes astray" (seed: u32) {
+  var rng = random.new(seed)
+  drawn = sample(edit rng)
+  requests = drawn.requests(edit rng)
+  names = requests.map(((from, to, _)) => "{from.name}:{to.name}")
+  lengths: List<Metres> = requests.map(((_, _, length)) => length)
+  full = find_routes(drawn.railway, names, lengths, none)
+  brief = find_routes(drawn.railway, names, lengths, none, is_brief: true)
+  expected = full.text.split_text("\n\n").map(block => shortened(block)).join("\n")
+  expect brief == Answer { ..full, text: expected }
+  for block in brief.text.split_text("\n\n") { drawn.work_switches(block) }
+}

@@ -20,6 +20,8 @@ type Command =
 data RouteOptions {
   trains: Trains,  // the train's length: one for all the routes, or one for each
   draw: Bool,      // show each route on the sketch
+  // leave out needless straight settings, if switches lie straight as each route begins
+  brief: Bool,
 }
 
 data LoopOptions {
@@ -57,7 +59,7 @@ fn Command.answer(self, text: Str, railway: Layout) -> Answer {
     :tracks(_) => commands.tracks(text, railway)
     :routes(_, requests, options) => {
       draw_on = if options.draw { some(text) } else { none }
-      commands.find_routes(railway, requests, options.trains, draw_on)
+      commands.find_routes(railway, requests, options.trains, draw_on, options.brief)
     }
     :loops(_, options) => commands.find_loops(railway, options.trains)
     :meet(_, requests, options) => {

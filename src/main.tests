@@ -746,3 +746,118 @@ test "--at has to be a track where no trip starts or stops" with scenarios {
       == refusal("--at can't be {taken}, where a trip starts or stops")
   })
 }
+
+test "--brief drops a set line that has nothing left in it" with scenarios {
+  expected = """
+    Route 1: Port to Inland, 1700 m train
+      run east: T1, Main, T2, Neck
+
+    """
+  with_colliery(() => {
+    expect run_command("routes plan Port:Inland --train 1700 --brief")
+      == CommandResult { stdout: expected }
+  })
+}
+
+test "--brief lists a switch that's thrown after a reversal" with scenarios {
+  expected = """
+    Route 1: Port to Bin, 1200 m train
+      run east: T1, Main, T2, Neck
+      reverse on Neck (1200 m)
+      set 4 right
+      run west: Neck, T3, Bin
+
+    """
+  with_colliery(() => {
+    expect run_command("routes plan Port:Bin --train 1200 --brief")
+      == CommandResult { stdout: expected }
+  })
+}
+
+test "--brief keeps a straight that puts a switch back, and takes each route on its own"
+    with scenarios {
+  expected = """
+    Route 1: Bin to Loop, 1200 m train
+      set 4 right
+      run east: Bin, T3, Neck
+      reverse on Neck (1200 m)
+      set 4 straight, 2 right
+      run west: Neck, T2, Loop
+
+    Route 2: Inland to Main, 1200 m train
+      run west: Neck, T2, Main
+
+    Conflicts
+      routes 1 and 2 share Neck, T2
+
+    """
+  with_colliery(() => {
+    expect run_command("routes plan Bin:Loop Inland:Main --train 1200 --brief")
+      == CommandResult { stdout: expected }
+  })
+}
+
+test "--brief leaves the conflicts, a missing route and the exit code as they are" with scenarios {
+  expected = """
+    Route 1: Inland to Loop, 1200 m train
+      set 2 right
+      run west: Neck, T2, Loop
+
+    Route 2: Port to Empties, 1200 m train
+      no route
+      Empties only holds 1100 m
+      the longest train that can make this trip is 1100 m
+
+    Route 3: Inland to Empties, 1100 m train
+      set 4 right, 3 left
+      run west: Neck, T3, Empties
+
+    Conflicts
+      routes 1 and 3 share Neck
+
+    """
+  requests = "Inland:Loop Port:Empties Inland:Empties --train 1200 --train 1200 --train 1100"
+  with_colliery(() => {
+    expect run_command("routes plan {requests} --brief")
+      == CommandResult { exit_code: 1, stdout: expected }
+  })
+}
+
+test "--brief lists a switch with no straight branch, and leaves the picture as it is"
+    with scenarios {
+  plan = `
+               /--[Spur 400m]--
+              /
+             /               /--[North 900m]--
+            /               /
+    Port --/--[A 500m]------
+                            \
+                             \--[South 900m]--
+    `
+  expected = `
+    Route 1: Port to South, 900 m train
+      set 2 right
+      run east: T1, A, South
+
+               ................
+              .
+             .               .................
+            .               .
+    Port --/--[A 500m]------
+                            \
+                             \--[South 900m]--
+           1               2
+
+    `
+  with_plan(plan, () => {
+    expect run_command("routes plan Port:South --train 900 --draw --brief")
+      == CommandResult { stdout: expected }
+  })
+}
+
+test "tracks and loops refuse --brief" with scenarios {
+  with_colliery(() => {
+    outcome = run_command("{each("tracks plan", "loops plan --train 1400")} --brief")
+    expect outcome.exit_code == 2 and outcome.stdout == "" and outcome.stderr.contains("--brief")
+  })
+}

@@ -7,7 +7,7 @@ import ./loops { Loop, Trains }
 import ./plans { Plan, Train, Trips }
 import ./routes { Place, Route, Trip }
 import ./sketch { Metres }
-import ./switches
+import ./switches { Crew }
 
 // Lists the tracks, and then any switches and crossings.
 pub fn inventory(railway: Layout) -> Text {
@@ -81,13 +81,13 @@ fn place_name(railway: Layout, place: Place) -> Text {
 }
 
 // Lists each leg's switch settings and tracks, and the reversals between them.
-pub fn directions(railway: Layout, route: Route) -> Text {
+pub fn directions(railway: Layout, route: Route, edit crew: Crew) -> Text {
   proved require railway.is_well_formed()
   proved require every leg in route.legs { railway.follows_rails(leg.tracks, leg.heading) }
 
   var text = ""
   for leg in route.legs {
-    settings = switches.settings_for(railway, leg)
+    settings = crew.tell(switches.settings_for(railway, leg))
       .map(((id, setting)) => "{layout.number(id)} {setting.name}")
     if not settings.is_empty() { text.add("  set {settings.join(", ")}\n") }
     text.add("  run {leg.heading.name}: {railway.names(leg.tracks).join(", ")}\n")
@@ -131,17 +131,22 @@ pub fn steps(railway: Layout, trips: Trips, plan: Plan) -> List<(Text, Route)> {
     trips[second].from,
     trips[second].to,
   ].map(place => place_name(railway, place)) else panic("there are four places")
-  passing = step_title(2, trips, second, other_from, other_to) + directions(railway, plan.step_2)
+
+  // The steps are worded in order, since each finds the switches as the one before left them.
+  var crew = Crew(is_brief: false)
+  opening = directions(railway, plan.step_1, edit crew)
+  passing =
+    step_title(2, trips, second, other_from, other_to) + directions(railway, plan.step_2, edit crew)
   wait = plan.wait else {
-    whole = step_title(1, trips, first, from, to) + directions(railway, plan.step_1)
+    whole = step_title(1, trips, first, from, to) + opening
     return [(whole, plan.step_1), (passing, plan.step_2)]
   }
 
   place = railway.names(wait.stand.tracks).join(" + ")
   arriving = step_title(1, trips, first, from, place)
-    + directions(railway, plan.step_1)
+    + opening
     + "  wait on {road_text(railway, wait.stand.tracks)}\n"
-  leaving = step_title(3, trips, first, place, to) + directions(railway, wait.step_3)
+  leaving = step_title(3, trips, first, place, to) + directions(railway, wait.step_3, edit crew)
   [(arriving, plan.step_1), (passing, plan.step_2), (leaving, wait.step_3)]
 }
 

@@ -1,4 +1,4 @@
-// Works out how the switches are set for a leg of a route.
+// Works out how the switches are set for a leg of a route, and which settings a crew is given.
 import ./joins { Heading }
 import ./layout { JunctionId, Layout, Setting, TrackId }
 import ./routes { Leg }
@@ -76,4 +76,25 @@ pub fn settings_for(railway: Layout, leg: Leg) -> Settings {
   }
 
   settings
+}
+
+// The crew that works one route or one plan, and the last setting that it was given for each
+// switch.
+pub type Crew { is_brief: Bool, last_told: Map<JunctionId, Setting> }
+
+pub fn Crew.new(is_brief: Bool) -> Crew { Crew { is_brief, last_told: Map() } }
+
+// A switch lies straight at first, and then stays as it was last set. One with no straight branch
+// is only ever set left or right, so it doesn't matter how that begins.
+fn Crew.position(self, switch: JunctionId) -> Setting { @last_told.get(switch) else :straight }
+
+// Returns those of a leg's settings that are to be printed. Call it for each leg in turn.
+pub fn Crew.tell(edit self, settings: [(JunctionId, Setting)]) -> Settings {
+  listed = settings.filter(((switch, setting)) => {
+    is_needless = setting == :straight and @position(switch) == :straight
+    not (@is_brief and is_needless)
+  })
+
+  for (switch, setting) in listed { @last_told[switch] = setting }
+  listed
 }
