@@ -78,6 +78,7 @@ pub fn meet(
   trains: [Metres],
   wait_on: Str?,
   draw_on: Str?,
+  is_brief: Bool = false,
 ) -> Answer {
   proved require railway.is_well_formed()
 
@@ -85,13 +86,13 @@ pub fn meet(
   at = wait_on.map(name => read_waiting_track(railway, trips, name))
   plan = planner.best_plan(railway, trips, at)
     else return Answer { text: explain_no_plan(railway, trips, at), is_possible: false }
-  Answer { text: describe_plan(railway, trips, plan, draw_on) }
+  Answer { text: describe_plan(railway, trips, plan, draw_on, is_brief) }
 }
 
-fn describe_plan(railway: Layout, trips: Trips, plan: Plan, draw_on: Str?) -> Text {
+fn describe_plan(railway: Layout, trips: Trips, plan: Plan, draw_on: Str?, is_brief: Bool) -> Text {
   proved require railway.is_well_formed() and plan.keeps_rules(railway, trips)
 
-  steps = report.steps(railway, trips, plan)
+  steps = report.steps(railway, trips, plan, is_brief)
   var parts = steps.map(((text, route)) => text + drawing(railway, route, draw_on))
   found = conflicts.find(railway, steps.map(((_, route)) => some(route)))
 

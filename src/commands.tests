@@ -637,11 +637,11 @@ fn Sample.meetings(self, edit rng: random.Rng) -> List<Meeting> {
   meetings
 }
 
-fn Sample.meet(self, meeting: Meeting) -> Answer {
+fn Sample.meet(self, meeting: Meeting, is_brief: Bool = false) -> Answer {
   requests = meeting.journeys.map(journey => "{journey.from.name}:{journey.to.name}")
   lengths: List<Metres> = meeting.journeys.map(journey => journey.length)
   at = meeting.at.map(piece => @name(piece))
-  meet(@railway, requests, lengths, at, none)
+  meet(@railway, requests, lengths, at, none, is_brief)
 }
 
 fn Sample.best_plan(self, meeting: Meeting) -> Plan? {
@@ -890,4 +890,14 @@ test "brief routes lose just their needless settings, and no train goes astray" 
   expected = full.text.split_text("\n\n").map(block => shortened(block)).join("\n")
   expect brief == Answer { ..full, text: expected }
   for block in brief.text.split_text("\n\n") { drawn.work_switches(block) }
+}
+
+test "a brief plan loses just its needless settings, and neither train goes astray" (seed: u32) {
+  var rng = random.new(seed)
+  drawn = sample(edit rng)
+  for meeting in drawn.meetings(edit rng) {
+    (full, brief) = (drawn.meet(meeting), drawn.meet(meeting, is_brief: true))
+    expect brief == Answer { ..full, text: shortened(full.text) }
+    drawn.work_switches(brief.text)
+  }
 }

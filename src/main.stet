@@ -32,6 +32,8 @@ data MeetOptions {
   trains: Trains,  // each train's length: give it once if they're the same
   at: Text?,       // have one of the trains wait on this track
   draw: Bool,      // show each step on the sketch
+  // leave out needless straight settings, if switches lie straight as the plan begins
+  brief: Bool,
 }
 
 type Trains = List<Metres> where it.size > 0, "is required"
@@ -64,7 +66,7 @@ fn Command.answer(self, text: Str, railway: Layout) -> Answer {
     :loops(_, options) => commands.find_loops(railway, options.trains)
     :meet(_, requests, options) => {
       draw_on = if options.draw { some(text) } else { none }
-      commands.meet(railway, requests, options.trains, options.at, draw_on)
+      commands.meet(railway, requests, options.trains, options.at, draw_on, options.brief)
     }
   }
 }

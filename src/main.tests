@@ -861,3 +861,107 @@ test "tracks and loops refuse --brief" with scenarios {
     expect outcome.exit_code == 2 and outcome.stdout == "" and outcome.stderr.contains("--brief")
   })
 }
+
+test "--brief shortens both steps of a plan with no wait" with scenarios {
+  expected = """
+    Step 1: train 1 (1400 m), Port to Loop
+      set 1 left
+      run east: T1, Loop
+
+    Step 2: train 2 (1700 m), Inland to Main
+      run west: Neck, T2, Main
+
+    No steps conflict.
+
+    """
+  with_colliery(() => {
+    expect run_command("meet plan Port:Loop Inland:Main --train 1400 --train 1700 --brief")
+      == CommandResult { stdout: expected }
+  })
+}
+
+test "--brief lists no straight for a switch that's only thrown in a later step" with scenarios {
+  expected = """
+    Step 1: train 1 (1700 m), Port to Main
+      run east: T1, Main
+      wait on Main (1800 m)
+
+    Step 2: train 2 (1400 m), Port to Loop
+      set 1 left
+      run east: T1, Loop
+
+    Step 3: train 1 (1700 m), Main to Inland
+      run east: Main, T2, Neck
+
+    Conflicts
+      steps 1 and 2 share T1
+
+    """
+  with_colliery(() => {
+    expect run_command("meet plan Port:Inland Port:Loop -t 1700 -t 1400 --at Main --brief")
+      == CommandResult { stdout: expected }
+  })
+}
+
+// Without "set 1 straight", train 2 would run through a switch that's still set for the loop.
+test "--brief puts back a switch that was thrown for the other train" with scenarios {
+  expected = """
+    Step 1: train 1 (1400 m), Port to Loop
+      set 1 left
+      run east: T1, Loop
+      wait on Loop (1500 m)
+
+    Step 2: train 2 (1700 m), Inland to Port
+      set 1 straight
+      run west: Neck, T2, Main, T1
+
+    Step 3: train 1 (1400 m), Loop to Inland
+      set 2 right
+      run east: Loop, T2, Neck
+
+    Conflicts
+      steps 1 and 2 share T1
+      steps 2 and 3 share Neck, T2
+
+    """
+  with_colliery(() => {
+    expect run_command("meet plan Port:Inland Inland:Port --train 1400 --train 1700 --brief")
+      == CommandResult { stdout: expected }
+  })
+}
+
+test "--brief repeats a left or a right, and puts a switch back as often as it has to"
+    with scenarios {
+  expected = """
+    Step 1: train 1 (1000 m), Bin to Loop
+      set 4 right
+      run east: Bin, T3, Neck
+      reverse on Neck (1200 m)
+      set 4 straight, 2 right
+      run west: Neck, T2, Loop
+      wait on Loop (1500 m)
+
+    Step 2: train 2 (1000 m), Empties to Bin
+      set 3 left, 4 right
+      run east: Empties, T3, Neck
+      reverse on T3 + Neck (1200 m)
+      set 4 right, 3 straight
+      run west: Neck, T3, Bin
+
+    Step 3: train 1 (1000 m), Loop to Empties
+      set 2 right, 4 straight
+      run east: Loop, T2, Neck
+      reverse on Neck (1200 m)
+      set 4 right, 3 left
+      run west: Neck, T3, Empties
+
+    Conflicts
+      steps 1 and 2 share Bin, T3, Neck
+      steps 2 and 3 share Empties, T3, Neck
+
+    """
+  with_colliery(() => {
+    expect run_command("meet plan Bin:Empties Empties:Bin --train 1000 --brief")
+      == CommandResult { stdout: expected }
+  })
+}

@@ -121,7 +121,7 @@ pub fn no_route(railway: Layout, trip: Trip, longest: Metres?) -> Text {
 }
 
 // Words each step of a plan, and gives its route.
-pub fn steps(railway: Layout, trips: Trips, plan: Plan) -> List<(Text, Route)> {
+pub fn steps(railway: Layout, trips: Trips, plan: Plan, is_brief: Bool) -> List<(Text, Route)> {
   proved require railway.is_well_formed() and plan.keeps_rules(railway, trips)
 
   (first, second) = (plan.first, 1 - plan.first)
@@ -133,7 +133,7 @@ pub fn steps(railway: Layout, trips: Trips, plan: Plan) -> List<(Text, Route)> {
   ].map(place => place_name(railway, place)) else panic("there are four places")
 
   // The steps are worded in order, since each finds the switches as the one before left them.
-  var crew = Crew(is_brief: false)
+  var crew = Crew(is_brief)
   opening = directions(railway, plan.step_1, edit crew)
   passing =
     step_title(2, trips, second, other_from, other_to) + directions(railway, plan.step_2, edit crew)
