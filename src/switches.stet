@@ -82,7 +82,11 @@ pub fn settings_for(railway: Layout, leg: Leg) -> Settings {
 // switch.
 pub type Crew { is_brief: Bool, last_told: Map<JunctionId, Setting> }
 
-pub fn Crew.new(is_brief: Bool) -> Crew { Crew { is_brief, last_told: Map() } }
+pub fn Crew.new(is_brief: Bool) -> Crew {
+  claim every switch: JunctionId { result.position(switch) == :straight }
+
+  Crew { is_brief, last_told: Map() }
+}
 
 // A switch lies straight at first, and then stays as it was last set. One with no straight branch
 // is only ever set left or right, so it doesn't matter how that begins.
@@ -90,11 +94,38 @@ fn Crew.position(self, switch: JunctionId) -> Setting { @last_told.get(switch) e
 
 // Returns those of a leg's settings that are to be printed. Call it for each leg in turn.
 pub fn Crew.tell(edit self, settings: [(JunctionId, Setting)]) -> Settings {
+  proved require every i in 0..settings.size {
+    every j in 0..i { settings[i].0 != settings[j].0 }
+  }
+
+  // Just the needless straights are left out, and the rest keep their order.
+  claim result == settings.filter(((switch, setting)) => {
+    not @is_brief or setting != :straight or (old self).position(switch) != :straight
+  })
+
+  // No left or right is ever left out.
+  claim every (switch, setting) in settings {
+    if setting is :left | :right { result.has((switch, setting)) }
+  }
+
+  // No train goes astray: each switch lies as the leg needs, and only moves if the crew is told.
+  claim every (switch, setting) in settings { @position(switch) == setting }
+  claim every switch: JunctionId {
+    @position(switch) == (old self).position(switch) or result.has((switch, @position(switch)))
+  }
+
   listed = settings.filter(((switch, setting)) => {
     is_needless = setting == :straight and @position(switch) == :straight
     not (@is_brief and is_needless)
   })
 
-  for (switch, setting) in listed { @last_told[switch] = setting }
+  for done, (switch, setting) in listed {
+    invariant every (each, needed) in settings {
+      @position(each) == needed or listed[done..].has((each, needed))
+    }
+
+    @last_told[switch] = setting
+  }
+
   listed
 }
