@@ -18,11 +18,22 @@ expect_text() {
   grep -qF -- "$2" "$1" || { echo "expected '$2' in $1, but it ends: $(tail -c 500 "$1")"; exit 1; }
 }
 
+# Checks all the set lines in the file out, joined by semicolons.
+expect_settings() {
+  listed=$(sed -n 's/^  set //p' out | paste -sd ';' -)
+  [ "$listed" = "$1" ] || { echo "expected the settings '$1', but got: $listed" | cut -c -500; exit 1; }
+}
+
 expect_exit 2 "$PROGRAM" tracks missing
 expect_text err 'no such file or folder'
 
 expect_exit 0 "$PROGRAM" --help
 expect_text out usage
+
+for command in routes meet; do
+  expect_exit 0 "$PROGRAM" "$command" --help
+  expect_text out --brief
+done
 
 # A report that can't be written isn't taken for a success.
 if [ -w /dev/full ]; then
@@ -45,6 +56,10 @@ expect_text out 'can pass at 1,000 of 5,000 loops'
 expect_exit 0 "$PROGRAM" routes line West:L4999 East:M4999 East:West --train 1500
 expect_text out 'routes 2 and 3 share T5001, M4999'
 if grep -q 'routes 1 and 2' out; then echo "routes into the two roads of a loop conflict"; exit 1; fi
+
+# Of the 9,999 switches on the way into the last loop, only one has to be thrown.
+expect_exit 0 "$PROGRAM" routes line West:L4999 East:West --train 1500 --brief
+expect_settings '9999 left'
 
 # From one road of the first loop to the other, the train has to draw forward into the second.
 expect_exit 0 "$PROGRAM" routes - L0000:M0000 --train 1100 < line
@@ -92,6 +107,8 @@ awk 'BEGIN {
 
 expect_exit 0 timeout 30 "$PROGRAM" meet loops West:East East:West --train 1500
 expect_text out 'wait on L200 (1500 m)'
+expect_exit 0 timeout 30 "$PROGRAM" meet loops West:East East:West --train 1500 --brief
+expect_settings '399 left;399 straight;400 right'
 expect_exit 1 timeout 30 "$PROGRAM" meet loops West:East East:West --train 1501
 expect_exit 1 timeout 30 "$PROGRAM" meet loops West:East East:West --train 150000
 
