@@ -143,6 +143,24 @@ second. With no plan to find, ten times the loops take about a hundred times as 
 the time on every sketch: among many crossovers a long train has far too many waiting places to try
 each one, and the search relies on ruling most of them out.
 
+`--brief` shortens the `set` lines of `routes` and `meet`, and changes nothing else. It takes it that
+every switch with a straight branch lies straight when a route or a plan begins, and then stays as it
+was last set. So a `straight` is only listed where it puts back a switch that was thrown earlier in
+that route or plan, for either train. Every `left` and `right` is listed, and a `set` line with nothing
+in it is dropped.
+
+```
+$ trains routes examples/colliery.txt Bin:Loop --train 1200 --brief
+Route 1: Bin to Loop, 1200 m train
+  set 4 right
+  run east: Bin, T3, Neck
+  reverse on Neck (1200 m)
+  set 4 straight, 2 right
+  run west: Neck, T2, Loop
+```
+
+Each route of `routes` is taken on its own, so **put the switches back to straight between routes.**
+
 East is to the right. A switch is set straight, left or right, as a driver sees it from its toe,
 which is its single end. The sketch may be `-`, for standard input. The exit code is 1 if a route
 can't be made, the trains can pass nowhere or there's no plan, 2 for a mistake in the sketch or the
@@ -194,8 +212,12 @@ be drawn. NOTES.md has the finer rules.
 ## What's proved, and what isn't
 
 **Proved.** All of this is about the tracks as they were read, and stops short of the report's words.
-- With the switches set as a leg of a route lists them, a train can roll from each of its tracks into
-  the next, and into no other. A leg lists only the switches that it runs through, and each just once.
+- With the switches set as a leg of a route lists them in full, a train can roll from each of its
+  tracks into the next, and into no other. A leg lists only the switches that it runs through, and each
+  just once.
+- Given how the switches lie before a leg, `--brief` leaves out just the `straight` settings of those
+  that are straight already, and never a `left` or a `right`. The rest keep their order, and leave each
+  switch as the full list would. Without `--brief`, nothing is left out.
 - Given the slopes that meet at a switch, a branch is called straight if it's in line with the toe,
   and otherwise left or right of the other branch, as a driver sees them. Every junction that's
   accepted is a two-way switch or a plain crossing.
@@ -244,6 +266,8 @@ counted, and that just one track leads on from each end of a loop.
 - That a plan with a wait is found whenever there is one, with no more reversals than it needs, and
   that its waiting place includes the `--at` track.
 - The choice among plans with equally few reversals, and which of their steps' conflicts are listed.
+- That `--brief` follows the switches through the legs and steps in order, starts afresh for each
+  route, and changes no route, plan or conflict.
 - Putting the report together, its wording and order, the exit code, and the pictures.
 - That the checks above never stop the program.
 
