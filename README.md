@@ -212,28 +212,28 @@ be drawn. NOTES.md has the finer rules.
 ## What's proved, and what isn't
 
 **Proved.** All of this is about the tracks as they were read, and stops short of the report's words.
-- With the switches set as a leg of a route lists them in full, a train can roll from each of its
+Nothing is proved about how long a search takes. A leg is a part of a route that runs in one direction.
+- With the switches set as a leg lists them in full, a train can roll from each of its
   tracks into the next, and into no other. A leg lists only the switches that it runs through, and each
   just once.
 - Given how the switches lie before a leg, `--brief` leaves out just the `straight` settings of those
   that are straight already, and never a `left` or a `right`. The rest keep their order, and leave each
-  switch as the full list would. Without `--brief`, nothing is left out.
-- Given the slopes that meet at a switch, a branch is called straight if it's in line with the toe,
-  and otherwise left or right of the other branch, as a driver sees them. Every junction that's
-  accepted is a two-way switch or a plain crossing.
-- The search never gives up on a trip that some route could make within the rules below, and no such
-  route has fewer reversals than the one that it gives.
+  switch as the full list would.
+- A branch is called straight if it's in line with the toe, and otherwise left or right of the other
+  branch, as a driver sees them. Every junction that's accepted is a two-way switch or a plain crossing.
+- If a train can make its trip by the rules under "Checked on every run", a route is found, with no
+  more reversals than it needs.
 - Each trip has the two places that its request names, and its own train.
-- Of the routes that were found, any two that share a track or a crossing are in the list of
-  conflicts, and no others are.
-- Given the room on a loop's two roads, the verdict never has a train wait where it doesn't fit, and
-  is the best of the four verdicts that does so.
-- Of the loops that were found, trains can pass at just those where one of them fits and, beyond each
-  switch, both have a way that reaches an open end or holds their whole length.
-- A side of a loop is a dead end just if the longer train has no such way there, and the room that's
-  given for it is the most on any one way.
+- In `routes`, any two routes that share a track or a crossing are listed as conflicting, and no others
+  are.
+- On the two roads that are listed for a loop, no train is told to wait where it doesn't fit, and no
+  train that could wait there is overlooked.
+- Trains are told that they can pass at a listed loop if, and only if, one of them fits on its long
+  road and neither side is a dead end.
+- A side of a loop is a dead end if, and only if, no way there reaches an open end or holds the longer
+  train. The room that's given for it is the most on any one way.
 - If two trips can be made with no wait, and there's no `--at`, `meet` finds a plan, and no plan
-  without a wait has fewer reversals. Finding the plans that have a wait is only tested.
+  without a wait has fewer reversals. Adding up a plan's reversals is only tested.
 - No switch that step 2 sets is under the train that's waiting.
 
 **Checked on every run.** The program stops if one of these checks fails, so a slip here would show
@@ -243,7 +243,7 @@ those that keep these rules:
 - No route or road makes the sharp turn between a switch's branches, or changes track at a crossing.
 - A train reverses or waits only on tracks whose labels add up to its whole length, and fits in any
   track that was named as its start or its destination.
-- A loop's two roads share no track or crossing, and its verdict is the best for them.
+- A loop's two roads share no track or crossing, and the advice on who may wait suits their lengths.
 - A plan makes both trips, and each of its steps keeps the rules of a route.
 - No step takes a train onto a track or crossing where the other stands, or out by an end where the
   other has yet to come in. If both come in by one end, train 1 moves first.
@@ -261,13 +261,13 @@ counted, and that just one track leads on from each end of a loop.
 - The choice among routes with equally few reversals. The order in which their costs are compared is
   proved, but counting the branches and tracks isn't.
 - How far a train draws forward to reverse, and the longest train that's offered when there's no route.
-- That the next leg's settings move no switch under a train that has stopped to reverse.
+- That a train's own settings move no switch under it, as it sets off after a reversal or a wait.
 - That no loop is missed, and that each has the two roads that suit the trains best.
 - That a plan with a wait is found whenever there is one, with no more reversals than it needs, and
   that its waiting place includes the `--at` track.
 - The choice among plans with equally few reversals, and which of their steps' conflicts are listed.
 - That `--brief` follows the switches through the legs and steps in order, starts afresh for each
-  route, and changes no route, plan or conflict.
+  route, and changes no route, plan or conflict. Also that no setting is left out without it.
 - Putting the report together, its wording and order, the exit code, and the pictures.
 - That the checks above never stop the program.
 
