@@ -855,6 +855,27 @@ test "--brief lists a switch with no straight branch, and leaves the picture as 
   })
 }
 
+test "--brief has a switch put back, so that the next train doesn't follow into the loop"
+    with scenarios {
+  expected = """
+    Route 1: Port to Loop, 1200 m train
+      set 1 left
+      run east: T1, Loop
+      afterward set 1 straight
+
+    Route 2: Port to Main, 1200 m train
+      run east: T1, Main
+
+    Conflicts
+      routes 1 and 2 share T1
+
+    """
+  with_colliery(() => {
+    expect run_command("routes plan Port:Loop Port:Main --train 1200 --brief")
+      == CommandResult { stdout: expected }
+  })
+}
+
 test "tracks and loops refuse --brief" with scenarios {
   with_colliery(() => {
     outcome = run_command("{each("tracks plan", "loops plan --train 1400")} --brief")
