@@ -861,7 +861,7 @@ fn shortened(full: Str) -> Text {
 fn Sample.work_switches(self, report: Str) {
   var thrown = Map<Text, Text>()
   for line in report.lines() {
-    if line.strip_prefix("  set ") is some(listed) {
+    if line.trim_prefix("  afterward").trim_start().strip_prefix("set ") is some(listed) {
       for setting in split_list(listed) {
         (switch, some(way)) = setting.cut(' ') else panic("a setting has two words")
         thrown[switch] = way
@@ -890,6 +890,22 @@ test "brief routes lose just their needless settings, and no train goes astray" 
   expected = full.text.split_text("\n\n").map(block => shortened(block)).join("\n")
   expect brief == Answer { ..full, text: expected }
   for block in brief.text.split_text("\n\n") { drawn.work_switches(block) }
+}
+
+test "a crew that works brief routes in any order sends each train along its tracks" (seed: u32) {
+  var rng = random.new(seed)
+  drawn = sample(edit rng)
+  requests = drawn.requests(edit rng)
+    .filter(((from, to, length)) => { drawn.fewest_reversals(from, to, length) is not none })
+
+  if requests.size < 2 { return }
+  chosen = requests[..rng.between(2, requests.size)]
+  names = chosen.map(((from, to, _)) => "{from.name}:{to.name}")
+  lengths: List<Metres> = chosen.map(((_, _, length)) => length)
+  brief = find_routes(drawn.railway, names, lengths, none, is_brief: true)
+  var blocks = brief.text.split_text("\n\n").list()
+  rng.shuffle(edit blocks)
+  drawn.work_switches(blocks.join("\n"))
 }
 
 test "a brief plan loses just its needless settings, and neither train goes astray" (seed: u32) {
