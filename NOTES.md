@@ -13,7 +13,8 @@ None.
 7. A drawing that's unclear is refused, with its line and column.
 8. A route runs between the places that were asked for, and a loop's roads between its two switches.
 9. With the switches set as printed, a train takes the printed tracks. No switch moves under a train.
-   With `--brief`, that's given that every switch that can lies straight as the route or plan begins.
+   With `--brief`, that's given that every switch that can lies straight as the printout begins, and
+   its routes are worked one at a time, in any order.
 10. Two trains are never told that they can pass where either couldn't come in from its side or get
     clear on the other.
 11. A loop that has an open end or room enough on both sides is never called a dead end.

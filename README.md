@@ -143,7 +143,7 @@ second. With no plan to find, ten times the loops take about a hundred times as 
 the time on every sketch: among many crossovers a long train has far too many waiting places to try
 each one, and the search relies on ruling most of them out.
 
-`--brief` shortens the `set` lines of `routes` and `meet`, and changes nothing else. It takes it that
+`--brief` shortens the `set` lines of `routes` and `meet`, and changes no route. It takes it that
 every switch with a straight branch lies straight when a route or a plan begins, and then stays as it
 was last set. So a `straight` is only listed where it puts back a switch that was thrown earlier in
 that route or plan, for either train. Every `left` and `right` is listed, and a `set` line with nothing
@@ -159,7 +159,9 @@ Route 1: Bin to Loop, 1200 m train
   run west: Neck, T2, Loop
 ```
 
-Each route of `routes` is taken on its own, so **put the switches back to straight between routes.**
+Given two or more requests, `routes --brief` ends each route that leaves switches thrown with a line
+such as `afterward set 3 straight, 4 straight`, so the routes may be worked in any order. A single
+request or a plan has no such line, so **put the switches back to straight between printouts.**
 
 East is to the right. A switch is set straight, left or right, as a driver sees it from its toe,
 which is its single end. The sketch may be `-`, for standard input. The exit code is 1 if a route
@@ -219,6 +221,8 @@ Nothing is proved about how long a search takes. A leg is a part of a route that
 - Given how the switches lie before a leg, `--brief` leaves out just the `straight` settings of those
   that are straight already, and never a `left` or a `right`. The rest keep their order, and leave each
   switch as the full list would.
+- Given how a route leaves the switches, one that has a straight branch is listed to be put back if,
+  and only if, it lies left or right.
 - A branch is called straight if it's in line with the toe, and otherwise left or right of the other
   branch, as a driver sees them. Every junction that's accepted is a two-way switch or a plain crossing.
 - If a train can make its trip by the rules under "Checked on every run", a route is found, with no
@@ -268,6 +272,8 @@ counted, and that just one track leads on from each end of a loop.
 - The choice among plans with equally few reversals, and which of their steps' conflicts are listed.
 - That `--brief` follows the switches through the legs and steps in order, starts afresh for each
   route, and changes no route, plan or conflict. Also that no setting is left out without it.
+- That a crew can work a brief printout's routes in any order, and that no switch without a straight
+  branch is listed to be put back.
 - Putting the report together, its wording and order, the exit code, and the pictures.
 - That the checks above never stop the program.
 

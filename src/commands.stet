@@ -36,7 +36,11 @@ pub fn find_routes(
   for i, trip in trips {
     outcome = if found[i] is some(route) {
       var crew = Crew(is_brief)
-      report.directions(railway, route, edit crew) + drawing(railway, route, draw_on)
+      var text = report.directions(railway, route, edit crew)
+
+      // A brief route relies on finding the switches straight, and any of them may be worked next.
+      if is_brief and trips.size > 1 { text += report.afterward(railway, crew) }
+      text + drawing(railway, route, draw_on)
     } else {
       report.no_route(railway, trip, search.longest_train(railway, trip))
     }

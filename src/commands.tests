@@ -857,6 +857,20 @@ fn shortened(full: Str) -> Text {
   text
 }
 
+// The line that ends a brief route, given its full report.
+fn Sample.afterward(self, full: Str) -> Text {
+  settings = full.lines().filter_map(line => try line.strip_prefix("  set ")).flat_map(split_list)
+  can_be_straight =
+    @yard.links.filter(link => link.setting == "straight").map(link => @number(link))
+  thrown = can_be_straight.sorted().filter(switch => {
+    settings.last_where(each => each.starts_with("{switch} ")) is some(last)
+      and last != "{switch} straight"
+  })
+
+  if thrown.is_empty() { return "" }
+  "  afterward set {thrown.map(switch => "{switch} straight").join(", ")}\n"
+}
+
 // Throws just the switches that a report lists, and expects each run to find its way set.
 fn Sample.work_switches(self, report: Str) {
   var thrown = Map<Text, Text>()
@@ -887,7 +901,8 @@ test "brief routes lose just their needless settings, and no train goes astray" 
   lengths: List<Metres> = requests.map(((_, _, length)) => length)
   full = find_routes(drawn.railway, names, lengths, none)
   brief = find_routes(drawn.railway, names, lengths, none, is_brief: true)
-  expected = full.text.split_text("\n\n").map(block => shortened(block)).join("\n")
+  expected =
+    full.text.split_text("\n\n").map(block => shortened(block) + drawn.afterward(block)).join("\n")
   expect brief == Answer { ..full, text: expected }
   for block in brief.text.split_text("\n\n") { drawn.work_switches(block) }
 }

@@ -783,6 +783,7 @@ test "--brief keeps a straight that puts a switch back, and takes each route on 
       reverse on Neck (1200 m)
       set 4 straight, 2 right
       run west: Neck, T2, Loop
+      afterward set 2 straight
 
     Route 2: Inland to Main, 1200 m train
       run west: Neck, T2, Main
@@ -802,6 +803,7 @@ test "--brief leaves the conflicts, a missing route and the exit code as they ar
     Route 1: Inland to Loop, 1200 m train
       set 2 right
       run west: Neck, T2, Loop
+      afterward set 2 straight
 
     Route 2: Port to Empties, 1200 m train
       no route
@@ -811,6 +813,7 @@ test "--brief leaves the conflicts, a missing route and the exit code as they ar
     Route 3: Inland to Empties, 1100 m train
       set 4 right, 3 left
       run west: Neck, T3, Empties
+      afterward set 3 straight, 4 straight
 
     Conflicts
       routes 1 and 3 share Neck
@@ -823,17 +826,18 @@ test "--brief leaves the conflicts, a missing route and the exit code as they ar
   })
 }
 
+const fork = `
+             /--[Spur 400m]--
+            /
+           /               /--[North 900m]--
+          /               /
+  Port --/--[A 500m]------
+                          \
+                           \--[South 900m]--
+  `
+
 test "--brief lists a switch with no straight branch, and leaves the picture as it is"
     with scenarios {
-  plan = `
-               /--[Spur 400m]--
-              /
-             /               /--[North 900m]--
-            /               /
-    Port --/--[A 500m]------
-                            \
-                             \--[South 900m]--
-    `
   expected = `
     Route 1: Port to South, 900 m train
       set 2 right
@@ -849,7 +853,7 @@ test "--brief lists a switch with no straight branch, and leaves the picture as 
            1               2
 
     `
-  with_plan(plan, () => {
+  with_plan(fork, () => {
     expect run_command("routes plan Port:South --train 900 --draw --brief")
       == CommandResult { stdout: expected }
   })
@@ -873,6 +877,57 @@ test "--brief has a switch put back, so that the next train doesn't follow into 
   with_colliery(() => {
     expect run_command("routes plan Port:Loop Port:Main --train 1200 --brief")
       == CommandResult { stdout: expected }
+  })
+}
+
+test "--brief puts back just the switches that a route leaves thrown, even after the last route"
+    with scenarios {
+  expected = """
+    Route 1: Bin to Loop, 1200 m train
+      set 4 right
+      run east: Bin, T3, Neck
+      reverse on Neck (1200 m)
+      set 4 straight, 2 right
+      run west: Neck, T2, Loop
+      afterward set 2 straight
+
+    Route 2: Port to Bin, 1200 m train
+      run east: T1, Main, T2, Neck
+      reverse on Neck (1200 m)
+      set 4 right
+      run west: Neck, T3, Bin
+      afterward set 4 straight
+
+    Conflicts
+      routes 1 and 2 share Bin, T3, Neck, T2
+
+    """
+  with_colliery(() => {
+    expect run_command("routes plan Bin:Loop Port:Bin --train 1200 --brief")
+      == CommandResult { stdout: expected }
+  })
+}
+
+test "--brief doesn't put back a switch with no straight branch, and draws a route afterward"
+    with scenarios {
+  expected = """
+    Route 1: Port to South, 400 m train
+      set 2 right
+      run east: T1, A, South
+
+    Route 2: Port to Spur, 400 m train
+      set 1 left
+      run east: T1, Spur
+      afterward set 1 straight
+
+    Conflicts
+      routes 1 and 2 share T1
+
+    """
+  with_plan(fork, () => {
+    command = "routes plan Port:South Port:Spur --train 400 --brief"
+    expect run_command(command) == CommandResult { stdout: expected }
+    expect run_command("{command} --draw").stdout.contains("Spur\n  afterward set 1 straight\n\n ")
   })
 }
 

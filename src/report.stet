@@ -97,6 +97,12 @@ pub fn directions(railway: Layout, route: Route, edit crew: Crew) -> Text {
   text
 }
 
+// Has the crew put back the switches that its route left thrown.
+pub fn afterward(railway: Layout, crew: Crew) -> Text {
+  settings = crew.left_thrown(railway).map(id => "{layout.number(id)} straight")
+  if settings.is_empty() { "" } else { "  afterward set {settings.join(", ")}\n" }
+}
+
 fn road_text(railway: Layout, tracks: [TrackId]) -> Text {
   "{railway.names(tracks).join(" + ")} ({railway.room(tracks)} m)"
 }

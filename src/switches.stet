@@ -129,3 +129,32 @@ pub fn Crew.tell(edit self, settings: [(JunctionId, Setting)]) -> Settings {
 
   listed
 }
+
+// Returns the switches that have to be set straight again once the crew is done, in number order.
+pub fn Crew.left_thrown(self, railway: Layout) -> List<JunctionId> {
+  claim result.is_sorted()
+
+  // Each switch that has a straight branch is listed, unless it lies straight already.
+  claim every id: TrackId {
+    every is_east_end: Bool {
+      if railway.meeting(id, is_east_end) is some((switch, :branch(:straight))) {
+        result.has(switch) == (@position(switch) != :straight)
+      }
+    }
+  }
+
+  var thrown = List<JunctionId>()
+  for track in railway.tracks {
+    invariant every switch in thrown { @position(switch) != :straight }
+
+    if track.west is :junction(switch, :branch(:straight)) and @position(switch) != :straight {
+      thrown.push(switch)
+    }
+
+    if track.east is :junction(switch, :branch(:straight)) and @position(switch) != :straight {
+      thrown.push(switch)
+    }
+  }
+
+  thrown.sorted()
+}
