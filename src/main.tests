@@ -747,6 +747,14 @@ test "--at has to be a track where no trip starts or stops" with scenarios {
   })
 }
 
+test "a second --at doesn't replace the first" with scenarios {
+  with_colliery(() => {
+    twice = each("--at Loop --at Main", "--at Nowhere --at Main", "--at Loop --at Loop")
+    outcome = run_command("meet plan Port:Inland Inland:Port --train 1400 {twice}")
+    expect outcome.exit_code == 2 and outcome.stdout == "" and outcome.stderr.contains("--at")
+  })
+}
+
 test "--brief drops a set line that has nothing left in it" with scenarios {
   expected = """
     Route 1: Port to Inland, 1700 m train
