@@ -131,7 +131,7 @@ be taken in turn.
   at either end. It needn't be in a loop. The train may leave either way, and going back counts as a
   reversal, though it has no `reverse` line.
 - `--at TRACK` allows only plans whose waiting place includes that track. It can't be one where a trip
-  starts or stops.
+  starts or stops, and `--at` can only be given once.
 
 The plan with the fewest reversals is chosen. After that come two steps before three, train 1 moving
 first, the fewest left or right branches in step 2, the waiting place that `tracks` lists first, and

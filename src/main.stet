@@ -89,7 +89,7 @@ fn refuse(message: Str) -> u8 {
 }
 
 fn main() -> u8 {
-  command = cli.read<Command>("trains") catch e { return cli.report(e) }
+  command = cli.read<Command>("trains", reject_repeats: true) catch e { return cli.report(e) }
   file = command.file()
   text = read_text(file) catch e { return refuse(e.unquoted()) }
   railway = tracing.read(text) catch mistake { return refuse(describe(mistake, file.text(), text)) }

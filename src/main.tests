@@ -755,6 +755,14 @@ test "a second --at doesn't replace the first" with scenarios {
   })
 }
 
+test "a flag may be given twice, since that loses nothing" with scenarios {
+  with_colliery(() => {
+    flag = each("--brief", "--draw")
+    once = "{each("meet", "routes")} plan Port:Inland Inland:Port --train 1400 {flag}"
+    expect run_command("{once} {flag}") == CommandResult { stdout: run_command(once).stdout }
+  })
+}
+
 test "--brief drops a set line that has nothing left in it" with scenarios {
   expected = """
     Route 1: Port to Inland, 1700 m train
