@@ -56,6 +56,14 @@ test "an emoji that screens show at different widths is refused" with scenarios 
   })
 }
 
+test "a label with a zero-width space is refused, and doesn't make a second Loop" with scenarios {
+  with_plan("W --[Loop\u{200b} 900m]-- E\n\nA --[Loop 400m]-- B\n", () => {
+    outcome = run_command("tracks plan")
+    expect outcome.exit_code == 2 and outcome.stdout == ""
+    expect outcome.stderr.starts_with("trains: plan:1:10: U+200B is invisible")
+  })
+}
+
 test "a sketch is refused where it stops being UTF-8, in a name or a comment" (noise: List<u8>)
     with scenarios {
   // Every byte is made one that isn't ASCII, so that none of them draws anything.
