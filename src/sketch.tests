@@ -65,6 +65,37 @@ test "a name is read if screens agree on its width, and then the track is where 
   expect joined == apart and sketch.marks.keys().last() == Cell { column: joined.sum() - 1, row: 0 }
 }
 
+test "an invisible character is refused just where it is, in any part of a label" (seed: u32) {
+  var rng = random.new(seed)
+  (hidden, code) = each(
+    ("\u{ad}", "U+00AD"),
+    ("\u{200b}", "U+200B"),
+    ("\u{2060}", "U+2060"),
+    ("\u{feff}", "U+FEFF"),
+  )
+  parts = ["A", "大", "o\u{301}", " ", "2", "\u{200c}"]
+  name = List.filled_by(rng.below(4), _ => "{parts[rng.below(parts.size)]}").join("")
+  inside = "{name} 900m".char_list().map(char => "{char}")
+  cut = rng.between(0, inside.size)
+  before = "{each("--", "大同 -[B 9m]-")}[{inside[..cut].join("")}"
+  after = "{inside[cut..].join("")}]-- # {hidden}"
+
+  // The label is sound without it, and a comment may hold one.
+  expect read("# {hidden}\n{before}{after}").labels.last()?.usable == 900
+  _ = read("# {hidden}\n{before}{hidden}{after}") catch mistake {
+    expect mistake.at == Cell { column: unicode.display_width(before), row: 1 }
+    expect mistake.problem.message.contains(code) and mistake.problem.message.contains("invisible")
+    return
+  }
+
+  panic("a label with an invisible character was accepted")
+}
+
+test "a name keeps its joiners, since some scripts need them" {
+  name = "\u{915}\u{94d}{each("\u{200c}", "\u{200d}")}\u{937}"
+  expect label_of("--[{name} 900m]--") == (name, 900)
+}
+
 test "comments and CR LF are skipped" {
   expect read("# a | b\r\n- # [\r\n").marks.keys() == [Cell { column: 0, row: 1 }]
 }
