@@ -176,6 +176,9 @@ command, and 3 if the output couldn't be written.
 - A label stands in its track, and gives the usable length in whole metres, with or without a name:
   `---[Road 2 900m]---` or `---[900m]---`. A track runs from one switch, crossing or end to the next.
   One with no label is taken to have no room for a train to stand.
+- A label can't hold the invisible characters U+00AD, U+200B, U+2060 or U+FEFF, which can come with
+  pasted text. Only those four are refused for being invisible, since some scripts need joiners such
+  as U+200D. So two names that differ by another may still look the same.
 - A word next to the end of a line, as in `Port ---`, makes an open end, where trains come and go.
   Any other end is a buffer stop.
 - `#` begins a comment, even inside a label. Use spaces, and not tabs, and save the sketch as UTF-8.
@@ -260,7 +263,8 @@ counted, and that just one track leads on from each end of a loop.
 
 **Only tested:**
 - Reading the sketch, which all of the above relies on, and refusing an unclear one at the right place.
-- That a name is the same however its accents and spaces are typed.
+- That a name is the same however its accents and spaces are typed, and that a label with one of the
+  four invisible characters is refused.
 - That a conflict names everything that its two routes share.
 - The choice among routes with equally few reversals. The order in which their costs are compared is
   proved, but counting the branches and tracks isn't.

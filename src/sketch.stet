@@ -35,6 +35,10 @@ pub table Problem  | message: Str {
   comment_in_label | "# begins a comment, even inside a label"
   bad_length       | "a label ends with 1 to 1000000000 whole metres, as in [Loop 900m]"
   bad_name         | "a name can't hold : or [, or anything unprintable"
+  soft_hyphen      | "U+00AD is invisible, so delete it or retype the label"
+  zero_width_space | "U+200B is invisible, so delete it or retype the label"
+  word_joiner      | "U+2060 is invisible, so delete it or retype the label"
+  byte_order_mark  | "U+FEFF is invisible, so delete it or retype the label"
   loose_slash      | "this slash leads nowhere: it has to join track at both ends"
   cannot_join      | "this slash points at a label or at the other kind of slash, and can't join it"
   may_join         | "it's unclear if this slash joins the line that it points at: leave a row between"
@@ -120,6 +124,7 @@ fn Sketch.read_token(edit self, rest: [Glyph], comment: Str, row: Int) -> Int {
 
   if first == '[' {
     close = rest.find_where(glyph => glyph.char == ']') else fail unclosed(rest, comment, row)
+    refuse_invisible(rest[1..close], row)
     last = Cell { column: rest[close].column, row }
     @labels.push(read_label(spell(rest[1..close]), at, last))
     for column in at.column..=last.column { @marks[Cell { column, row }] = :label }
@@ -144,6 +149,22 @@ fn unclosed(label: [Glyph], comment: Str, row: Int) -> Mistake {
   if not comment.has(']') { return Mistake { at, problem: :unclosed_label } }
 
   Mistake { at: at.moved(label.sum(glyph => glyph.width), 0), problem: :comment_in_label }
+}
+
+// Two names that differed by one of these would look the same. Some scripts need other joiners.
+table invisible(char: Char) -> Problem? {
+  '\u{ad}'   => :soft_hyphen
+  '\u{200b}' => :zero_width_space
+  '\u{2060}' => :word_joiner
+  '\u{feff}' => :byte_order_mark
+  else       => none
+}
+
+fn refuse_invisible(label: [Glyph], row: Int) {
+  for glyph in label {
+    problem = invisible(glyph.char) else continue
+    fail Mistake { at: Cell { column: glyph.column, row }, problem }
+  }
 }
 
 table mark_for(char: Char) -> Mark? {
