@@ -1,0 +1,62 @@
+#!/bin/sh
+# Tests that `meet` is quick on lines with far too many waiting places to try each one.
+set -eu
+
+# Each request should take well under a second. The limit allows for a slow and busy machine.
+meet() {
+  code=0
+  timeout 20 "$PROGRAM" meet "$@" > out 2> err || code=$?
+  [ "$code" -le 1 ] || { echo "meet $*: exit code $code (124 is a timeout): $(cat err)"; exit 1; }
+}
+
+expect_text() {
+  grep -qF -- "$1" out || { echo "expected '$1', but got: $(cut -c -100 out)"; exit 1; }
+}
+
+# A plan here takes several kilobytes, so the whole of it is compared by its checksum.
+expect_checksum() {
+  [ "$(cksum < out)" = "$1" ] || { echo "the plan has changed: $(cut -c -100 out)"; exit 1; }
+}
+
+# A double line with 100 crossovers, and 50 m to 150 m in each track.
+awk 'BEGIN {
+  a = "UW -[U0 100m]-"; m = "              "; b = "DW -[D0 100m]-"
+  for (i = 1; i <= 100; i++) {
+    a = a (i % 2 ? "\\--" : "--/") sprintf("-[U%-3d %3dm]-", i, 50 + i * 37 % 101)
+    m = m (i % 2 ? " \\ " : " / ") "             "
+    b = b (i % 2 ? "--\\" : "/--") sprintf("-[D%-3d %3dm]-", i, 50 + i * 59 % 101)
+  }
+  print a " UE"; print m; print b " DE"
+}' > double
+
+meet double UE:DW U33:D30 --train 3500 --train 50 --at U32
+expect_text 'Step 1: train 2 (50 m), U33 to U32'
+expect_checksum '3685201787 2146'
+meet double UE:DW U29:D26 --train 3000 --train 50 --at U28
+expect_text 'Step 1: train 2 (50 m), U29 to U28'
+meet double UE:DW U47:D44 --train 5000 --train 50 --at U32
+expect_text 'Step 1: train 1 (5000 m), UE to U45 + U44'
+expect_checksum '1883696176 4481'
+meet double UE:DW U47:D44 --train 5000 --train 50 --at U46
+expect_text 'Step 1: train 2 (50 m), U47 to U46'
+
+# Three lines with 80 crossovers, where both trains need most of a line to reverse on.
+awk 'BEGIN {
+  split("AW -,    ,BW -,    ,CW -", row, ",")
+  for (i = 0; i < 80; i++) {
+    kind = (i + 1) % 4; top = kind < 2 ? 1 : 3
+    split(kind % 2 ? "--/, / ,/--" : "\\--, \\ ,--\\", piece, ",")
+    for (r = 1; r <= 5; r++) {
+      if (r < top || r > top + 2) row[r] = row[r] (r % 2 ? "---------" : "         ")
+      else row[r] = row[r] piece[r - top + 1] (r % 2 ? sprintf("[%3dm]", 50 + ++k * 37 % 101) : "      ")
+    }
+  }
+  print row[1] "- AE"; print row[2]; print row[3] "- BE"; print row[4]; print row[5] "- CE"
+}' > triple
+
+meet triple BE:AE AE:BE --train 5500 --train 6000
+expect_checksum '1866340777 6796'
+meet triple BE:AE AE:BE --train 6000
+expect_text 'Step 3: train 1 (6000 m)'
+meet triple BE:AE AE:BE --train 6500
+expect_text 'There is no plan'
