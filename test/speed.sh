@@ -60,3 +60,76 @@ meet triple BE:AE AE:BE --train 6000
 expect_text 'Step 3: train 1 (6000 m)'
 meet triple BE:AE AE:BE --train 6500
 expect_text 'There is no plan'
+
+# Prints a random sketch of one line with 200 loops, or of two or three lines with 100 crossovers,
+# and saves some requests for it. It has its own random numbers, since those of awks differ.
+draw() {
+  awk -v seed="$1" -v lines="$2" '
+    function below(n) { seed = seed * 16807 % 2147483647; return seed % n }
+
+    function label(line) {
+      room[++count] = shortest + below(spread)
+      total[line] += room[count]
+      return sprintf("[N%-3d %4dm]", count, room[count])
+    }
+
+    function near(track) { track += below(13) - 6; return track < 1 || track > count ? 1 : track }
+
+    function open_end() { return substr("ABC", 1 + below(lines), 1) (below(2) ? "W" : "E") }
+
+    # Sets from, to and train. A long train runs between open ends, and a short one from a track.
+    function trip() {
+      if (below(3)) {
+        from = open_end()
+        do to = open_end(); while (to == from)
+        train = 1 + below(total[1])
+      } else {
+        do track = 1 + below(count); while (track in taken)
+        do other = near(track); while (other == track || other in taken)
+        taken[track]; taken[other]
+        from = "N" track; to = "N" other; train = shortest
+      }
+    }
+
+    BEGIN {
+      below(1); below(1)
+      if (below(2)) { shortest = 50; spread = 101 } else { shortest = 1 + below(500); spread = 2000 }
+      rows = lines == 1 ? 2 : 2 * lines - 1
+      if (lines == 1) {
+        row[1] = "    "; row[2] = "AW -"
+        for (i = 0; i < 200; i++) {
+          row[1] = row[1] "              /" label(2) "\\  "
+          row[2] = row[2] label(1) "-/-" label(1) "-\\-"
+        }
+        row[2] = row[2] "- AE"
+      } else {
+        for (r = 1; r <= rows; r++) row[r] = r % 2 ? substr("A B C", r, 1) "W -" : "    "
+        for (i = 0; i < 100; i++) {
+          top = 1 + 2 * below(lines - 1)
+          split(below(2) ? "--/, / ,/--" : "\\--, \\ ,--\\", piece, ",")
+          for (r = 1; r <= rows; r++) {
+            if (r < top || r > top + 2) row[r] = row[r] (r % 2 ? "---------------" : "               ")
+            else row[r] = row[r] piece[r - top + 1] (r % 2 ? label(r == 3 ? 1 : 2) : "            ")
+          }
+        }
+        for (r = 1; r <= rows; r += 2) row[r] = row[r] "- " substr("A B C", r, 1) "E"
+      }
+      for (r = 1; r <= rows; r++) print row[r]
+
+      for (i = 0; i < 20; i++) {
+        split("", taken); track = 1 + below(count)
+        trip(); request = from ":" to " -t " train
+        if (from !~ /N/ && below(2)) request = request " " to ":" from " -t " (1 + below(total[1]))
+        else { trip(); request = request " " from ":" to " -t " train }
+        at = near(track)
+        print request (below(3) && !(at in taken) ? " --at N" at : "") > "requests"
+      }
+    }'
+}
+
+for lines in 1 2 3; do
+  for seed in 1 2 3 4 5 6 7 8; do
+    draw "$seed" "$lines" > "random-$lines-$seed"
+    while read -r request; do meet "random-$lines-$seed" $request; done < requests
+  done
+done
