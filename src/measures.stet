@@ -1,0 +1,172 @@
+// The numbers that a sweep carries along the line, and how they change at a switch or a crossing.
+//
+// Each measures something that's wrong with a plan so far, so more is always worse. A change is
+// made only of sums, minimums and maximums, which keep that order. So a bound on a measure after a
+// change can be turned into bounds on the measures before it.
+
+// The most tracks that may lie side by side.
+pub const max_lanes = 7
+
+// More room would help a train to shunt, but its place can't have a track to spare. So a measure of
+// shunting is also kept with each end's `spare` added. If such a sum is above 0, then no amount of
+// room would do.
+pub type Basis = plain | with_first | with_last
+
+// The waiting train's way in is 0, and its way out is 1.
+pub type Journey = Int where 0 <= it <= 1
+
+// All but the first three are in metres. placing.stet explains the last two.
+pub type Measure =
+  | zero
+  | reversals            // those beyond what's allowed, in the whole plan
+  | turnouts             // the passing train's left or right branches, beyond what's allowed
+  | too_short            // the room that the waiting place lacks
+  | spare_first          // above 0 if it would hold the train without its first track
+  | spare_last           // the same for its last, whose room is only taken off once it's known
+  | cannot_reverse       // the most room that the passing train has lacked for a reversal
+  | cannot_shunt(Basis)  // the most room that the waiting train has lacked, to get in or out
+  | behind(lane: Int)    // the room that the passing train would lack, if it drew west from here
+  | ahead(lane: Int)     // the room that it still needs, as it draws east to reverse
+  | to_exit(Basis, Journey, turn: Int)
+  | to_clear(Basis, Journey, turn: Int)
+
+// Its position among the values.
+pub fn Measure.index(self) -> Int {
+  after_lanes = 10 + 2 * max_lanes
+  match self {
+    :zero => 0
+    :reversals => 1
+    :turnouts => 2
+    :too_short => 3
+    :spare_first => 4
+    :spare_last => 5
+    :cannot_reverse => 6
+    :cannot_shunt(basis) => 7 + Int(basis)
+    :behind(lane) => 10 + lane
+    :ahead(lane) => 10 + max_lanes + lane
+    :to_exit(basis, journey, turn) => after_lanes + 12 * turn + 6 * journey + Int(basis)
+    :to_clear(basis, journey, turn) => after_lanes + 12 * turn + 6 * journey + 3 + Int(basis)
+  }
+}
+
+// An amount for each measure.
+pub type Values = List<Int>
+
+// The value of a measure that doesn't apply. No sum of lengths brings it anywhere near 0.
+pub const nothing = -(1 << 60)
+
+// The values before anything is wrong, with space for turns from 0 to `last_turn`.
+pub fn blank(last_turn: Size) -> Values {
+  var values = List.filled(Measure.to_exit(:plain, 0, last_turn + 1).index(), nothing)
+  values[Measure.zero.index()] = 0
+  values
+}
+
+pub data Sum { index: Int, added: Int }
+
+fn Sum.value(self, values: [Int]) -> Int { values[@index] + @added }
+
+pub fn Measure.plus(self, added: Int) -> Sum { Sum { index: @index(), added } }
+
+pub fn constant(amount: Int) -> Sum { Measure.zero.plus(amount) }
+
+// The least of some sums.
+pub type Term = List<Sum>
+
+fn value_of(term: [Sum], values: [Int]) -> Int {
+  var least = Int.max_value()
+  for sum in term { least = min(least, sum.value(values)) }
+  least
+}
+
+// A measure becomes the greatest of the terms, or `nothing` if there are none.
+pub data Change { index: Int, terms: List<Term> }
+
+pub fn Measure.becomes_worst_of(self, take terms: List<Term>) -> Change {
+  Change { index: @index(), terms }
+}
+
+pub fn Measure.becomes(self, sum: Sum) -> Change { @becomes_worst_of([[sum]]) }
+
+pub fn Measure.gains(self, amount: Int) -> Change { @becomes(@plus(amount)) }
+
+// The changes are made all at once, and no two may be to the same measure.
+pub fn apply(changes: [Change], values: [Int]) -> Values {
+  var after = copy values
+  for change in changes {
+    var greatest = nothing
+    for term in change.terms { greatest = max(greatest, value_of(term, values)) }
+    after[change.index] = greatest
+  }
+
+  after
+}
+
+pub data Bound { index: Int, amount: Int }
+
+// Each of some measures is at least so much.
+pub data Floors { bounds: List<Bound> = [] }
+
+// Each of some measures is at most so much.
+pub data Ceilings { bounds: List<Bound> = [] }
+
+pub fn Floors.admit(self, values: [Int]) -> Bool {
+  @bounds.all(bound => values[bound.index] >= bound.amount)
+}
+
+pub fn Ceilings.admit(self, values: [Int]) -> Bool {
+  @bounds.all(bound => values[bound.index] <= bound.amount)
+}
+
+// Whether these admit all that the others do.
+pub fn Floors.cover(self, others: Floors) -> Bool {
+  @bounds.all(
+    own => others.bounds.any(other => other.index == own.index and other.amount >= own.amount)
+  )
+}
+
+// Raises these floors until all that they admit is on or above `after`, once it has been changed.
+// That has to be so of `values`, and these floors go on admitting it.
+pub fn Floors.lead_to(edit self, after: Floors, changes: [Change], values: [Int]) {
+  for bound in after.bounds {
+    change = changes.first_where(each => each.index == bound.index) else {
+      tighten(edit @bounds, bound, (a, b) => max(a, b))
+      continue
+    }
+
+    term = change.terms.max_by(each => value_of(each, values)) else panic("a term is on the floor")
+    for sum in term {
+      tighten(edit @bounds, bound.before(sum), (a, b) => max(a, b))
+    }
+  }
+}
+
+// Ceilings that only admit what's on or under these, once it has been changed. That has to be so of
+// `values`, and they admit it.
+pub fn Ceilings.before(self, changes: [Change], values: [Int]) -> Ceilings {
+  var bounds = List<Bound>()
+  for bound in @bounds {
+    change = changes.first_where(each => each.index == bound.index) else {
+      tighten(edit bounds, bound, (a, b) => min(a, b))
+      continue
+    }
+
+    for term in change.terms {
+      sum = term.min_by(each => each.value(values)) else panic("a term has a sum")
+      tighten(edit bounds, bound.before(sum), (a, b) => min(a, b))
+    }
+  }
+
+  Ceilings { bounds }
+}
+
+fn Bound.before(self, sum: Sum) -> Bound { Bound { index: sum.index, amount: @amount - sum.added } }
+
+fn tighten(edit bounds: List<Bound>, added: Bound, tighter: fn(Int, Int) -> Int) {
+  if added.index == Measure.zero.index() { return }
+  if edit bounds.first_where(bound => bound.index == added.index) is some(bound) {
+    bound.amount = tighter(bound.amount, added.amount)
+  } else {
+    bounds.push(added)
+  }
+}
