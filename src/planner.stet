@@ -3,7 +3,6 @@ import ./joins { Heading }
 import ./layout { Layout, TrackId }
 import ./plans { Plan, Train, Trips, Wait, may_move_first, meets_head_on }
 import ./search
-import ./shunting { Access }
 import ./standing
 import ./waiting { Problem }
 
@@ -58,18 +57,15 @@ fn with_wait(railway: Layout, trips: Trips, first: Train, at: TrackId?, known: I
   proved require railway.is_well_formed()
 
   if not may_move_first(trips, first) { return none }
-  (trip, other) = (trips[first], trips[1 - first])
-  start = Access(railway, trip.from, trip.train, other.from)
-  destination = Access(railway, trip.to, trip.train, other.to)
-  problem = Problem { railway, train: trip.train, start, destination, passing: other, at }
+  problem = Problem(railway, trips[first], trips[1 - first], at)
   found = try waiting.best_place(problem, known)
 
   stands = Heading.all.map(heading => standing.on(found.tracks, heading))
   choices = stands.filter_map(stand => Plan {
     first,
-    step_1: try start.route_in(stand),
+    step_1: try problem.start.route_in(stand),
     step_2: found.passing,
-    wait: Wait { stand, step_3: try destination.route_out(stand) },
+    wait: Wait { stand, step_3: try problem.destination.route_out(stand) },
   })
 
   choices.min_by(plan => rank(railway, plan)) else panic("the train can come and go")

@@ -90,8 +90,16 @@ fn turn_back(stand: Stand, exits: [Exit], previous: Size, index: Size) -> Exit {
   Exit { index, move, reversals: exits[previous].reversals + 1, previous }
 }
 
+// The most room on any run that begins with this move.
+pub fn Access.room_from(self, move: Move) -> Int { @room_ahead[move] }
+
+// The fewest reversals to the place, for a train whose front is free to make this move.
+pub fn Access.reversals_from(self, move: Move) -> Int? {
+  @reversals_from_place.get(move.reversed())
+}
+
 fn Access.reversals_by(self, exit: Exit) -> Int? {
-  exit.reversals + (try @reversals_from_place.get(exit.move.reversed()))
+  exit.reversals + (try @reversals_from(exit.move))
 }
 
 // The fewest reversals from a stand to the place. Going back counts as one.

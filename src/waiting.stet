@@ -23,6 +23,15 @@ pub data Problem {
   at: TrackId?,  // The waiting place has to include this track.
 }
 
+pub fn Problem.new(railway: Layout, waiting: Trip, passing: Trip, at: TrackId?) -> Problem {
+  proved require railway.is_well_formed()
+  claim result.railway.is_well_formed()
+
+  start = Access(railway, waiting.from, waiting.train, passing.from)
+  destination = Access(railway, waiting.to, waiting.train, passing.to)
+  Problem { railway, train: waiting.train, start, destination, passing, at }
+}
+
 // The reversals in the whole plan, and the passing train's left or right branches.
 data Cost { reversals: Int, turnouts: Int = 0 }
 
@@ -183,7 +192,7 @@ fn Search.assess(self, problem: Problem, run: [TrackId], passing: Route) -> (Cos
 }
 
 // The waiting train's fewest reversals, whichever way round it stands.
-fn Problem.reversals_for(self, run: [TrackId]) -> Int? {
+pub fn Problem.reversals_for(self, run: [TrackId]) -> Int? {
   stands = Heading.all.map(heading => standing.on(run, heading))
   stands
     .filter_map(stand => (try @start.reversals_in(stand)) + (try @destination.reversals_out(stand)))

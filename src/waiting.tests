@@ -66,15 +66,7 @@ test "the place that's found is the best of all, on a line with many ways to wea
   for _ in 0..8 {
     (trip, passing) = (random_trip(edit rng, railway), random_trip(edit rng, railway))
     at = TrackId.at(railway.tracks, rng.below(railway.tracks.size))
-    problem = Problem {
-      railway,
-      train: trip.train,
-      start: Access(railway, trip.from, trip.train, passing.from),
-      destination: Access(railway, trip.to, trip.train, passing.to),
-      passing,
-      at: if rng.chance(0.5) { at } else { none },
-    }
-
+    problem = Problem(railway, trip, passing, if rng.chance(0.5) { at } else { none })
     expect best_place(problem, none)?.tracks == try_every_place(problem)
   }
 }
