@@ -1,16 +1,21 @@
 // Finds the best place for one train to wait while the other makes its whole trip.
 //
-// Places are tried in the order that `tracks` lists them, and grow eastward a track at a time. Any
-// part of a place costs no more than the whole, since it leaves both trains more freedom. So a run
-// of tracks is dropped as soon as it costs as much as the best place so far.
+// A line with few tracks side by side is left to sweep.stet. A wider yard has too many
+// cross-sections for that, so its places are tried in the order that `tracks` lists them, and grow
+// eastward a track at a time. Any part of a place costs no more than the whole, since it leaves
+// both trains more freedom. So a run of tracks is dropped as soon as it costs as much as the best
+// so far.
 import ./joins { Heading }
 import ./layout { Layout, TrackId }
 import ./lessons { Lessons, Margin, Run }
+import ./measures { max_lanes }
 import ./routes { Route, Trip }
 import ./search
 import ./shunting { Access, Leeway }
 import ./sketch { Metres }
 import ./standing
+import ./survey
+import ./sweep
 import ./ways { Move }
 
 // A train that has to wait, and one that has to get past it.
@@ -55,7 +60,27 @@ type Search {
 pub fn best_place(problem: Problem, known_reversals: Int?) -> Found? {
   proved require problem.railway.is_well_formed()
 
-  alone = try search.best_route(problem.railway, problem.passing)
+  railway = problem.railway
+  alone = try search.best_route(railway, problem.passing)
+  line = survey.of(railway)
+  if line.width() > max_lanes { return grow_places(problem, alone, known_reversals) }
+
+  // Of equally good routes, the one that's chosen only changes when the place grows into its way.
+  tracks = try sweep.best_place(problem, line, known_reversals)
+  var passing = alone
+  for count in 1..=tracks.size {
+    stand = standing.on(tracks[..count], :east)
+    if not stand.blocks(railway, passing) { continue }
+    passing =
+      stand.route_around(railway, problem.passing) else panic("there's a way past the whole")
+  }
+
+  Found { tracks, passing }
+}
+
+fn grow_places(problem: Problem, alone: Route, known_reversals: Int?) -> Found? {
+  proved require problem.railway.is_well_formed()
+
   var state = Search {
     alone,
     room_ahead: ways.measure_room(problem.railway, off_sketch: 0),

@@ -1,7 +1,9 @@
-// The search skips most places, so this compares it with trying every one.
+// Both searches skip most places, so this compares them with trying every one, and with each other.
 import random { Rng }
+import ./helpers
 import ./routes { Place }
 import ./tracing
+import ./yards { Style }
 
 // Two lines with crossovers of every kind between them, so that there are many ways to weave.
 fn double_line(edit rng: Rng) -> Text {
@@ -67,8 +69,45 @@ test "the place that's found is the best of all, on a line with many ways to wea
     (trip, passing) = (random_trip(edit rng, railway), random_trip(edit rng, railway))
     at = TrackId.at(railway.tracks, rng.below(railway.tracks.size))
     problem = Problem(railway, trip, passing, if rng.chance(0.5) { at } else { none })
-    expect best_place(problem, none)?.tracks == try_every_place(problem)
+    expect found_by_both(problem, none)?.tracks == try_every_place(problem)
   }
+}
+
+// Small sketches are left to the sweep, so the search for wide yards has to be called for itself.
+fn found_by_both(problem: Problem, known_reversals: Int?) -> Found? {
+  found = best_place(problem, known_reversals)
+  alone = search.best_route(problem.railway, problem.passing)
+  expect found == (alone.map(route => grow_places(problem, route, known_reversals)) else none)
+  found
+}
+
+test "both searches choose the same place and the same way past it, in any yard" (seed: u32) {
+  var rng = random.new(seed)
+  railway = tracing.read(yards.draw(edit rng, each(Style.all)).drawing.text())
+  for _ in 0..8 {
+    trip = helpers.random_trip(edit rng, railway, 12) else continue
+    passing = helpers.random_trip(edit rng, railway, 5) else continue
+    at = TrackId.at(railway.tracks, rng.below(railway.tracks.size))
+    problem = Problem(railway, trip, passing, if rng.chance(0.5) { at } else { none })
+    expect found_by_both(problem, none)?.tracks == try_every_place(problem)
+    _ = found_by_both(problem, rng.below(4))
+  }
+}
+
+test "a place counts only if each turn that the train needs to get out of it has room" {
+  plan = `
+    --[West 500m]--\          --\             /-- Out      /--[East 300m]--
+    In ---[A 300m]--\--[B 300m]--\--[C 200m]-/--[D 200m]------
+
+    Far --- Away
+    `
+  (drawn, is_possible) = each((plan, true), (plan.replace("East 300m", "East 299m"), false))
+  railway = tracing.read(drawn)
+  (trip, passing) =
+    (helpers.trip(railway, "In", "Out", 1000), helpers.trip(railway, "Far", "Away", 1))
+  problem = Problem(railway, trip, passing, helpers.ids(railway, "A")[0])
+  expected: List<TrackId>? = if is_possible { helpers.ids(railway, "A B C D") } else { none }
+  expect found_by_both(problem, none)?.tracks == expected
 }
 
 // Every run that begins with this one, until it holds the train.

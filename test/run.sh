@@ -82,6 +82,11 @@ sed -e '1s/^/West /' -e '2,$s/^/     /' -e '$s/$/ East/' yard > open_yard
 expect_exit 0 "$PROGRAM" loops open_yard --train 900
 expect_text out 'can pass at 4,950 of 4,950 loops'
 
+# It's far too wide to sweep, but it has few waiting places.
+expect_exit 0 timeout 30 "$PROGRAM" meet open_yard West:East East:West --train 900 --at R50
+expect_text out 'wait on R50 (900 m)'
+expect_exit 1 timeout 30 "$PROGRAM" meet open_yard West:East East:West --train 901
+
 # A double line with 100 crossovers and no open end has far too many ways to try each one. It has
 # 100 m before each crossover and after the last, so every way is too short for the longer train.
 awk 'BEGIN {
