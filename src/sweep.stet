@@ -13,6 +13,7 @@ import ./waiting { Problem }
 
 // Which rules a plan is held to. With all of them, a place may be either too short or too long, so
 // the bounds that are learned are narrow. Looser rules are tried first, since they give wider ones.
+// In each of those, more room in the place either only helps or only hinders.
 type Rules = enough_room | not_too_short | not_too_long | all
 
 // The measures that mustn't end above 0. A plan is blamed on the first that does.
@@ -26,12 +27,18 @@ fn Rules.faults(self) -> [Measure] {
 }
 
 const costs: List<Measure> = [:reversals, :turnouts, :cannot_reverse]
-const shunting: List<Measure> = [:cannot_shunt(:with_first), :cannot_shunt(:with_last)]
-const spares: List<Measure> = [:spare_first, :spare_last]
+
+const excesses: List<Measure> = [
+  :cannot_shunt(:with_first),
+  :cannot_shunt(:with_last),
+  :spare_first,
+  :spare_last,
+]
+
 const enough_room_faults: List<Measure> = costs + [:too_short]
-const not_too_short_faults: List<Measure> = enough_room_faults + shunting
-const not_too_long_faults: List<Measure> = costs + shunting + spares
-const all_faults: List<Measure> = not_too_short_faults + [:cannot_shunt(:plain)] + spares
+const not_too_short_faults: List<Measure> = enough_room_faults + [:cannot_shunt(:plain)]
+const not_too_long_faults: List<Measure> = costs + excesses
+const all_faults: List<Measure> = enough_room_faults + excesses + [:cannot_shunt(:plain)]
 
 fn Rules.looser(self) -> List<Rules> {
   match self {
@@ -42,7 +49,11 @@ fn Rules.looser(self) -> List<Rules> {
 }
 
 fn never_falls(measure: Measure) -> Bool {
-  measure is :reversals | :turnouts | :cannot_reverse | :spare_first | :cannot_shunt(:with_first)
+  measure is :reversals
+    | :turnouts
+    | :cannot_reverse
+    | :spare_first
+    | :cannot_shunt(:plain | :with_first)
 }
 
 // Whether a part of a plan can be completed, and the bounds within which the same is true.

@@ -61,6 +61,10 @@ expect_text 'Step 3: train 1 (6000 m)'
 meet triple BE:AE AE:BE --train 6500
 expect_text 'There is no plan'
 
+# Three lines with a few very long tracks, and a train that has to stop in one of them.
+meet "$(dirname "$0")/long-roads.txt" BE:N16 N166:N157 --train 5798 --train 98 --at N12
+expect_text 'wait on N12 (113 m)'
+
 # Prints a random sketch of one line with 200 loops, or of two or three lines with 100 crossovers,
 # and saves some requests for it. It has its own random numbers, since those of awks differ.
 draw() {
