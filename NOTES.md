@@ -21,7 +21,8 @@ None.
 12. No step of a plan takes a train onto a track or crossing where the other stands, or out by an end
     where the other has yet to come in.
 13. A train in a plan waits only where its whole length fits, and no switch moves under it.
-14. If there's a plan with at most one wait, one is found, with no more reversals than it needs.
+14. If there's a plan with at most one wait, one is found, with no more reversals than it needs. The
+    search never gives up to save time.
 15. `--brief` never changes which route or plan is chosen, or which conflicts are listed.
 16. No `left` or `right` setting is ever left out.
 

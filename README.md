@@ -138,10 +138,16 @@ first, the fewest left or right branches in step 2, the waiting place that `trac
 the fewest reversals in step 1. If there's no plan, it says why for any trip that has no route even
 alone.
 
-On a line with 200 loops or a double line with 100 crossovers, `meet` usually takes well under a
-second. With no plan to find, ten times the loops take about a hundred times as long. Nothing bounds
-the time on every sketch: among many crossovers a long train has far too many waiting places to try
-each one, and the search relies on ruling most of them out.
+On a line with 200 loops, or two or three lines with 100 crossovers, `meet` usually takes under a
+tenth of a second. It never gives up to save time, so **a few kinds of request are still slow:**
+
+- On three lines, where both trains are long and one has to reverse beside the other, so that there's
+  barely the room for both. About 1 in 3,500 random requests on sketches of those sizes took over 3 s,
+  and all of those were on three lines. Most took under 15 s, and the slowest that's known takes about 20 s.
+- On four to six lines with 100 crossovers, about 1 in 100 took over 3 s, and half of those over 10 s.
+- A sketch with more than seven tracks side by side anywhere, counting crossovers, is searched another
+  way. That's quick for a wide yard, but can take many minutes for a long train if the same sketch also
+  has dozens of loops or crossovers in a row.
 
 `--brief` shortens the `set` lines of `routes` and `meet`, and changes no route. It takes it that
 every switch with a straight branch lies straight when a route or a plan begins, and then stays as it
@@ -284,4 +290,5 @@ counted, and that just one track leads on from each end of a loop.
 Besides examples, the tests use slow models on random yards, which have ladders, bent loops, every
 shape of switch and crossing, and tracks on adjacent rows. One of them drives a train over the
 drawing with the switches set as the report prints them. Another tries both trains of a plan in
-every position that they can reach.
+every position that they can reach. The two searches for a waiting place are also compared with each
+other, and `meet` is timed on random requests on large sketches.

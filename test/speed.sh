@@ -2,7 +2,7 @@
 # Tests that `meet` is quick on lines with far too many waiting places to try each one.
 set -eu
 
-# Each request should take well under a second. The limit allows for a slow and busy machine.
+# A request should take a few seconds at most. The limit allows for a slow and busy machine.
 meet() {
   code=0
   timeout 20 "$PROGRAM" meet "$@" > out 2> err || code=$?
@@ -58,6 +58,8 @@ meet triple BE:AE AE:BE --train 5500 --train 6000
 expect_checksum '1866340777 6796'
 meet triple BE:AE AE:BE --train 6000
 expect_text 'Step 3: train 1 (6000 m)'
+headings=$(sed -n 's/^  run \([a-z]*\):.*/\1/p' out | paste -sd ' ' -)
+[ "$headings" = 'west west east west east' ] || { echo "expected two reversals: $headings"; exit 1; }
 meet triple BE:AE AE:BE --train 6500
 expect_text 'There is no plan'
 
