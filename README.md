@@ -216,6 +216,13 @@ command, and 3 if the output couldn't be written.
                                                  \---[C 900m]--
 ```
 
+The reader also has these limits:
+
+- A sketch in another encoding is usually refused, but can pass for UTF-8, as GBK's 煤山 does. Its
+  columns then shift, so a crossing can be read as two switches.
+- Only a label's last number is its length, so `[Loop 1km 500m]` and `[Loop 800 + 500m]` are 500 m.
+- A no-break space before a label's length is refused, with the general message about lengths.
+
 A drawing that's unclear is refused, with its line and column. Leaving a row between parallel
 tracks avoids most of those. Track only runs from side to side, so balloon loops and triangles can't
 be drawn. NOTES.md has the finer rules.

@@ -73,8 +73,8 @@ spec fn leaves(railway: Layout, trip: Trip, route: Route, stand: Stand) -> Bool 
     }
 }
 
-// It makes both trips, each step keeps the rules of a route, and it keeps rules 12 and 13 of
-// NOTES.md.
+// It makes both trips, each step keeps the rules of a route, and it keeps rules 3 and 12 of
+// NOTES.md. For rule 10, see `no_switch_moves_under_wait`.
 pub spec fn Plan.keeps_rules(self, railway: Layout, trips: Trips) -> Bool {
   (trip, other) = (trips[@first], trips[1 - @first])
   is_out_of_turn = @first == 1 and trip.from is :open_end(_, _) and trip.from == other.from
