@@ -1,9 +1,9 @@
-fn joins_at(plan: Str, column: Int, row: Int) -> Joins {
-  find(sketch.read(plan).marks)[Cell { column, row }]
+fn joins_at(text: Str, column: Int, row: Int) -> Joins {
+  find(sketch.read(text).marks)[Cell { column, row }]
 }
 
-fn problem_in(plan: Str) -> Problem? {
-  _ = find(sketch.read(plan).marks) catch mistake { return mistake.problem }
+fn problem_in(text: Str) -> Problem? {
+  _ = find(sketch.read(text).marks) catch mistake { return mistake.problem }
   none
 }
 
@@ -42,16 +42,16 @@ test "a diagonal that goes on past a track crosses it, however it's drawn" {
 }
 
 test "an X between two lines is a scissors, though it's joined to the same dashes as they are" {
-  plan = `
+  sketch = `
     -----
       X
     -----
     `
-  expect joins_at(plan, 2, 1).is_crossing() and joins_at(plan, 1, 0).is_switch()
+  expect joins_at(sketch, 2, 1).is_crossing() and joins_at(sketch, 1, 0).is_switch()
 }
 
 test "diagonals that run side by side aren't joined" {
-  plan = `
+  sketch = `
          /--
         /
        //---
@@ -59,8 +59,8 @@ test "diagonals that run side by side aren't joined" {
       /
     -/
     `
-  expect joins_at(plan, 3, 2) == Joins { west: [:rising], east: [:rising] }
-  expect joins_at(plan, 3, 3) == Joins { west: [:rising], east: [:rising] }
+  expect joins_at(sketch, 3, 2) == Joins { west: [:rising], east: [:rising] }
+  expect joins_at(sketch, 3, 3) == Joins { west: [:rising], east: [:rising] }
 }
 
 test "a slash that misses is refused" {
@@ -102,12 +102,12 @@ test "what may be a switch or a crossing is refused" {
 }
 
 test "any number of slashes side by side in a line are refused" {
-  plan = `
+  sketch = `
           /--
          /
     ---///---
     `
-  expect problem_in(plan) == :crowded_slashes
+  expect problem_in(sketch) == :crowded_slashes
 }
 
 test "an X is only ever a crossing of two diagonals" {

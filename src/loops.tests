@@ -2,8 +2,8 @@ import ./helpers { ids }
 import ./tracing
 
 // Writes each loop as its long road, its short road and its verdict.
-fn loops_in(plan: Str, longer: Metres, shorter: Metres) -> List<Text> {
-  railway = tracing.read(plan)
+fn loops_in(sketch: Str, longer: Metres, shorter: Metres) -> List<Text> {
+  railway = tracing.read(sketch)
   find(railway, Trains { longer, shorter }).map(found => {
     roads = [found.long_road, found.short_road].map(road => railway.names(road).join(" "))
     "{roads.join(" / ")}: {found.verdict.name}"
@@ -11,42 +11,42 @@ fn loops_in(plan: Str, longer: Metres, shorter: Metres) -> List<Text> {
 }
 
 test "who may wait depends on who fits, to the metre" {
-  plan = `
+  sketch = `
           /--[Loop 900m]--\
     -----/----[Main 950m]--\-----
     `
-  expect loops_in(plan, 950, 900) == ["Main / Loop: both_wait"]
-  expect loops_in(plan, 950, 901) == ["Main / Loop: either_waits"]
-  expect loops_in(plan, 951, each(900, 950)) == ["Main / Loop: shorter_waits"]
-  expect loops_in(plan, 951, 951) == ["Main / Loop: too_short"]
+  expect loops_in(sketch, 950, 900) == ["Main / Loop: both_wait"]
+  expect loops_in(sketch, 950, 901) == ["Main / Loop: either_waits"]
+  expect loops_in(sketch, 951, each(900, 950)) == ["Main / Loop: shorter_waits"]
+  expect loops_in(sketch, 951, 951) == ["Main / Loop: too_short"]
 }
 
 test "a road goes on past a siding's switch, and the siding doesn't count" {
-  plan = `
+  sketch = `
                    /--[Siding 2000m]--
                   /
        /-[A 500m]/--[B 500m]--\
       /                        \
     -/---------[Main 100m]------\--
     `
-  expect loops_in(plan, 1000, 1000) == ["A B / Main: either_waits"]
-  expect loops_in(plan, 1001, 1001) == ["A B / Main: too_short"]
+  expect loops_in(sketch, 1000, 1000) == ["A B / Main: either_waits"]
+  expect loops_in(sketch, 1001, 1001) == ["A B / Main: too_short"]
 }
 
 test "every two roads of a yard make a loop" {
-  plan = `
+  sketch = `
     --\--[A 700m]----\
        \--[B 800m]----\
         \--[C 900m]----\--
     `
-  expect loops_in(plan, 900, 800)
+  expect loops_in(sketch, 900, 800)
     == ["T2 B / A: shorter_waits", "T2 C / A T3: either_waits", "C / B T3: both_wait"]
 }
 
 test "where each road has a choice of tracks, the ones with room are taken" {
   (first, second) = each((100, 900), (900, 100))
   (third, fourth) = each((100, 800), (800, 100))
-  plan = `
+  sketch = `
              /-[A 111m]-\
             /            \
         /--/---[B 222m]---\--\
@@ -55,7 +55,7 @@ test "where each road has a choice of tracks, the ones with room are taken" {
             \            /
              \-[D 444m]-/
     `
-  labeled = plan
+  labeled = sketch
     .replace("111", "{first}")
     .replace("222", "{second}")
     .replace("333", "{third}")
@@ -64,12 +64,12 @@ test "where each road has a choice of tracks, the ones with room are taken" {
 }
 
 test "roads that cross each other aren't a loop" {
-  plan = `
+  sketch = `
        /--[A 900m]--\ /--\
     ---              X    ---
        \--[B 900m]--/ \--/
     `
-  expect loops_in(plan, 100, 100).is_empty()
+  expect loops_in(sketch, 100, 100).is_empty()
 }
 
 test "two crossovers make a loop" {

@@ -2,9 +2,9 @@
 import unicode
 import server/scenarios { CommandResult, run_command, start_command }
 
-// Runs a test's commands on a machine where the file "plan" holds this sketch.
-fn with_plan(plan: Str, scene: fn()) {
-  scenarios.run(main, autostart: false, files: [("plan", plan)], scene)
+// Runs a test's commands on a machine where the file "sketch" holds this sketch.
+fn with_sketch(sketch: Str, scene: fn()) {
+  scenarios.run(main, autostart: false, files: [("sketch", sketch)], scene)
 }
 
 fn refusal(message: Str) -> CommandResult {
@@ -12,16 +12,17 @@ fn refusal(message: Str) -> CommandResult {
 }
 
 test "a mistake is shown in its line" with scenarios {
-  with_plan("\u{feff}---\n--[Loop--\n", () => {
-    expect run_command("tracks plan") == refusal("plan:2:3: this label has no ]\n--[Loop--\n  ^")
+  with_sketch("\u{feff}---\n--[Loop--\n", () => {
+    expect run_command("tracks sketch")
+      == refusal("sketch:2:3: this label has no ]\n--[Loop--\n  ^")
   })
 }
 
 test "a label that's cut off by a comment is refused at the #" with scenarios {
   line = "Port ---[Road #2 900m]--- Inland"
-  with_plan("{line}\n", () => {
-    expect run_command("tracks plan")
-      == refusal("plan:1:15: # begins a comment, even inside a label\n{line}\n              ^")
+  with_sketch("{line}\n", () => {
+    expect run_command("tracks sketch")
+      == refusal("sketch:1:15: # begins a comment, even inside a label\n{line}\n              ^")
   })
 }
 
@@ -38,7 +39,7 @@ fn crossing_after(name: [u8]) -> List<u8> {
 
 test "a sketch that was saved as GBK isn't read with its columns out of line" with scenarios {
   in_gbk: List<u8> = [0xc3, 0xba, 0xcc, 0xbf, 0xb3, 0xa1]
-  with_plan("", () => {
+  with_sketch("", () => {
     expect run_command("routes - Port:Pit -t 900", input: crossing_after("煤炭场")).exit_code == 1
     outcome = run_command("routes - Port:Pit -t 900", input: crossing_after(in_gbk))
     expect outcome.exit_code == 2 and outcome.stdout == ""
@@ -48,19 +49,19 @@ test "a sketch that was saved as GBK isn't read with its columns out of line" wi
 
 test "an emoji that screens show at different widths is refused" with scenarios {
   // A worker with a skin tone takes two columns on some screens, and four on others.
-  plan = crossing_after("Gang\u{1f477}\u{1f3fd}")
-  with_plan("", () => {
-    outcome = run_command("routes - Port:Pit -t 900", input: plan)
+  sketch = crossing_after("Gang\u{1f477}\u{1f3fd}")
+  with_sketch("", () => {
+    outcome = run_command("routes - Port:Pit -t 900", input: sketch)
     expect outcome.exit_code == 2 and outcome.stdout == ""
     expect outcome.stderr.starts_with("trains: -:3:11: screens differ")
   })
 }
 
 test "a label with a zero-width space is refused, and doesn't make a second Loop" with scenarios {
-  with_plan("W --[Loop\u{200b} 900m]-- E\n\nA --[Loop 400m]-- B\n", () => {
-    outcome = run_command("tracks plan")
+  with_sketch("W --[Loop\u{200b} 900m]-- E\n\nA --[Loop 400m]-- B\n", () => {
+    outcome = run_command("tracks sketch")
     expect outcome.exit_code == 2 and outcome.stdout == ""
-    expect outcome.stderr.starts_with("trains: plan:1:10: U+200B is invisible")
+    expect outcome.stderr.starts_with("trains: sketch:1:10: U+200B is invisible")
   })
 }
 
@@ -74,7 +75,7 @@ test "a sketch is refused where it stops being UTF-8, in a name or a comment" (n
   sound = bytes[..at].cut_bytes("\u{fffd}").0
   (before, after) = each(("--[A", " 9m]--"), ("--- A", ""), ("--- # ", ""))
   column = unicode.display_width(before + sound.utf8_lossy()) + 1
-  with_plan("", () => {
+  with_sketch("", () => {
     outcome = run_command("tracks -", input: concat(["---\n\n", before, bytes, after]))
     expect outcome.exit_code == 2 and outcome.stdout == ""
     expect outcome.stderr.starts_with("trains: -:3:{column}: this isn't UTF-8")
@@ -82,7 +83,7 @@ test "a sketch is refused where it stops being UTF-8, in a name or a comment" (n
 }
 
 test "a missing file is refused" with scenarios {
-  with_plan("", () => {
+  with_sketch("", () => {
     expect run_command("tracks other") == refusal("other: no such file or folder")
   })
 }
@@ -121,21 +122,21 @@ test "tracks lists what was recovered, from a file or from standard input" with 
     3         5:24  T2 to T6  T3 to T5
 
     `
-  with_plan(scissors.utf8_lossy(), () => {
-    expect run_command("tracks plan") == CommandResult { stdout: expected }
+  with_sketch(scissors.utf8_lossy(), () => {
+    expect run_command("tracks sketch") == CommandResult { stdout: expected }
     expect run_command("tracks -", input: scissors) == CommandResult { stdout: expected }
   })
 }
 
 test "a sketch with no track is refused" with scenarios {
-  with_plan("# To do\n", () => {
-    expect run_command("tracks plan") == refusal("plan has no track in it")
+  with_sketch("# To do\n", () => {
+    expect run_command("tracks sketch") == refusal("sketch has no track in it")
   })
 }
 
 const colliery: [u8] = embed "../examples/colliery.txt"
 
-fn with_colliery(scene: fn()) { with_plan(colliery.utf8_lossy(), scene) }
+fn with_colliery(scene: fn()) { with_sketch(colliery.utf8_lossy(), scene) }
 
 test "a route lists its switch settings, tracks and reversals" with scenarios {
   expected = """
@@ -148,7 +149,7 @@ test "a route lists its switch settings, tracks and reversals" with scenarios {
 
     """
   with_colliery(() => {
-    expect run_command("routes plan Port:Bin --train 1200") == CommandResult { stdout: expected }
+    expect run_command("routes sketch Port:Bin --train 1200") == CommandResult { stdout: expected }
   })
 }
 
@@ -166,28 +167,28 @@ test "where there's no route, it says what would work" with scenarios {
 
     """
   with_colliery(() => {
-    expect run_command("routes plan Port:Bin Loop:T2 -t 1201 -t 1501")
+    expect run_command("routes sketch Port:Bin Loop:T2 -t 1201 -t 1501")
       == CommandResult { exit_code: 1, stdout: expected }
   })
 }
 
 test "a request that makes no sense is refused" with scenarios {
   with_colliery(() => {
-    expect run_command("routes plan -t 9") == refusal("name a route, as FROM:TO")
-    expect run_command("routes plan Port -t 9") == refusal(`write the route "Port" as FROM:TO`)
-    expect run_command("routes plan Port:Pit -t 9")
+    expect run_command("routes sketch -t 9") == refusal("name a route, as FROM:TO")
+    expect run_command("routes sketch Port -t 9") == refusal(`write the route "Port" as FROM:TO`)
+    expect run_command("routes sketch Port:Pit -t 9")
       == refusal(`no track or open end is called "Pit"`)
-    expect run_command("routes plan Bin:Bin -t 9")
+    expect run_command("routes sketch Bin:Bin -t 9")
       == refusal(`the route "Bin:Bin" ends where it starts`)
-    expect run_command("routes plan Port:Bin -t 9 -t 8")
+    expect run_command("routes sketch Port:Bin -t 9 -t 8")
       == refusal("give --train once, or once for each route")
-    expect run_command("routes plan Port:Bin {each("", "-t 0", "-t 1000000001")}").exit_code == 2
+    expect run_command("routes sketch Port:Bin {each("", "-t 0", "-t 1000000001")}").exit_code == 2
   })
 }
 
 test "a name is the same whether its accent is typed with its letter or after it" with scenarios {
-  with_plan("Port --[Go\u{301}ra 9m]--", () => {
-    expect run_command("routes plan Port:G\u{f3}ra -t 9").exit_code == 0
+  with_sketch("Port --[Go\u{301}ra 9m]--", () => {
+    expect run_command("routes sketch Port:G\u{f3}ra -t 9").exit_code == 0
     expect run_command("tracks -", input: "G\u{f3}ra --[Go\u{301}ra 9m]--").stderr
       .contains("this name is used twice")
   })
@@ -195,11 +196,11 @@ test "a name is the same whether its accent is typed with its letter or after it
 
 // Returns the end of the report on some routes, where the conflicts are.
 fn conflicts_among(requests: Str) -> Text {
-  run_command("routes plan -t 800 {requests}").stdout.split_text("\n\n").last() else ""
+  run_command("routes sketch -t 800 {requests}").stdout.split_text("\n\n").last() else ""
 }
 
 test "routes conflict if they share a track, or only a crossing" with scenarios {
-  with_plan(scissors.utf8_lossy(), () => {
+  with_sketch(scissors.utf8_lossy(), () => {
     expect conflicts_among("UpWest:UpEast DownEast:DownWest") == "No routes conflict.\n"
     expect conflicts_among("A:D C:B") == "Conflicts\n  routes 1 and 2 share crossing 3\n"
 
@@ -216,8 +217,8 @@ test "routes conflict if they share a track, or only a crossing" with scenarios 
 
 test "one route that can't be made sets the exit code, and the others still conflict"
     with scenarios {
-  with_plan(scissors.utf8_lossy(), () => {
-    outcome = run_command("routes plan A:D A:B C:B -t 800 -t 801 -t 800")
+  with_sketch(scissors.utf8_lossy(), () => {
+    outcome = run_command("routes sketch A:D A:B C:B -t 800 -t 801 -t 800")
     expect outcome.exit_code == 1
     expect outcome.stdout.ends_with("Conflicts\n  routes 1 and 3 share crossing 3\n")
   })
@@ -232,7 +233,7 @@ test "the track where a train reverses is part of its route" with scenarios {
 
 test "loops says how two trains can pass" with scenarios {
   with_colliery(() => {
-    expect run_command("loops plan -t 1500 -t 1800") == CommandResult {
+    expect run_command("loops sketch -t 1500 -t 1800") == CommandResult {
       stdout: """
         Between switches 1 and 2
           long road: Main (1800 m)
@@ -244,21 +245,21 @@ test "loops says how two trains can pass" with scenarios {
         """,
     }
 
-    expect run_command("loops plan -t 1600").stdout
+    expect run_command("loops sketch -t 1600").stdout
       .contains("the first to arrive waits on the long road")
-    expect run_command("loops plan -t 2000 -t 1700").stdout
+    expect run_command("loops sketch -t 2000 -t 1700").stdout
       .contains("only if the 1700 m train waits on the long road")
 
-    too_long = run_command("loops plan -t 1801")
+    too_long = run_command("loops sketch -t 1801")
     expect too_long.exit_code == 1 and too_long.stdout.contains("too short")
-    expect run_command("loops plan -t 1 -t 2 -t 3") == refusal("give --train once or twice")
+    expect run_command("loops sketch -t 1 -t 2 -t 3") == refusal("give --train once or twice")
     expect run_command("loops - -t 9", input: "---")
       == CommandResult { exit_code: 1, stdout: "There are no loops.\n" }
   })
 }
 
 test "a run-round at the buffers isn't a passing place" with scenarios {
-  plan = `
+  sketch = `
               /--[Round 900m]--\
              /                  \
     Port ---/---[Main 1000m]-----\--[Neck 50m]--
@@ -272,14 +273,15 @@ test "a run-round at the buffers isn't a passing place" with scenarios {
     Trains of 900 m and 900 m can pass at 0 of 1 loop.
 
     """
-  with_plan(plan, () => {
-    expect run_command("loops plan --train 900") == CommandResult { exit_code: 1, stdout: expected }
+  with_sketch(sketch, () => {
+    expect run_command("loops sketch --train 900")
+      == CommandResult { exit_code: 1, stdout: expected }
   })
 }
 
 test "the room beyond a loop is that of its best way, and has to hold the longer train"
     with scenarios {
-  plan = `
+  sketch = `
               /--[Round 950m]--\                     /--[Bin 400m]--
              /                  \                   /
     Port ---/---[Main 1000m]-----\---[Neck 500m]---/---[Spur 300m]--
@@ -302,9 +304,9 @@ test "the room beyond a loop is that of its best way, and has to hold the longer
     Trains of 901 m and 600 m can pass at 0 of 1 loop.
 
     """
-  with_plan(plan, () => {
-    expect run_command("loops plan --train 900") == CommandResult { stdout: fits }
-    expect run_command("loops plan --train 600 --train 901")
+  with_sketch(sketch, () => {
+    expect run_command("loops sketch --train 900") == CommandResult { stdout: fits }
+    expect run_command("loops sketch --train 600 --train 901")
       == CommandResult { exit_code: 1, stdout: too_long }
   })
 }
@@ -333,13 +335,14 @@ test "an open end is no help if the train would have to turn at a crossing, or r
     Trains of 900 m and 900 m can pass at 0 of 1 loop.
 
     """
-  with_plan(each(crossing, trailing), () => {
-    expect run_command("loops plan --train 900") == CommandResult { exit_code: 1, stdout: expected }
+  with_sketch(each(crossing, trailing), () => {
+    expect run_command("loops sketch --train 900")
+      == CommandResult { exit_code: 1, stdout: expected }
   })
 }
 
 test "a loop on a line with no named ends has two dead ends, west first" with scenarios {
-  plan = `
+  sketch = `
          /--[Round 900m]--\
         /                  \
     ---/---[Main 1000m]-----\---
@@ -354,14 +357,15 @@ test "a loop on a line with no named ends has two dead ends, west first" with sc
     Trains of 900 m and 900 m can pass at 0 of 1 loop.
 
     """
-  with_plan(plan, () => {
-    expect run_command("loops plan --train 900") == CommandResult { exit_code: 1, stdout: expected }
+  with_sketch(sketch, () => {
+    expect run_command("loops sketch --train 900")
+      == CommandResult { exit_code: 1, stdout: expected }
   })
 }
 
 test "a way beyond may run through other loops, and one that's too short says only that"
     with scenarios {
-  plan = `
+  sketch = `
               /--[Loop 1000m]--\                    /--[Round 900m]--\        /--[Cripple 80m]--\
              /                  \                  /                  \      /                   \
     Port ---/---[Main 1100m]-----\--[Line 2000m]--/---[Bin 1000m]------\----/---[Shed 100m]-------\--[Neck 50m]--
@@ -385,13 +389,13 @@ test "a way beyond may run through other loops, and one that's too short says on
     Trains of 900 m and 900 m can pass at 1 of 3 loops.
 
     """
-  with_plan(plan, () => {
-    expect run_command("loops plan --train 900") == CommandResult { stdout: expected }
+  with_sketch(sketch, () => {
+    expect run_command("loops sketch --train 900") == CommandResult { stdout: expected }
   })
 }
 
 test "--draw shows the route, and the rest of the track in dots" with scenarios {
-  plan = `
+  sketch = `
                /--[大同 900m]--\      # a wide name
     West -----/---[Main 950m]---\----- East
     `
@@ -405,14 +409,15 @@ test "--draw shows the route, and the rest of the track in dots" with scenarios 
               1                 2
 
     `
-  with_plan(plan, () => {
-    expect run_command("routes plan West:Main -t 900 --draw") == CommandResult { stdout: expected }
+  with_sketch(sketch, () => {
+    expect run_command("routes sketch West:Main -t 900 --draw")
+      == CommandResult { stdout: expected }
   })
 }
 
 test "a reader that goes away ends the command with 141" with scenarios {
   with_colliery(() => {
-    process = start_command("tracks plan")
+    process = start_command("tracks sketch")
     process.close_output()
     expect process.wait_for_exit(1m) == 141
   })
@@ -436,7 +441,7 @@ test "a train leaves a track before the other comes into it" with scenarios {
 
     """
   with_colliery(() => {
-    expect run_command("meet plan Inland:Bin Bin:Port --train 1200")
+    expect run_command("meet sketch Inland:Bin Bin:Port --train 1200")
       == CommandResult { stdout: expected }
   })
 }
@@ -454,16 +459,16 @@ test "trains that keep apart go in order, and their steps don't conflict" with s
     No steps conflict.
 
     """
-  with_plan(scissors.utf8_lossy(), () => {
-    expect run_command("meet plan UpWest:UpEast D:C -t 800 -t 700")
+  with_sketch(scissors.utf8_lossy(), () => {
+    expect run_command("meet sketch UpWest:UpEast D:C -t 800 -t 700")
       == CommandResult { stdout: expected }
   })
 }
 
 test "of two trains that come in by one end, train 2 can't go first" with scenarios {
-  with_plan("Port --[Flat 900m]-- Inland", () => {
-    expect run_command("meet plan Port:Inland Port:Flat -t 900").exit_code == 0
-    expect run_command("meet plan Port:Flat Port:Inland -t 900")
+  with_sketch("Port --[Flat 900m]-- Inland", () => {
+    expect run_command("meet sketch Port:Inland Port:Flat -t 900").exit_code == 0
+    expect run_command("meet sketch Port:Flat Port:Inland -t 900")
       == CommandResult { exit_code: 1, stdout: "There is no plan with at most one wait.\n" }
   })
 }
@@ -483,26 +488,26 @@ test "with no plan, each trip that has no route even alone is explained" with sc
 
     """
   with_colliery(() => {
-    expect run_command("meet plan Port:Bin Port:Empties -t 1201")
+    expect run_command("meet sketch Port:Bin Port:Empties -t 1201")
       == CommandResult { exit_code: 1, stdout: expected }
   })
 }
 
 test "a meeting that makes no sense is refused" with scenarios {
   with_colliery(() => {
-    expect run_command("meet plan -t 9 {each("", "Port:Bin", "Port:Bin Bin:Port Loop:Main")}")
+    expect run_command("meet sketch -t 9 {each("", "Port:Bin", "Port:Bin Bin:Port Loop:Main")}")
       == refusal("name two trips, each as FROM:TO")
-    expect run_command("meet plan Port:Bin Inland:Bin --train 600")
+    expect run_command("meet sketch Port:Bin Inland:Bin --train 600")
       == refusal("both trains stop in Bin")
-    expect run_command("meet plan Bin:Port Bin:Inland -t 600")
+    expect run_command("meet sketch Bin:Port Bin:Inland -t 600")
       == refusal("both trains start in Bin")
-    expect run_command("meet plan Port:Bin Pit:Port -t 9")
+    expect run_command("meet sketch Port:Bin Pit:Port -t 9")
       == refusal(`no track or open end is called "Pit"`)
-    expect run_command("meet plan Port:Bin Loop:Loop -t 9")
+    expect run_command("meet sketch Port:Bin Loop:Loop -t 9")
       == refusal(`the route "Loop:Loop" ends where it starts`)
-    expect run_command("meet plan Port:Bin Bin:Port -t 9 -t 8 -t 7")
+    expect run_command("meet sketch Port:Bin Bin:Port -t 9 -t 8 -t 7")
       == refusal("give --train once, or once for each route")
-    expect run_command("meet plan Port:Bin Bin:Port").exit_code == 2
+    expect run_command("meet sketch Port:Bin Bin:Port").exit_code == 2
   })
 }
 
@@ -527,7 +532,7 @@ test "one train waits in a loop while the other goes by" with scenarios {
 
     """
   with_colliery(() => {
-    expect run_command("meet plan Port:Inland Inland:Port --train 1400 --train 1700")
+    expect run_command("meet sketch Port:Inland Inland:Port --train 1400 --train 1700")
       == CommandResult { stdout: expected }
   })
 }
@@ -562,13 +567,13 @@ test "trains swap sidings, with a wait and a reversal in every step" with scenar
 
     """
   with_colliery(() => {
-    expect run_command("meet plan Bin:Empties Empties:Bin --train 1000")
+    expect run_command("meet sketch Bin:Empties Empties:Bin --train 1000")
       == CommandResult { stdout: expected }
   })
 }
 
 test "a train backs into a spur, if the other is too long to" with scenarios {
-  plan = `
+  sketch = `
                            /--[Spur 800m]--
                           /
     Port --[Flat 900m]---/---[Line 1000m]--- Inland
@@ -595,14 +600,14 @@ test "a train backs into a spur, if the other is too long to" with scenarios {
       steps 2 and 3 share Flat
 
     """
-  with_plan(plan, () => {
-    expect run_command("meet plan Port:Inland Inland:Port --train 801 --train 800")
+  with_sketch(sketch, () => {
+    expect run_command("meet sketch Port:Inland Inland:Port --train 801 --train 800")
       == CommandResult { stdout: expected }
   })
 }
 
 test "--at picks the waiting place, which may be several tracks" with scenarios {
-  plan = `
+  sketch = `
                                                       /--[Cripple 60m]--
                                                      /
               /--[Ash 1500m]--\        /--[La 700m]-----[Lb 900m]--\
@@ -628,14 +633,14 @@ test "--at picks the waiting place, which may be several tracks" with scenarios 
       steps 2 and 3 share T1, T2, T3
 
     """
-  with_plan(plan, () => {
-    expect run_command("meet plan Mine:Port Port:Mine --train 1500 --at La")
+  with_sketch(sketch, () => {
+    expect run_command("meet sketch Mine:Port Port:Mine --train 1500 --at La")
       == CommandResult { stdout: expected }
   })
 }
 
 test "there's no plan if every place that's long enough blocks the line" with scenarios {
-  plan = `
+  sketch = `
               /--[A 500m]--\
              /              \
     Port ---/---[C 500m]-----\-----[D 500m]---/--- Mine
@@ -646,8 +651,8 @@ test "there's no plan if every place that's long enough blocks the line" with sc
     There is no plan with at most one wait.
 
     """
-  with_plan(plan, () => {
-    expect run_command("meet plan Port:Mine Mine:Port --train 900")
+  with_sketch(sketch, () => {
+    expect run_command("meet sketch Port:Mine Mine:Port --train 900")
       == CommandResult { exit_code: 1, stdout: expected }
   })
 }
@@ -663,13 +668,13 @@ test "with --at and no plan, it names the track" with scenarios {
 
     """
   with_colliery(() => {
-    expect run_command("meet plan Inland:Port Port:Empties --train 1200 --at Loop")
+    expect run_command("meet sketch Inland:Port Port:Empties --train 1200 --at Loop")
       == CommandResult { exit_code: 1, stdout: expected }
   })
 }
 
 test "a train that goes back has no reverse line, and its place keeps its name" with scenarios {
-  plan = `
+  sketch = `
                                     /-- Quarry
                        /--[A 500m]-/--[B 500m]--
                       /
@@ -697,13 +702,14 @@ test "a train that goes back has no reverse line, and its place keeps its name" 
       steps 2 and 3 share T1, N
 
     """
-  with_plan(plan, () => {
-    expect run_command("meet plan Port:Mine Mine:Port -t 900") == CommandResult { stdout: expected }
+  with_sketch(sketch, () => {
+    expect run_command("meet sketch Port:Mine Mine:Port -t 900")
+      == CommandResult { stdout: expected }
   })
 }
 
 test "--draw shows each step after its directions" with scenarios {
-  plan = `
+  sketch = `
                /--[Loop 900m]--\
     West -----/---[Main 800m]---\----- East
     `
@@ -738,15 +744,15 @@ test "--draw shows each step after its directions" with scenarios {
       steps 2 and 3 share T2
 
     `
-  with_plan(plan, () => {
-    expect run_command("meet plan West:East West:East -t 900 --at Loop --draw")
+  with_sketch(sketch, () => {
+    expect run_command("meet sketch West:East West:East -t 900 --at Loop --draw")
       == CommandResult { stdout: expected }
   })
 }
 
 test "--at has to be a track where no trip starts or stops" with scenarios {
   with_colliery(() => {
-    command = "meet plan Bin:Main Loop:Empties -t 900 --at"
+    command = "meet sketch Bin:Main Loop:Empties -t 900 --at"
     unknown = each("Pit", "Port")
     expect run_command("{command} {unknown}") == refusal("no track is called \"{unknown}\"")
     taken = each("Bin", "Main", "Loop", "Empties")
@@ -758,7 +764,7 @@ test "--at has to be a track where no trip starts or stops" with scenarios {
 test "a second --at doesn't replace the first" with scenarios {
   with_colliery(() => {
     twice = each("--at Loop --at Main", "--at Nowhere --at Main", "--at Loop --at Loop")
-    outcome = run_command("meet plan Port:Inland Inland:Port --train 1400 {twice}")
+    outcome = run_command("meet sketch Port:Inland Inland:Port --train 1400 {twice}")
     expect outcome.exit_code == 2 and outcome.stdout == "" and outcome.stderr.contains("--at")
   })
 }
@@ -766,7 +772,7 @@ test "a second --at doesn't replace the first" with scenarios {
 test "a flag may be given twice, since that loses nothing" with scenarios {
   with_colliery(() => {
     flag = each("--brief", "--draw")
-    once = "{each("meet", "routes")} plan Port:Inland Inland:Port --train 1400 {flag}"
+    once = "{each("meet", "routes")} sketch Port:Inland Inland:Port --train 1400 {flag}"
     expect run_command("{once} {flag}") == CommandResult { stdout: run_command(once).stdout }
   })
 }
@@ -778,7 +784,7 @@ test "--brief drops a set line that has nothing left in it" with scenarios {
 
     """
   with_colliery(() => {
-    expect run_command("routes plan Port:Inland --train 1700 --brief")
+    expect run_command("routes sketch Port:Inland --train 1700 --brief")
       == CommandResult { stdout: expected }
   })
 }
@@ -793,7 +799,7 @@ test "--brief lists a switch that's thrown after a reversal" with scenarios {
 
     """
   with_colliery(() => {
-    expect run_command("routes plan Port:Bin --train 1200 --brief")
+    expect run_command("routes sketch Port:Bin --train 1200 --brief")
       == CommandResult { stdout: expected }
   })
 }
@@ -817,7 +823,7 @@ test "--brief keeps a straight that puts a switch back, and takes each route on 
 
     """
   with_colliery(() => {
-    expect run_command("routes plan Bin:Loop Inland:Main --train 1200 --brief")
+    expect run_command("routes sketch Bin:Loop Inland:Main --train 1200 --brief")
       == CommandResult { stdout: expected }
   })
 }
@@ -845,7 +851,7 @@ test "--brief leaves the conflicts, a missing route and the exit code as they ar
     """
   requests = "Inland:Loop Port:Empties Inland:Empties --train 1200 --train 1200 --train 1100"
   with_colliery(() => {
-    expect run_command("routes plan {requests} --brief")
+    expect run_command("routes sketch {requests} --brief")
       == CommandResult { exit_code: 1, stdout: expected }
   })
 }
@@ -877,8 +883,8 @@ test "--brief lists a switch with no straight branch, and leaves the picture as 
            1               2
 
     `
-  with_plan(fork, () => {
-    expect run_command("routes plan Port:South --train 900 --draw --brief")
+  with_sketch(fork, () => {
+    expect run_command("routes sketch Port:South --train 900 --draw --brief")
       == CommandResult { stdout: expected }
   })
 }
@@ -899,7 +905,7 @@ test "--brief has a switch put back, so that the next train doesn't follow into 
 
     """
   with_colliery(() => {
-    expect run_command("routes plan Port:Loop Port:Main --train 1200 --brief")
+    expect run_command("routes sketch Port:Loop Port:Main --train 1200 --brief")
       == CommandResult { stdout: expected }
   })
 }
@@ -927,7 +933,7 @@ test "--brief puts back just the switches that a route leaves thrown, even after
 
     """
   with_colliery(() => {
-    expect run_command("routes plan Bin:Loop Port:Bin --train 1200 --brief")
+    expect run_command("routes sketch Bin:Loop Port:Bin --train 1200 --brief")
       == CommandResult { stdout: expected }
   })
 }
@@ -948,8 +954,8 @@ test "--brief doesn't put back a switch with no straight branch, and draws a rou
       routes 1 and 2 share T1
 
     """
-  with_plan(fork, () => {
-    command = "routes plan Port:South Port:Spur --train 400 --brief"
+  with_sketch(fork, () => {
+    command = "routes sketch Port:South Port:Spur --train 400 --brief"
     expect run_command(command) == CommandResult { stdout: expected }
     expect run_command("{command} --draw").stdout.contains("Spur\n  afterward set 1 straight\n\n ")
   })
@@ -957,7 +963,7 @@ test "--brief doesn't put back a switch with no straight branch, and draws a rou
 
 test "tracks and loops refuse --brief" with scenarios {
   with_colliery(() => {
-    outcome = run_command("{each("tracks plan", "loops plan --train 1400")} --brief")
+    outcome = run_command("{each("tracks sketch", "loops sketch --train 1400")} --brief")
     expect outcome.exit_code == 2 and outcome.stdout == "" and outcome.stderr.contains("--brief")
   })
 }
@@ -975,7 +981,7 @@ test "--brief shortens both steps of a plan with no wait" with scenarios {
 
     """
   with_colliery(() => {
-    expect run_command("meet plan Port:Loop Inland:Main --train 1400 --train 1700 --brief")
+    expect run_command("meet sketch Port:Loop Inland:Main --train 1400 --train 1700 --brief")
       == CommandResult { stdout: expected }
   })
 }
@@ -998,7 +1004,7 @@ test "--brief lists no straight for a switch that's only thrown in a later step"
 
     """
   with_colliery(() => {
-    expect run_command("meet plan Port:Inland Port:Loop -t 1700 -t 1400 --at Main --brief")
+    expect run_command("meet sketch Port:Inland Port:Loop -t 1700 -t 1400 --at Main --brief")
       == CommandResult { stdout: expected }
   })
 }
@@ -1025,7 +1031,7 @@ test "--brief puts back a switch that was thrown for the other train" with scena
 
     """
   with_colliery(() => {
-    expect run_command("meet plan Port:Inland Inland:Port --train 1400 --train 1700 --brief")
+    expect run_command("meet sketch Port:Inland Inland:Port --train 1400 --train 1700 --brief")
       == CommandResult { stdout: expected }
   })
 }
@@ -1061,7 +1067,7 @@ test "--brief repeats a left or a right, and puts a switch back as often as it h
 
     """
   with_colliery(() => {
-    expect run_command("meet plan Bin:Empties Empties:Bin --train 1000 --brief")
+    expect run_command("meet sketch Bin:Empties Empties:Bin --train 1000 --brief")
       == CommandResult { stdout: expected }
   })
 }

@@ -47,7 +47,7 @@ pub fn Place.track_id(self) -> TrackId {
 // Treats one end of any track as an open end, for a part of a trip. The train needn't fit there.
 pub fn beyond(track: TrackId, side: Heading) -> Place { :open_end(track, side) }
 
-// Whether a train can wait here. The line beyond an open end is outside the plan.
+// Whether a train can wait here. The line beyond an open end is off the sketch.
 pub fn Place.holds(self, railway: Layout, train: Metres) -> Bool {
   match self {
     :track(id) => railway.tracks[id].room() >= train

@@ -2,38 +2,38 @@ import ./helpers { trip }
 import ./tracing
 
 // Writes a route's tracks, with a bar at each reversal.
-fn way(plan: Str, from: Str, to: Str, train: Metres) -> Text? {
-  railway = tracing.read(plan)
+fn way(sketch: Str, from: Str, to: Str, train: Metres) -> Text? {
+  railway = tracing.read(sketch)
   route = try best_route(railway, trip(railway, from, to, train))
   route.legs.map(leg => railway.names(leg.tracks).join(" ")).join(" | ")
 }
 
 test "a through train keeps to the straight road, and needn't fit anywhere" {
-  plan = `
+  sketch = `
                /--[Loop 900m]--\
     West -----/----[Main 950m]--\----- East
     `
-  expect way(plan, "West", "East", 5000) == "T1 Main T2"
-  expect way(plan, "East", "Loop", 900) == "T2 Loop"
-  expect way(plan, "East", "Loop", 901) is none
-  expect way(plan, "Loop", "West", 901) is none
+  expect way(sketch, "West", "East", 5000) == "T1 Main T2"
+  expect way(sketch, "East", "Loop", 900) == "T2 Loop"
+  expect way(sketch, "East", "Loop", 901) is none
+  expect way(sketch, "Loop", "West", 901) is none
 
   // Nothing says how much room there is beyond an open end.
-  expect way(plan, "Loop", "Main", 1) is none
+  expect way(sketch, "Loop", "Main", 1) is none
 }
 
 test "fewer branches to a side count for more than fewer tracks" {
-  plan = `
+  sketch = `
              /-----------[Cut 90m]----------\
             /                                \
     West --/--[A 90m]--\--[B 90m]--\--[C 9m]--\-- East
                         \---        \---
     `
-  expect way(plan, "West", "East", 1) == "T1 A B C T4"
+  expect way(sketch, "West", "East", 1) == "T1 A B C T4"
 }
 
 test "of two ways with as many branches to a side, the one with fewer tracks is taken" {
-  plan = `
+  sketch = `
                      /---
            /-[A 9m]-/--[B 9m]-\
     West --                    -- East
@@ -45,7 +45,7 @@ test "of two ways with as many branches to a side, the one with fewer tracks is 
            \-[A 9m]-\--[B 9m]-/
                      \---
     `
-  expect way(each(plan, upside_down), "West", "East", 1) == "T1 C T3"
+  expect way(each(sketch, upside_down), "West", "East", 1) == "T1 C T3"
 }
 
 const fork = `
@@ -73,21 +73,21 @@ test "names that differ in case are different places" {
 }
 
 test "a zigzag takes two reversals" {
-  plan = `
+  sketch = `
     -[Upper 400m]--\-------- Top
                     \
     Foot ------------\--[Lower 500m]-
     `
-  expect way(plan, "Foot", "Top", 400) == "T1 Lower | Lower T3 Upper | Upper T2"
-  expect way(plan, "Foot", "Top", 401) is none
+  expect way(sketch, "Foot", "Top", 400) == "T1 Lower | Lower T3 Upper | Upper T2"
+  expect way(sketch, "Foot", "Top", 401) is none
 }
 
 test "no reversal helps a train to change track at a crossing" {
-  plan = `
+  sketch = `
     -[A 90m]-\ /-[B 90m]-
               X
     -[C 90m]-/ \-[D 90m]-
     `
-  expect way(plan, "A", "D", 1) == "A D"
-  expect way(plan, "A", each("B", "C"), 1) is none
+  expect way(sketch, "A", "D", 1) == "A D"
+  expect way(sketch, "A", each("B", "C"), 1) is none
 }

@@ -2,41 +2,41 @@ import ./helpers { ids, trip }
 import ./tracing
 
 // Writes the tracks of a route past a train on these tracks, with a bar at each reversal.
-fn way(plan: Str, occupied: Str, from: Str, to: Str, train: Int = 1) -> Text? {
-  railway = tracing.read(plan)
+fn way(sketch: Str, occupied: Str, from: Str, to: Str, train: Int = 1) -> Text? {
+  railway = tracing.read(sketch)
   stand = Stand { heading: :east, tracks: ids(railway, occupied) }
   route = try stand.route_around(railway, trip(railway, from, to, train))
   route.legs.map(leg => railway.names(leg.tracks).join(" ")).join(" | ")
 }
 
 test "a route goes around a standing train, if it can" {
-  plan = `
+  sketch = `
                /--[Loop 900m]--\
     West -----/----[Main 950m]--\----- East
     `
-  expect way(plan, each("", "Loop"), "West", "East") == "T1 Main T2"
-  expect way(plan, "Main", "West", "East") == "T1 Loop T2"
-  expect way(plan, each("T1", "T2", "Main T2"), "West", "East") is none
-  expect way(plan, "Main", "West", "Main") is none
+  expect way(sketch, each("", "Loop"), "West", "East") == "T1 Main T2"
+  expect way(sketch, "Main", "West", "East") == "T1 Loop T2"
+  expect way(sketch, each("T1", "T2", "Main T2"), "West", "East") is none
+  expect way(sketch, "Main", "West", "Main") is none
 }
 
 test "a train doesn't draw forward onto another to reverse" {
-  plan = `
+  sketch = `
     -[A 900m]-\           /-[Spur 400m]-
     -[B 900m]--\-[N 300m]/--[Far 200m]--
     `
-  expect way(plan, "Far", "A", "B", 400) == "A N Spur | Spur N B"
-  expect way(plan, "Spur", "A", "B", 501) is none
+  expect way(sketch, "Far", "A", "B", 400) == "A N Spur | Spur N B"
+  expect way(sketch, "Spur", "A", "B", 501) is none
 }
 
 test "a crossing is only blocked by a train that stands across it" {
-  plan = `
+  sketch = `
     -[A 90m]-\ /-[B 90m]-
               X
     -[C 90m]-/ \-[D 90m]-
     `
-  expect way(plan, each("A", "D"), "C", "B") == "C B"
-  expect way(plan, "A D", "C", "B") is none
+  expect way(sketch, each("A", "D"), "C", "B") == "C B"
+  expect way(sketch, "A D", "C", "B") is none
 }
 
 test "a trip on a single track is blocked by a train in it" {

@@ -3,14 +3,14 @@ import ./drawings { Drawing, east }
 import ./notation
 import ./shapes
 
-fn problem_in(plan: Str) -> sketch.Problem? {
-  _ = read(plan) catch mistake { return mistake.problem }
+fn problem_in(text: Str) -> sketch.Problem? {
+  _ = read(text) catch mistake { return mistake.problem }
   none
 }
 
 // Lists each move from one track into another.
-fn moves(plan: Str, heading: Heading) -> List<Text> {
-  layout = read(plan)
+fn moves(sketch: Str, heading: Heading) -> List<Text> {
+  layout = read(sketch)
   var found = List<Text>()
   for id: TrackId, track in layout.tracks {
     for next in layout.onward(id, heading) { found.push("{track.name}>{layout.tracks[next].name}") }
@@ -19,35 +19,35 @@ fn moves(plan: Str, heading: Heading) -> List<Text> {
   found
 }
 
-const loop_plan = `
+const one_loop = `
              /--[Loop 900m]--\
   West -----/----[Main 950m]--\----- East
   `
 
 test "a loop has four tracks" {
-  tracks = read(loop_plan).tracks
+  tracks = read(one_loop).tracks
   expect tracks.map(track => track.name) == ["T1", "Loop", "Main", "T2"]
   expect tracks.map(track => track.usable else 0) == [0, 900, 950, 0]
   expect tracks[0].west == :open("West") and tracks[3].east == :open("East")
 }
 
 test "a switch joins its toe to each branch, and not one branch to the other" {
-  expect moves(loop_plan, :east) == ["T1>Loop", "T1>Main", "Loop>T2", "Main>T2"]
-  expect moves(loop_plan, :west) == ["Loop>T1", "Main>T1", "T2>Loop", "T2>Main"]
+  expect moves(one_loop, :east) == ["T1>Loop", "T1>Main", "Loop>T2", "Main>T2"]
+  expect moves(one_loop, :west) == ["Loop>T1", "Main>T1", "T2>Loop", "T2>Main"]
 }
 
 test "a crossing only leads straight on" {
-  plan = `
+  sketch = `
     -[A 9m]-\ /-[B 9m]-
              X
     -[C 9m]-/ \-[D 9m]-
     `
-  expect moves(plan, :east) == ["A>D", "C>B"]
-  expect moves(plan, :west) == ["B>C", "D>A"]
+  expect moves(sketch, :east) == ["A>D", "C>B"]
+  expect moves(sketch, :west) == ["B>C", "D>A"]
 }
 
 test "left and right are as a driver sees them from the toe" {
-  tracks = read(loop_plan).tracks
+  tracks = read(one_loop).tracks
   expect tracks[1].west is :junction(_, :branch(:left))
   expect tracks[1].east is :junction(_, :branch(:right))
   expect tracks[2].west is :junction(_, :branch(:straight))
@@ -62,8 +62,9 @@ test "left and right are as a driver sees them from the toe" {
 }
 
 // Lists the settings for the named tracks, at the switches that they branch from.
-fn settings_in(plan: Str) -> Text {
-  named = read(plan).tracks.filter(track => track.usable is not none).sorted_by(track => track.name)
+fn settings_in(sketch: Str) -> Text {
+  named =
+    read(sketch).tracks.filter(track => track.usable is not none).sorted_by(track => track.name)
   settings = named.flat_map(track => {
     [track.west, track.east].filter_map(end => {
       :junction(_, :branch(setting)) = end else return none
@@ -90,12 +91,12 @@ test "a ladder's switches are straight along the ladder, and turn off into its r
 }
 
 test "where neither branch goes straight on, they're left and right of each other" {
-  plan = `
+  sketch = `
        --[A 9m]-
       / \
     -/   \-[B 9m]-
     `
-  expect settings_in(plan) == "A left, B right"
+  expect settings_in(sketch) == "A left, B right"
 }
 
 test "a made-up name is never one that the sketch uses" {
@@ -117,7 +118,7 @@ test "an open end's name has at most one space between it and the line" {
 }
 
 test "a mistake in a name or a label is shown where that begins" {
-  (plan, column) = each(
+  (sketch, column) = each(
     ("---   Down", 6),
     ("---   [Main 90m]", 6),
     ("-[A 90m]-[B 90m]-", 9),
@@ -125,7 +126,7 @@ test "a mistake in a name or a label is shown where that begins" {
     ("--\t--", 2),
     ("--[A[B 90m]--", 2),
   )
-  expect read("\n{plan}") fails Mistake { at: Cell { column, row: 1 }, .. }
+  expect read("\n{sketch}") fails Mistake { at: Cell { column, row: 1 }, .. }
 }
 
 test "a crossing that's a column out isn't taken for two switches" {
@@ -138,52 +139,52 @@ test "a crossing that's a column out isn't taken for two switches" {
 }
 
 test "slashes in one column are two switches, so a train can turn at them" {
-  plan = `
+  sketch = `
         /---
     --------
      ---/
     `
-  expect read(plan).junctions.map(junction => (junction.west.size, junction.east.size))
+  expect read(sketch).junctions.map(junction => (junction.west.size, junction.east.size))
     == [(1, 2), (2, 1)]
 }
 
 test "a ladder's road with a dash too many crosses the ladder" {
-  plan = `
+  sketch = `
     --\---[A 700m]--
        \
        -\---[B 800m]--
          \
           \---[C 900m]--
     `
-  expect moves(plan, :east) == ["T1>A", "T1>T2", "T2>C", "T3>B"]
+  expect moves(sketch, :east) == ["T1>A", "T1>T2", "T2>C", "T3>B"]
 }
 
 test "a bend that overshoots isn't taken for a switch" {
-  plan = `
+  sketch = `
        -----
        /
     -------
     `
-  expect read(plan) fails Mistake { at: Cell { column: 3, row: 0 }, problem: :overhang }
+  expect read(sketch) fails Mistake { at: Cell { column: 3, row: 0 }, problem: :overhang }
 }
 
 test "a bend with one slash above the other isn't taken for a loop" {
-  plan = `
+  sketch = `
     West ---\
             \--- East
     `
-  expect read(plan) fails Mistake { at: Cell { column: 8, row: 0 }, problem: :doubled_bend }
+  expect read(sketch) fails Mistake { at: Cell { column: 8, row: 0 }, problem: :doubled_bend }
 }
 
 test "two crossings that touch are a word, so their slashes are refused" {
-  plan = `
+  sketch = `
     ---\---/----
         \\//
          XX
         //\\
     ---/--------
     `
-  expect read(plan) fails Mistake { at: Cell { column: 4, row: 1 }, problem: :loose_slash }
+  expect read(sketch) fails Mistake { at: Cell { column: 4, row: 1 }, problem: :loose_slash }
 }
 
 expect read("").tracks.is_empty()

@@ -95,13 +95,13 @@ test "both searches choose the same place and the same way past it, in any yard"
 }
 
 test "a place counts only if each turn that the train needs to get out of it has room" {
-  plan = `
+  sketch = `
     --[West 500m]--\          --\             /-- Out      /--[East 300m]--
     In ---[A 300m]--\--[B 300m]--\--[C 200m]-/--[D 200m]------
 
     Far --- Away
     `
-  (drawn, is_possible) = each((plan, true), (plan.replace("East 300m", "East 299m"), false))
+  (drawn, is_possible) = each((sketch, true), (sketch.replace("East 300m", "East 299m"), false))
   railway = tracing.read(drawn)
   (trip, passing) =
     (helpers.trip(railway, "In", "Out", 1000), helpers.trip(railway, "Far", "Away", 1))
