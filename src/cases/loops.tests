@@ -164,3 +164,24 @@ test "a way beyond may run through other loops, and one that's too short says on
     expect run_command("loops sketch --train 900") == CommandResult { stdout: expected }
   })
 }
+
+test "only a label's last number is its length" with scenarios {
+  sketch = `
+              /--[Loop 1km 500m]--\
+             /                     \
+    Port ---/---[Main 800 + 600m]---\--- Mine
+    `
+  expected = """
+    Between switches 1 and 2
+      long road: Main 800 + (600 m)
+      short road: Loop 1km (500 m)
+      too short: neither train can wait here
+
+    Trains of 900 m and 900 m can pass at 0 of 1 loop.
+
+    """
+  with_sketch(sketch, () => {
+    expect run_command("loops sketch --train 900")
+      == CommandResult { exit_code: 1, stdout: expected }
+  })
+}

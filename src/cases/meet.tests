@@ -347,3 +347,76 @@ test "a second --at doesn't replace the first" with scenarios {
     expect outcome.exit_code == 2 and outcome.stdout == "" and outcome.stderr.contains("--at")
   })
 }
+
+test "a train waits in the one road that holds it, in a yard that's too wide to sweep"
+    with scenarios {
+  sketch = `
+    West --\-[R1 820m]-\
+            \-[R2 830m]-\
+             \-[R3 840m]-\
+              \-[R4 850m]-\
+               \-[R5 860m]-\
+                \-[R6 870m]-\
+                 \-[R7 880m]-\
+                  \-[R8 890m]-\
+                   \-[R9 900m]-\-- East
+    `
+  expected = """
+    Step 1: train 2 (900 m), East to R9
+      set 16 straight
+      run west: T16, R9
+      wait on R9 (900 m)
+
+    Step 2: train 1 (1000 m), West to East
+      set 1 straight, 9 straight, 10 straight, 11 straight, 12 straight, 13 straight, 14 straight, 15 straight, 16 right
+      run east: T1, R1, T9, T10, T11, T12, T13, T14, T15, T16
+
+    Step 3: train 2 (900 m), R9 to West
+      set 8 straight, 7 straight, 6 straight, 5 straight, 4 straight, 3 straight, 2 straight, 1 right
+      run west: R9, T8, T7, T6, T5, T4, T3, T2, T1
+
+    Conflicts
+      steps 1 and 2 share T16
+      steps 2 and 3 share T1
+
+    """
+  with_sketch(sketch, () => {
+    expect run_command("meet sketch West:East East:West --train 1000 --train 900")
+      == CommandResult { stdout: expected }
+  })
+}
+
+test "a train shunts to and fro to get clear of a switch in its waiting place" with scenarios {
+  sketch = `
+    --[West 900m]--\                  /-- Out     /--[East 300m]--
+    In ---[A 300m]--\--[B 300m]------/--[C 400m]--------
+
+    Far --- Away
+    `
+  expected = """
+    Step 1: train 1 (1000 m), In to A + B + C
+      set 1 straight, 2 straight
+      run east: A, B, C
+      wait on A + B + C (1000 m)
+
+    Step 2: train 2 (50 m), Far to Away
+      run east: T1
+
+    Step 3: train 1 (1000 m), A + B + C to Out
+      set 1 straight, 2 straight, 3 left
+      run east: A, B, C, East
+      reverse on B + C + East (1000 m)
+      set 3 left, 2 straight, 1 right
+      run west: East, C, B, West
+      reverse on B + West (1200 m)
+      set 1 right, 2 left
+      run east: West, B, T2
+
+    No steps conflict.
+
+    """
+  with_sketch(sketch, () => {
+    expect run_command("meet sketch In:Out Far:Away --train 1000 --train 50 --at C")
+      == CommandResult { stdout: expected }
+  })
+}

@@ -115,3 +115,65 @@ test "--draw shows the route, and the rest of the track in dots" with scenarios 
       == CommandResult { stdout: expected }
   })
 }
+
+test "no train turns at a crossing, and the routes over it conflict" with scenarios {
+  sketch = `
+    West --[A 600m]--\ /--[B 700m]-- Pit
+                      X
+    Port --[C 800m]--/ \--[D 900m]--
+    `
+  expected = """
+    Route 1: West to D, 900 m train
+      run east: A, D
+
+    Route 2: Pit to Port, 900 m train
+      run west: B, C
+
+    Route 3: West to Pit, 900 m train
+      no route
+      no train can make this trip
+
+    Conflicts
+      routes 1 and 2 share crossing 1
+
+    """
+  with_sketch(sketch, () => {
+    expect run_command("routes sketch West:D Pit:Port West:Pit --train 900")
+      == CommandResult { exit_code: 1, stdout: expected }
+  })
+}
+
+test "a longer train reverses on a roomier branch, until none has the room" with scenarios {
+  sketch = `
+    --[A 900m]--\               /--[Spur 400m]--
+                 \             /
+    --[B 900m]----\--[N 300m]-/--[Far 200m]--
+    `
+  expected = """
+    Route 1: A to B, 500 m train
+      set 1 right, 2 straight
+      run east: A, N, Far
+      reverse on N + Far (500 m)
+      set 2 straight, 1 straight
+      run west: Far, N, B
+
+    Route 2: A to B, 501 m train
+      set 1 right, 2 left
+      run east: A, N, Spur
+      reverse on N + Spur (700 m)
+      set 2 left, 1 straight
+      run west: Spur, N, B
+
+    Route 3: A to B, 701 m train
+      no route
+      the longest train that can make this trip is 700 m
+
+    Conflicts
+      routes 1 and 2 share A, N, B
+
+    """
+  with_sketch(sketch, () => {
+    expect run_command("routes sketch A:B A:B A:B --train 500 --train 501 --train 701")
+      == CommandResult { exit_code: 1, stdout: expected }
+  })
+}

@@ -117,3 +117,63 @@ test "a sketch with no track is refused" with scenarios {
     expect run_command("tracks sketch") == refusal("sketch has no track in it")
   })
 }
+
+test "tracks lists no switches for a sketch that only has a crossing" with scenarios {
+  sketch = `
+    West --[A 600m]--\ /--[B 700m]-- Pit
+                      X
+    Port --[C 800m]--/ \--[D 900m]--
+    `
+  expected = `
+    West --[A 600m]--\ /--[B 700m]-- Pit
+                      X
+    Port --[C 800m]--/ \--[D 900m]--
+                      1
+
+    Track  Usable  West end     East end
+    A       600 m  West (open)  crossing 1
+    C       800 m  Port (open)  crossing 1
+    B       700 m  crossing 1   Pit (open)
+    D       900 m  crossing 1   buffer stop
+
+    Crossing  At    One way  The other
+    1         2:19  A to D   C to B
+
+    `
+  with_sketch("", () => {
+    expect run_command("tracks -", input: sketch + "\n") == CommandResult { stdout: expected }
+  })
+}
+
+test "a no-break space before a label's length gets the message about lengths" with scenarios {
+  line = "Port ---[Loop\u{a0}900m]--- Mine"
+  message = "a label ends with 1 to 1000000000 whole metres, as in [Loop 900m]"
+  with_sketch("{line}\n", () => {
+    expect run_command("tracks sketch") == refusal("sketch:1:9: {message}\n{line}\n        ^")
+  })
+}
+
+test "a three-way switch is refused" with scenarios {
+  sketch = `
+            /--[A 500m]--
+    Port -------[B 500m]--
+            \--[C 500m]--
+    `
+  with_sketch(sketch, () => {
+    outcome = run_command("tracks sketch")
+    expect outcome.exit_code == 2 and outcome.stdout == ""
+    expect outcome.stderr.starts_with("trains: sketch:2:8: this is neither a switch")
+  })
+}
+
+// README.md gives this as a limit.
+test "a name in GBK that passes for UTF-8 shifts its row, so a crossing becomes two switches"
+    with scenarios {
+  in_gbk: List<u8> = [0xc3, 0xba, 0xc9, 0xbd]
+  rest = " 900m]--       /--- N\nW ------------------------- E\nS ------------------/\n"
+  with_sketch("", () => {
+    expect run_command("routes - W:N -t 900", input: "--[煤山{rest}").exit_code == 1
+    expect run_command("routes - W:N -t 900", input: concat(["--[", in_gbk, rest])).stdout
+      .contains("set 1 left")
+  })
+}
