@@ -4,12 +4,11 @@ import ./layout { Layout, TrackId }
 import ./loops { Trains }
 import ./picture
 import ./planner
-import ./plans { Plan, Trips }
-import ./report
-import ./routes { Place, Route, Trip }
+import ./plans { Trips }
+import ./report { Presentation }
+import ./routes { Place, Trip }
 import ./search
 import ./sketch { Metres, standard_name }
-import ./switches { Crew }
 
 // `is_possible` is false if the trains can't do what was asked.
 pub data Answer { text: Text, is_possible: Bool = true }
@@ -20,13 +19,11 @@ pub fn tracks(text: Str, railway: Layout) -> Answer {
   Answer { text: picture.numbered(text, railway) + report.inventory(railway) }
 }
 
-// It draws each route on the sketch, if it's given one.
 pub fn find_routes(
   railway: Layout,
   requests: [Text],
   trains: [Metres],
-  draw_on: Str?,
-  is_brief: Bool = false,
+  presentation: Presentation = Presentation {},
 ) -> Answer {
   proved require railway.is_well_formed()
 
@@ -34,18 +31,20 @@ pub fn find_routes(
   found = trips.map(trip => search.best_route(railway, trip))
   var parts = List<Text>()
   for i, trip in trips {
-    outcome = if found[i] is some(route) {
-      var crew = Crew(is_brief)
-      var text = report.directions(railway, route, edit crew)
-
-      // A brief route relies on finding the switches straight, and any of them may be worked next.
-      if is_brief and trips.size > 1 { text += report.afterward(railway, crew) }
-      text + drawing(railway, route, draw_on)
-    } else {
-      report.no_route(railway, trip, search.longest_train(railway, trip))
-    }
-
-    parts.push(report.route_title(railway, i + 1, trip) + outcome)
+    parts.push(
+      if found[i] is some(route) {
+        report.found_route(
+          railway,
+          i + 1,
+          trip,
+          route,
+          presentation,
+          is_one_of_several: trips.size > 1,
+        )
+      } else {
+        explain_no_route(railway, i + 1, trip)
+      }
+    )
   }
 
   if found.count(route => route is not none) > 1 {
@@ -55,8 +54,10 @@ pub fn find_routes(
   Answer { text: parts.join("\n"), is_possible: found.all(route => route is not none) }
 }
 
-fn drawing(railway: Layout, route: Route, draw_on: Str?) -> Text {
-  draw_on.map(text => "\n" + picture.of_route(text, railway, route)) else ""
+fn explain_no_route(railway: Layout, number: Int, trip: Trip) -> Text {
+  proved require railway.is_well_formed()
+
+  report.no_route(railway, number, trip, search.longest_train(railway, trip))
 }
 
 pub fn find_loops(railway: Layout, lengths: [Metres]) -> Answer {
@@ -75,14 +76,12 @@ pub fn find_loops(railway: Layout, lengths: [Metres]) -> Answer {
   }
 }
 
-// It draws each step on the sketch, if it's given one.
 pub fn meet(
   railway: Layout,
   requests: [Text],
   trains: [Metres],
   wait_on: Str?,
-  draw_on: Str?,
-  is_brief: Bool = false,
+  presentation: Presentation = Presentation {},
 ) -> Answer {
   proved require railway.is_well_formed()
 
@@ -90,20 +89,13 @@ pub fn meet(
   at = wait_on.map(name => read_waiting_track(railway, trips, name))
   plan = planner.best_plan(railway, trips, at)
     else return Answer { text: explain_no_plan(railway, trips, at), is_possible: false }
-  Answer { text: describe_plan(railway, trips, plan, draw_on, is_brief) }
-}
 
-fn describe_plan(railway: Layout, trips: Trips, plan: Plan, draw_on: Str?, is_brief: Bool) -> Text {
-  proved require railway.is_well_formed() and plan.keeps_rules(railway, trips)
-
-  steps = report.steps(railway, trips, plan, is_brief)
-  var parts = steps.map(((text, route)) => text + drawing(railway, route, draw_on))
-  found = conflicts.find(railway, steps.map(((_, route)) => some(route)))
-
-  // Steps 1 and 3 are the same train's.
-  in_turn = found.filter(conflict => conflict.second == conflict.first + 1)
+  // Steps 1 and 3 are the same train's, so they don't conflict.
+  in_turn = conflicts.find(railway, plan.routes().map(route => some(route)))
+    .filter(conflict => conflict.second == conflict.first + 1)
+  var parts = report.steps(railway, trips, plan, presentation)
   parts.push(report.conflict_list(railway, "steps", in_turn))
-  parts.join("\n")
+  Answer { text: parts.join("\n") }
 }
 
 fn explain_no_plan(railway: Layout, trips: Trips, at: TrackId?) -> Text {
@@ -111,9 +103,9 @@ fn explain_no_plan(railway: Layout, trips: Trips, at: TrackId?) -> Text {
 
   var parts: List<Text> = [report.no_plan(railway, at)]
   for i, trip in trips {
-    if search.best_route(railway, trip) is not none { continue }
-    why = report.no_route(railway, trip, search.longest_train(railway, trip))
-    parts.push(report.route_title(railway, i + 1, trip) + why)
+    if search.best_route(railway, trip) is none {
+      parts.push(explain_no_route(railway, i + 1, trip))
+    }
   }
 
   parts.join("\n")

@@ -4,7 +4,7 @@ import unicode
 import ./helpers
 import ./joins { Heading }
 import ./layout { TrackId }
-import ./plans { Wait }
+import ./plans { Plan, Wait }
 import ./routes { Route }
 import ./tracing
 import ./yards { Link, Style, Yard }
@@ -197,7 +197,7 @@ test "the report lists every two routes that share anything, and all that they s
 
   names = requests.map(((from, to, _)) => "{from.name}:{to.name}")
   lengths: List<Metres> = requests.map(((_, _, length)) => length)
-  expect listed_conflicts(find_routes(drawn.railway, names, lengths, none), "routes") == expected
+  expect listed_conflicts(find_routes(drawn.railway, names, lengths), "routes") == expected
 }
 
 // Each has the numbers of its two routes or steps, and what they share.
@@ -292,7 +292,7 @@ test "a train goes where the report says, if the switches are set as it says" (s
   var rng = random.new(seed)
   drawn = sample(edit rng)
   for (from, to, length) in drawn.requests(edit rng) {
-    answer = find_routes(drawn.railway, ["{from.name}:{to.name}"], [length], none)
+    answer = find_routes(drawn.railway, ["{from.name}:{to.name}"], [length])
     if not answer.is_possible { continue }
     expect ends_at(drawn.follow(answer.text.lines()[1..], [from.piece], from.side, length), to)
   }
@@ -597,8 +597,8 @@ test "a name is one place, however its accents and spaces are typed" (seed: u32)
   // An open end's name is one word.
   (drawn_end, asked_end) = (unicode.words(drawn)[1], unicode.words(asked)[1])
   railway = tracing.read("{drawn_end} -[{drawn} 9m]-")
-  expect find_routes(railway, ["{asked_end}:{asked}", "{again}:{asked_end}"], [9], none).is_possible
-  expect find_routes(railway, ["{asked}:{again}"], [9], none) fails BadRequest {
+  expect find_routes(railway, ["{asked_end}:{asked}", "{again}:{asked_end}"], [9]).is_possible
+  expect find_routes(railway, ["{asked}:{again}"], [9]) fails BadRequest {
     message: "the route \"{asked}:{again}\" ends where it starts",
   }
 }
@@ -641,7 +641,7 @@ fn Sample.meet(self, meeting: Meeting, is_brief: Bool = false) -> Answer {
   requests = meeting.journeys.map(journey => "{journey.from.name}:{journey.to.name}")
   lengths: List<Metres> = meeting.journeys.map(journey => journey.length)
   at = meeting.at.map(piece => @name(piece))
-  meet(@railway, requests, lengths, at, none, is_brief)
+  meet(@railway, requests, lengths, at, Presentation { is_brief })
 }
 
 fn Sample.best_plan(self, meeting: Meeting) -> Plan? {
@@ -899,8 +899,8 @@ test "brief routes lose just their needless settings, and no train goes astray" 
   requests = drawn.requests(edit rng)
   names = requests.map(((from, to, _)) => "{from.name}:{to.name}")
   lengths: List<Metres> = requests.map(((_, _, length)) => length)
-  full = find_routes(drawn.railway, names, lengths, none)
-  brief = find_routes(drawn.railway, names, lengths, none, is_brief: true)
+  full = find_routes(drawn.railway, names, lengths)
+  brief = find_routes(drawn.railway, names, lengths, Presentation { is_brief: true })
   expected =
     full.text.split_text("\n\n").map(block => shortened(block) + drawn.afterward(block)).join("\n")
   expect brief == Answer { ..full, text: expected }
@@ -917,7 +917,7 @@ test "a crew that works brief routes in any order sends each train along its tra
   chosen = requests[..rng.between(2, requests.size)]
   names = chosen.map(((from, to, _)) => "{from.name}:{to.name}")
   lengths: List<Metres> = chosen.map(((_, _, length)) => length)
-  brief = find_routes(drawn.railway, names, lengths, none, is_brief: true)
+  brief = find_routes(drawn.railway, names, lengths, Presentation { is_brief: true })
   var blocks = brief.text.split_text("\n\n").list()
   rng.shuffle(edit blocks)
   drawn.work_switches(blocks.join("\n"))

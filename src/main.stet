@@ -3,6 +3,7 @@ import cli
 import io
 import ./commands { Answer, BadRequest }
 import ./layout { Layout }
+import ./report { Presentation }
 import ./sketch { Metres, Mistake }
 import ./tracing
 
@@ -60,15 +61,19 @@ fn Command.answer(self, text: Str, railway: Layout) -> Answer {
   match self {
     :tracks(_) => commands.tracks(text, railway)
     :routes(_, requests, options) => {
-      draw_on = if options.draw { some(text) } else { none }
-      commands.find_routes(railway, requests, options.trains, draw_on, options.brief)
+      shown = presentation(text, options.draw, options.brief)
+      commands.find_routes(railway, requests, options.trains, shown)
     }
     :loops(_, options) => commands.find_loops(railway, options.trains)
     :meet(_, requests, options) => {
-      draw_on = if options.draw { some(text) } else { none }
-      commands.meet(railway, requests, options.trains, options.at, draw_on, options.brief)
+      shown = presentation(text, options.draw, options.brief)
+      commands.meet(railway, requests, options.trains, options.at, shown)
     }
   }
+}
+
+fn presentation(text: Str, is_drawn: Bool, is_brief: Bool) -> Presentation {
+  Presentation { draw_on: if is_drawn { some(text) } else { none }, is_brief }
 }
 
 fn read_text(file: cli.FileOrDash) -> Text {

@@ -17,6 +17,12 @@ pub data Wait { stand: Stand, step_3: Route }
 // The train that's `first` makes step 1, and the other makes its whole trip in step 2.
 pub data Plan { first: Train, step_1: Route, step_2: Route, wait: Wait? = none }
 
+// The route of each step, in order.
+pub fn Plan.routes(self) -> List<Route> {
+  wait = @wait else return [@step_1, @step_2]
+  [@step_1, @step_2, wait.step_3]
+}
+
 // Going back from the waiting place counts as one.
 pub fn Plan.reversals(self) -> Int {
   before = @step_1.reversals() + @step_2.reversals()

@@ -4,10 +4,17 @@ import ./conflicts { Conflict }
 import ./joins { Heading }
 import ./layout { End, JunctionId, Layout, TrackId }
 import ./loops { Loop, Trains }
+import ./picture
 import ./plans { Plan, Train, Trips }
 import ./routes { Place, Route, Trip }
 import ./sketch { Metres }
 import ./switches { Crew }
+
+// How routes and the steps of a plan are shown. It never changes which are chosen.
+pub data Presentation {
+  draw_on: Str? = none,    // Each is drawn on this sketch, if there is one.
+  is_brief: Bool = false,  // Needless straight settings are left out.
+}
 
 // Lists the tracks, and then any switches and crossings.
 pub fn inventory(railway: Layout) -> Text {
@@ -66,7 +73,26 @@ fn crossing_columns(railway: Layout, id: JunctionId) -> List<Text> {
   })
 }
 
-pub fn route_title(railway: Layout, number: Int, trip: Trip) -> Text {
+// Words a route, for a crew of its own. `is_one_of_several` counts requests that have no route too.
+pub fn found_route(
+  railway: Layout,
+  number: Int,
+  trip: Trip,
+  route: Route,
+  presentation: Presentation,
+  is_one_of_several: Bool,
+) -> Text {
+  proved require railway.is_well_formed() and route.keeps_rules(railway, trip)
+
+  var crew = Crew(presentation.is_brief)
+  var text = route_title(railway, number, trip) + directions(railway, route, edit crew)
+
+  // A brief route relies on finding the switches straight, and any of them may be worked next.
+  if presentation.is_brief and is_one_of_several { text += afterward(railway, crew) }
+  text + drawing(railway, route, presentation)
+}
+
+fn route_title(railway: Layout, number: Int, trip: Trip) -> Text {
   "Route {number}: {place_name(railway, trip.from)} to {place_name(railway, trip.to)}, {trip.train} m train\n"
 }
 
@@ -81,7 +107,7 @@ fn place_name(railway: Layout, place: Place) -> Text {
 }
 
 // Lists each leg's switch settings and tracks, and the reversals between them.
-pub fn directions(railway: Layout, route: Route, edit crew: Crew) -> Text {
+fn directions(railway: Layout, route: Route, edit crew: Crew) -> Text {
   proved require railway.is_well_formed()
   proved require every leg in route.legs { railway.follows_rails(leg.tracks, leg.heading) }
 
@@ -98,9 +124,13 @@ pub fn directions(railway: Layout, route: Route, edit crew: Crew) -> Text {
 }
 
 // Has the crew put back the switches that its route left thrown.
-pub fn afterward(railway: Layout, crew: Crew) -> Text {
+fn afterward(railway: Layout, crew: Crew) -> Text {
   settings = crew.left_thrown(railway).map(id => "{layout.number(id)} straight")
   if settings.is_empty() { "" } else { "  afterward set {settings.join(", ")}\n" }
+}
+
+fn drawing(railway: Layout, route: Route, presentation: Presentation) -> Text {
+  presentation.draw_on.map(text => "\n" + picture.of_route(text, railway, route)) else ""
 }
 
 fn road_text(railway: Layout, tracks: [TrackId]) -> Text {
@@ -108,8 +138,8 @@ fn road_text(railway: Layout, tracks: [TrackId]) -> Text {
 }
 
 // Says why there's no route, given the longest train that has one.
-pub fn no_route(railway: Layout, trip: Trip, longest: Metres?) -> Text {
-  var text = "  no route\n"
+pub fn no_route(railway: Layout, number: Int, trip: Trip, longest: Metres?) -> Text {
+  var text = route_title(railway, number, trip) + "  no route\n"
   for place in [trip.from, trip.to] {
     if place is :track(id) and not place.holds(railway, trip.train) {
       track = railway.tracks[id]
@@ -126,38 +156,41 @@ pub fn no_route(railway: Layout, trip: Trip, longest: Metres?) -> Text {
     }
 }
 
-// Words each step of a plan, and gives its route.
-pub fn steps(railway: Layout, trips: Trips, plan: Plan, is_brief: Bool) -> List<(Text, Route)> {
+// Words each step of a plan. One crew works them all, so each step finds the switches as the one
+// before left them.
+pub fn steps(railway: Layout, trips: Trips, plan: Plan, presentation: Presentation) -> List<Text> {
   proved require railway.is_well_formed() and plan.keeps_rules(railway, trips)
 
-  (first, second) = (plan.first, 1 - plan.first)
-  [from, to, other_from, other_to] = [
-    trips[first].from,
-    trips[first].to,
-    trips[second].from,
-    trips[second].to,
-  ].map(place => place_name(railway, place)) else panic("there are four places")
+  captions = step_captions(railway, trips, plan)
+  var crew = Crew(presentation.is_brief), blocks = List<Text>()
+  for i, route in plan.routes() {
+    Caption { train, from, to } = captions[i]
+    var text = "Step {i + 1}: train {train + 1} ({trips[train].train} m), {from} to {to}\n"
+    text += directions(railway, route, edit crew)
+    if i == 0 and plan.wait is some(wait) {
+      text += "  wait on {road_text(railway, wait.stand.tracks)}\n"
+    }
 
-  // The steps are worded in order, since each finds the switches as the one before left them.
-  var crew = Crew(is_brief)
-  opening = directions(railway, plan.step_1, edit crew)
-  passing =
-    step_title(2, trips, second, other_from, other_to) + directions(railway, plan.step_2, edit crew)
-  wait = plan.wait else {
-    whole = step_title(1, trips, first, from, to) + opening
-    return [(whole, plan.step_1), (passing, plan.step_2)]
+    blocks.push(text + drawing(railway, route, presentation))
   }
 
-  place = railway.names(wait.stand.tracks).join(" + ")
-  arriving = step_title(1, trips, first, from, place)
-    + opening
-    + "  wait on {road_text(railway, wait.stand.tracks)}\n"
-  leaving = step_title(3, trips, first, place, to) + directions(railway, wait.step_3, edit crew)
-  [(arriving, plan.step_1), (passing, plan.step_2), (leaving, wait.step_3)]
+  blocks
 }
 
-fn step_title(number: Int, trips: Trips, train: Train, from: Str, to: Str) -> Text {
-  "Step {number}: train {train + 1} ({trips[train].train} m), {from} to {to}\n"
+// Which train makes a step, and the names of the places that it runs between.
+data Caption { train: Train, from: Text, to: Text }
+
+fn step_captions(railway: Layout, trips: Trips, plan: Plan) -> List<Caption> {
+  first = whole_trip(railway, trips, plan.first)
+  second = whole_trip(railway, trips, 1 - plan.first)
+  wait = plan.wait else return [first, second]
+  place = railway.names(wait.stand.tracks).join(" + ")
+  [Caption { ..first, to: place }, second, Caption { ..first, from: place }]
+}
+
+fn whole_trip(railway: Layout, trips: Trips, train: Train) -> Caption {
+  trip = trips[train]
+  Caption { train, from: place_name(railway, trip.from), to: place_name(railway, trip.to) }
 }
 
 pub fn no_plan(railway: Layout, at: TrackId?) -> Text {
