@@ -152,8 +152,25 @@ fn Sample.footprint(self, pieces: [Int], heading: Heading) -> List<Text> {
   parts
 }
 
-fn Sample.route_footprint(self, route: Route) -> Set<Text> {
-  Set.of(route.legs.flat_map(leg => @footprint(@pieces_of(leg.tracks), leg.heading)))
+// A route that wasn't found uses nothing.
+fn Sample.route_footprint(self, route: Route?) -> Set<Text> {
+  found = route else return Set()
+  Set.of(found.legs.flat_map(leg => @footprint(@pieces_of(leg.tracks), leg.heading)))
+}
+
+// Two routes or steps, numbered from 1, and the sorted names of what they share.
+data Overlap { first: Int, second: Int, shared: List<Text> }
+
+fn overlaps(footprints: [Set<Text>]) -> List<Overlap> {
+  var found = List<Overlap>()
+  for i in 0..footprints.size {
+    for j in i + 1..footprints.size {
+      shared = footprints[i].intersection(footprints[j]).keys().sorted()
+      if shared.size > 0 { found.push(Overlap { first: i + 1, second: j + 1, shared }) }
+    }
+  }
+
+  found
 }
 
 test "routes and conflicts agree with a model that drives the whole train" (seed: u32) {
@@ -165,17 +182,10 @@ test "routes and conflicts agree with a model that drives the whole train" (seed
     found.push(route)
   }
 
-  used = found.map(route => route.map(each => drawn.route_footprint(each)) else Set())
-  var expected = List<(Int, Int, Int)>()
-  for first in 0..used.size {
-    for second in first + 1..used.size {
-      shared = used[first].intersection(used[second])
-      if shared.size > 0 { expected.push((first, second, shared.size)) }
-    }
-  }
-
+  expected = overlaps(found.map(route => drawn.route_footprint(route)))
   listed = conflicts.find(drawn.railway, found)
-  expect listed.map(each => (Int(each.first), Int(each.second), Int(each.shared.size))) == expected
+  expect listed.map(each => (each.first + 1, each.second + 1, Int(each.shared.size)))
+    == expected.map(each => (each.first, each.second, Int(each.shared.size)))
 }
 
 test "the report lists every two routes that share anything, and all that they share" (seed: u32) {
@@ -183,28 +193,30 @@ test "the report lists every two routes that share anything, and all that they s
   drawn = sample(edit rng)
   requests = drawn.requests(edit rng)
   used = requests.map(((from, to, length)) => {
-    route = search.best_route(drawn.railway, drawn.trip(from, to, length))
-    route.map(each => drawn.route_footprint(each)) else Set()
+    drawn.route_footprint(search.best_route(drawn.railway, drawn.trip(from, to, length)))
   })
 
-  var expected = List<(Text, List<Text>)>()
-  for first in 0..used.size {
-    for second in first + 1..used.size {
-      shared = used[first].intersection(used[second]).keys().sorted()
-      if shared.size > 0 { expected.push(("{first + 1} and {second + 1}", shared)) }
-    }
-  }
-
-  names = requests.map(((from, to, _)) => "{from.name}:{to.name}")
-  lengths: List<Metres> = requests.map(((_, _, length)) => length)
-  expect listed_conflicts(find_routes(drawn.railway, names, lengths), "routes") == expected
+  expect listed_conflicts(drawn.routes_report(requests), "routes") == overlaps(used)
 }
 
-// Each has the numbers of its two routes or steps, and what they share.
-fn listed_conflicts(answer: Answer, things: Str) -> List<(Text, List<Text>)> {
+// What `routes` prints for these requests.
+fn Sample.routes_report(self, requests: [(Spot, Spot, Int)], is_brief: Bool = false) -> Answer {
+  names = requests.map(((from, to, _)) => "{from.name}:{to.name}")
+  lengths: List<Metres> = requests.map(((_, _, length)) => length)
+  find_routes(@railway, names, lengths, Presentation { is_brief })
+}
+
+// `things` is what conflicts: "routes" or "steps".
+fn listed_conflicts(answer: Answer, things: Str) -> List<Overlap> {
   answer.text.lines().filter_map(line => {
-    (pair, shared) = (try line.strip_prefix("  {things} ")).cut_text(" share ")
-    ("{pair}", split_list(try shared).sorted())
+    (pair, some(shared)) =
+      (try line.strip_prefix("  {things} ")).cut_text(" share ") else return none
+    (first, some(second)) = pair.cut_text(" and ") else panic("a conflict has two sides")
+    Overlap {
+      first: first.to_int() else panic("it's a number"),
+      second: second.to_int() else panic("it's a number"),
+      shared: split_list(shared).sorted(),
+    }
   })
 }
 
@@ -247,6 +259,17 @@ fn Sample.setting_for(self, from: Int, to: Int, heading: Heading) -> Text? {
 
 fn split_list(text: Str) -> List<Text> { text.split_text(", ").map(item => "{item}") }
 
+// A line of a report. A setting is a switch's number and a word, as in "4 left".
+type Line = set(List<Text>) | afterward(List<Text>) | run(Heading, names: List<Text>) | other
+
+fn read_line(line: Str) -> Line {
+  if line.strip_prefix("  set ") is some(listed) { return :set(split_list(listed)) }
+  if line.strip_prefix("  afterward set ") is some(listed) { return :afterward(split_list(listed)) }
+  rest = line.strip_prefix("  run ") else return :other
+  (word, some(listed)) = rest.cut_text(": ") else panic("a run has a heading")
+  :run(Heading.from_name(word) else panic("a run has a heading"), split_list(listed))
+}
+
 // Drives a train by a report's directions, and returns the legs that it ran. It begins on `start`,
 // from its tail to its front, and can't begin by heading toward `entered_by`.
 fn Sample.follow(
@@ -258,23 +281,22 @@ fn Sample.follow(
 ) -> List<Train> {
   var standing = copy start, barred = entered_by, settings = List<Text>(), legs = List<Train>()
   for line in lines {
-    if line.strip_prefix("  set ") is some(listed) {
-      settings = split_list(listed)
-    } else if line.strip_prefix("  run ") is some(rest) {
-      (way, some(listed)) = rest.cut_text(": ") else panic("a run has a heading")
-      heading = Heading.from_name(way) else panic("a run has a heading")
-      names = split_list(listed)
-      (run, used) = @roll(standing[0], heading, settings, names.size)
-      expect run.map(piece => @name(piece)) == names and used == settings
+    match read_line(line) {
+      :set(listed) => settings = listed
+      :run(heading, names) => {
+        (run, used) = @roll(standing[0], heading, settings, names.size)
+        expect run.map(piece => @name(piece)) == names and used == settings
 
-      // So no switch was moved under the train.
-      expect run.first_items(standing.size) == standing and heading != barred
-      (standing, barred, settings) = (run, some(heading), [])
-      legs.push(Train { pieces: run, heading })
-    } else {
-      stand = standing.last_items(line.count(" + ") + 1)
-      expect line == "  reverse on {@road(stand)} ({@room(stand)} m)" and @room(stand) >= length
-      standing = stand.reversed()
+        // So no switch was moved under the train.
+        expect run.first_items(standing.size) == standing and heading != barred
+        (standing, barred, settings) = (run, some(heading), [])
+        legs.push(Train { pieces: run, heading })
+      }
+      else => {
+        stand = standing.last_items(line.count(" + ") + 1)
+        expect line == "  reverse on {@road(stand)} ({@room(stand)} m)" and @room(stand) >= length
+        standing = stand.reversed()
+      }
     }
   }
 
@@ -292,7 +314,7 @@ test "a train goes where the report says, if the switches are set as it says" (s
   var rng = random.new(seed)
   drawn = sample(edit rng)
   for (from, to, length) in drawn.requests(edit rng) {
-    answer = find_routes(drawn.railway, ["{from.name}:{to.name}"], [length])
+    answer = drawn.routes_report([(from, to, length)])
     if not answer.is_possible { continue }
     expect ends_at(drawn.follow(answer.text.lines()[1..], [from.piece], from.side, length), to)
   }
@@ -675,7 +697,7 @@ fn Sample.cost_around(self, pieces: [Int], journey: Journey) -> (Int, Int)? {
   (reversals, (try rest.least_cost(journey.from, journey.to, journey.length)).1)
 }
 
-// The ticket's six ways to compare plans, in order.
+// Plans are compared by these, in the order that README.md gives.
 data Merit {
   reversals: Int,
   steps: Int,
@@ -825,13 +847,9 @@ test "both trains can follow the printed plan, and neither touches the other" (s
       expect drawn.keeps_off(steps[2], occupied(other.to)) and ends_at(steps[2], one.to)
     }
 
-    var expected = List<(Text, List<Text>)>()
-    for i in 1..steps.size {
-      shared = drawn.parts(steps[i - 1]).intersection(drawn.parts(steps[i])).keys().sorted()
-      if shared.size > 0 { expected.push(("{i} and {i + 1}", shared)) }
-    }
-
-    expect listed_conflicts(answer, "steps") == expected
+    expected = overlaps(steps.map(legs => drawn.parts(legs)))
+    expect listed_conflicts(answer, "steps")
+      == expected.filter(each => each.second == each.first + 1)
   }
 }
 
@@ -840,18 +858,18 @@ test "both trains can follow the printed plan, and neither touches the other" (s
 fn shortened(full: Str) -> Text {
   var text = "", earlier = List<Text>()
   for line in full.lines() {
-    listed = line.strip_prefix("  set ") else {
+    :set(listed) = read_line(line) else {
       text.add("{line}\n")
       continue
     }
 
-    needed = split_list(listed).filter(setting => {
+    needed = listed.filter(setting => {
       switch = setting.strip_suffix(" straight") else return true
       earlier.last_where(each => each.starts_with("{switch} ")) is some(last) and last != setting
     })
 
     if not needed.is_empty() { text.add("  set {needed.join(", ")}\n") }
-    earlier.append(split_list(listed))
+    earlier.extend(listed)
   }
 
   text
@@ -859,7 +877,8 @@ fn shortened(full: Str) -> Text {
 
 // The line that ends a brief route, given its full report.
 fn Sample.afterward(self, full: Str) -> Text {
-  settings = full.lines().filter_map(line => try line.strip_prefix("  set ")).flat_map(split_list)
+  settings =
+    full.lines().flat_map(line => if read_line(line) is :set(listed) { listed } else { [] })
   can_be_straight =
     @yard.links.filter(link => link.setting == "straight").map(link => @number(link))
   thrown = can_be_straight.sorted().filter(switch => {
@@ -875,20 +894,20 @@ fn Sample.afterward(self, full: Str) -> Text {
 fn Sample.work_switches(self, report: Str) {
   var thrown = Map<Text, Text>()
   for line in report.lines() {
-    if line.trim_prefix("  afterward").trim_start().strip_prefix("set ") is some(listed) {
-      for setting in split_list(listed) {
+    match read_line(line) {
+      :set(listed) | :afterward(listed) => for setting in listed {
         (switch, some(way)) = setting.cut(' ') else panic("a setting has two words")
         thrown[switch] = way
       }
-    } else if line.strip_prefix("  run ") is some(rest) {
-      (way, some(listed)) = rest.cut_text(": ") else panic("a run has a heading")
-      heading = Heading.from_name(way) else panic("a run has a heading")
-      run = @pieces_of(helpers.ids(@railway, listed.replace(",", "")))
-      for i in 1..run.size {
-        link = @link(run[i - 1], run[i], heading)
-        needed = link.setting else continue
-        expect (thrown.get("{@number(link)}") else "straight") == needed
+      :run(heading, names) => {
+        run = @pieces_of(helpers.ids(@railway, names.join(" ")))
+        for i in 1..run.size {
+          link = @link(run[i - 1], run[i], heading)
+          needed = link.setting else continue
+          expect (thrown.get("{@number(link)}") else "straight") == needed
+        }
       }
+      :other => {}
     }
   }
 }
@@ -897,10 +916,7 @@ test "brief routes lose just their needless settings, and no train goes astray" 
   var rng = random.new(seed)
   drawn = sample(edit rng)
   requests = drawn.requests(edit rng)
-  names = requests.map(((from, to, _)) => "{from.name}:{to.name}")
-  lengths: List<Metres> = requests.map(((_, _, length)) => length)
-  full = find_routes(drawn.railway, names, lengths)
-  brief = find_routes(drawn.railway, names, lengths, Presentation { is_brief: true })
+  (full, brief) = (drawn.routes_report(requests), drawn.routes_report(requests, is_brief: true))
   expected =
     full.text.split_text("\n\n").map(block => shortened(block) + drawn.afterward(block)).join("\n")
   expect brief == Answer { ..full, text: expected }
@@ -915,9 +931,7 @@ test "a crew that works brief routes in any order sends each train along its tra
 
   if requests.size < 2 { return }
   chosen = requests[..rng.between(2, requests.size)]
-  names = chosen.map(((from, to, _)) => "{from.name}:{to.name}")
-  lengths: List<Metres> = chosen.map(((_, _, length)) => length)
-  brief = find_routes(drawn.railway, names, lengths, Presentation { is_brief: true })
+  brief = drawn.routes_report(chosen, is_brief: true)
   var blocks = brief.text.split_text("\n\n").list()
   rng.shuffle(edit blocks)
   drawn.work_switches(blocks.join("\n"))
