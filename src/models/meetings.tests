@@ -25,7 +25,7 @@ pub fn around(drawn: Sample, pieces: [Int], start: Int) -> Sample? {
   rest
 }
 
-// The reversals and the left or right branches of a whole request past a standing train.
+// The reversals and the left or right branches of a whole trip past a standing train.
 fn cost_around(drawn: Sample, pieces: [Int], request: Request) -> (Int, Int)? {
   rest = try around(drawn, pieces, request.from.piece)
   reversals = try driving.fewest_reversals(rest, request.from, request.to, request.length)
@@ -71,12 +71,8 @@ pub fn all_plans(drawn: Sample, meeting: Meeting) -> List<Merit> {
       if meeting.at is some(piece) and not train.pieces.has(piece) { continue }
       (second, turnouts) = cost_around(drawn, train.west_to_east(), other) else continue
       after = around(drawn, occupied(other.to), train.pieces[0]) else continue
-      third = driving.reversals_to(
-        after,
-        driving.drive(after, [train], one.length),
-        one.to,
-        one.length,
-      ) else continue
+      onward = driving.drive(after, [train], one.length)
+      third = driving.reversals_to(after, onward, one.to, one.length) else continue
       place = train.west_to_east().map(piece => drawn.ids[piece])
       reversals = first_reversals + second + third
       found.push(Merit { reversals, steps: 3, first, turnouts, place, first_reversals })
