@@ -1,11 +1,9 @@
-import ./helpers { trip }
+import ./helpers { trip, written }
 import ./tracing
 
-// Writes a route's tracks, with a bar at each reversal.
 fn way(sketch: Str, from: Str, to: Str, train: Metres) -> Text? {
   railway = tracing.read(sketch)
-  route = try best_route(railway, trip(railway, from, to, train))
-  route.legs.map(leg => railway.names(leg.tracks).join(" ")).join(" | ")
+  written(railway, try best_route(railway, trip(railway, from, to, train)))
 }
 
 test "a through train keeps to the straight road, and needn't fit anywhere" {

@@ -1,10 +1,5 @@
-import ./helpers { ids }
+import ./helpers { ids, written }
 import ./tracing
-
-// Writes a route's tracks, with a bar at each reversal.
-fn written(railway: Layout, route: Route) -> Text {
-  route.legs.map(leg => railway.names(leg.tracks).join(" ")).join(" | ")
-}
 
 // The other train has yet to come in at Far, on a track of its own.
 fn access(railway: Layout, name: Str, train: Metres) -> Access {

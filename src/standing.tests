@@ -1,12 +1,11 @@
-import ./helpers { ids, trip }
+import ./helpers { ids, trip, written }
 import ./tracing
 
-// Writes the tracks of a route past a train on these tracks, with a bar at each reversal.
+// The route past a train that's on the `occupied` tracks.
 fn way(sketch: Str, occupied: Str, from: Str, to: Str, train: Int = 1) -> Text? {
   railway = tracing.read(sketch)
   stand = Stand { heading: :east, tracks: ids(railway, occupied) }
-  route = try stand.route_around(railway, trip(railway, from, to, train))
-  route.legs.map(leg => railway.names(leg.tracks).join(" ")).join(" | ")
+  written(railway, try stand.route_around(railway, trip(railway, from, to, train)))
 }
 
 test "a route goes around a standing train, if it can" {

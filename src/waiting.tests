@@ -1,7 +1,6 @@
 // Both searches skip most places, so this compares them with trying every one, and with each other.
 import random { Rng }
 import ./helpers
-import ./routes { Place }
 import ./tracing
 import ./yards { Style }
 
@@ -22,19 +21,6 @@ fn double_line(edit rng: Rng) -> Text {
   }
 
   "{rows[0]} UE\n{rows[1]}\n{rows[2]} DE"
-}
-
-// Mostly between open ends, since those suit a train of any length.
-fn random_trip(edit rng: Rng, railway: Layout) -> Trip {
-  var places: List<Place> = []
-  for name in ["UW", "UE", "DW", "DE"] {
-    places.push(routes.place_named(railway, name) else panic("the ends are named"))
-  }
-
-  places.push(:track(TrackId.at(railway.tracks, rng.below(railway.tracks.size))))
-  [from, to] = rng.sample(places, 2) else panic("there are five places")
-  is_through = [from, to].all(place => place is :open_end(_, _))
-  Trip { from, to, train: if is_through { rng.between(1, 25) } else { 1 } }
 }
 
 // Every waiting place that begins with a run, in the order that `tracks` lists them.
@@ -66,8 +52,9 @@ test "the place that's found is the best of all, on a line with many ways to wea
   var rng = random.new(seed)
   railway = tracing.read(double_line(edit rng))
   for _ in 0..8 {
-    (trip, passing) = (random_trip(edit rng, railway), random_trip(edit rng, railway))
-    at = TrackId.at(railway.tracks, rng.below(railway.tracks.size))
+    trip = helpers.random_through_trip(edit rng, railway, 25)
+    passing = helpers.random_through_trip(edit rng, railway, 25)
+    at = helpers.random_track(edit rng, railway)
     problem = Problem(railway, trip, passing, if rng.chance(0.5) { at } else { none })
     expect found_by_both(problem, none)?.tracks == try_every_place(problem)
   }
@@ -87,7 +74,7 @@ test "both searches choose the same place and the same way past it, in any yard"
   for _ in 0..8 {
     trip = helpers.random_trip(edit rng, railway, 12) else continue
     passing = helpers.random_trip(edit rng, railway, 5) else continue
-    at = TrackId.at(railway.tracks, rng.below(railway.tracks.size))
+    at = helpers.random_track(edit rng, railway)
     problem = Problem(railway, trip, passing, if rng.chance(0.5) { at } else { none })
     expect found_by_both(problem, none)?.tracks == try_every_place(problem)
     _ = found_by_both(problem, rng.below(4))
@@ -125,7 +112,7 @@ fn runs_from(railway: Layout, tracks: [TrackId], train: Int) -> List<Run> {
 test "no run that's within another's shunting margin is easier to get out of" (seed: u32) {
   var rng = random.new(seed)
   railway = tracing.read(double_line(edit rng))
-  (trip, heading) = (random_trip(edit rng, railway), each(Heading.all))
+  (trip, heading) = (helpers.random_through_trip(edit rng, railway, 25), each(Heading.all))
   access = Access(railway, trip.from, trip.train, trip.to)
   runs = runs_from(railway, [TrackId.at(railway.tracks, rng.below(4))], trip.train)
   reversals = runs.map(run => access.reversals_out(standing.on(run.tracks, heading)))
