@@ -7,15 +7,15 @@
 // so far.
 import ./joins { Heading }
 import ./layout { Layout, TrackId }
-import ./lessons { Lessons, Margin, Run }
-import ./measures { max_lanes }
+import ./waiting/growth/lessons { Lessons, Margin, Run }
+import ./waiting/sweep/measures { max_lanes }
 import ./routes { Route, Trip }
 import ./search
 import ./shunting { Access, Leeway }
 import ./sketch { Metres }
 import ./standing
-import ./survey
-import ./sweep
+import ./waiting/sweep/survey
+import ./waiting/sweep/sweep
 import ./ways { Move }
 
 // A train that has to wait, and one that has to get past it.

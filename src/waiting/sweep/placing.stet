@@ -6,11 +6,11 @@
 // - `to_exit` is how much further the place has to go, to come to the next eastward exit.
 // - `to_clear` is the room that the train needs beyond the previous eastward exit, to draw its tail
 //   up to this westward one. Choosing an exit that needs this is called a turn.
-import ./layout { TrackId }
+import ../../layout { TrackId }
 import ./measures { Basis, Change, Journey, Measure, Term, constant }
-import ./shunting { Access }
-import ./waiting { Problem }
-import ./ways { Move }
+import ../../shunting { Access }
+import ../../waiting { Problem }
+import ../../ways { Move }
 
 // A way out is open until its last exit has been chosen. Meanwhile its reversals are counted as if
 // it went east from the latest track, since it can do no better.

@@ -2,7 +2,7 @@
 //
 // Where lines cross over, the number of runs doubles at every switch. But most of them fail for a
 // reason that lies in a few tracks at their ends, or in how much room they have.
-import ./layout { TrackId }
+import ../../layout { TrackId }
 
 // The beginning of a waiting place, from west to east.
 pub data Run {

@@ -4,12 +4,12 @@
 // plan needs to know of its western part is one of a few cross-sections, and some measures. So each
 // time that a part can or can't be completed, the sweep notes how much its measures could have
 // differed, and it never looks again at a part that's within those bounds.
-import ./layout { TrackId }
+import ../../layout { TrackId }
 import ./measures { Bound, Ceilings, Floors, Measure, Values, constant }
 import ./sections { SectionId, Sections }
-import ./standing
+import ../../standing
 import ./survey { Survey }
-import ./waiting { Problem }
+import ../../waiting { Problem }
 
 // Which rules a plan is held to. With all of them, a place may be either too short or too long, so
 // the bounds that are learned are narrow. Looser rules are tried first, since they give wider ones.

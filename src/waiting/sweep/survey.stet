@@ -1,5 +1,5 @@
 // Lists what a sweep meets as it goes along the line from west to east.
-import ./layout { JunctionId, Layout, TrackId }
+import ../../layout { JunctionId, Layout, TrackId }
 
 // A switch, a crossing or the end of a line, and the tracks on each side of it.
 pub data Node { west: List<TrackId>, east: List<TrackId> }

@@ -1,10 +1,10 @@
 // The cross-sections that a plan may have between one node and the next, and what can follow each.
-import ./layout { TrackId }
+import ../../layout { TrackId }
 import ./measures { Change, Measure }
-import ./passing { Opening }
+import ./passages { Opening }
 import ./placing { Placing, Stage }
 import ./survey { Node, Survey }
-import ./waiting { Problem }
+import ../../waiting { Problem }
 
 // All but its measures that the rest of a plan needs to know of the part that's west of a node.
 // `route` has the tracks on which the passing train's route comes further east.

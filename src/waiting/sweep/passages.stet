@@ -4,10 +4,10 @@
 // set of tracks that meet in twos, and it reverses wherever two are the branches of one switch. The
 // sweep needn't know in what order they're run. Any that make a ring of their own only add to the
 // cost, so they're never part of a best route.
-import ./joins { Heading }
-import ./layout { Layout, TrackId }
+import ../../joins { Heading }
+import ../../layout { Layout, TrackId }
 import ./measures { Change, Measure, Term, constant }
-import ./routes { Place, Trip }
+import ../../routes { Place, Trip }
 import ./survey { Node, Survey }
 
 // `onward` has the node's eastern tracks on which the route reaches the next node.

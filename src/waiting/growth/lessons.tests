@@ -1,5 +1,5 @@
-import ./helpers { ids }
-import ./tracing
+import ../../helpers { ids }
+import ../../tracing
 
 const line = `
   -[A 1m]-\-/-[C 1m]-\-/-[E 1m]-

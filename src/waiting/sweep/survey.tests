@@ -1,6 +1,6 @@
 import random
-import ./tracing
-import ./yards { Style }
+import ../../tracing
+import ../../yards { Style }
 
 test "tracks are reached in order and left once, and no two have a lane at the same time" (
   seed: u32,
