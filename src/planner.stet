@@ -4,7 +4,8 @@ import ./layout { Layout, TrackId }
 import ./plans { Plan, Train, Trips, Wait, may_move_first, meets_head_on }
 import ./search
 import ./standing
-import ./waiting { Problem }
+import ./waiting
+import ./waiting/encounter { Problem }
 
 // If `at` is given, the plan has a waiting place that includes that track.
 pub fn best_plan(railway: Layout, trips: Trips, at: TrackId?) -> Plan? {

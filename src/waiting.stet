@@ -1,251 +1,44 @@
 // Finds the best place for one train to wait while the other makes its whole trip.
 //
-// A line with few tracks side by side is left to sweep.stet. A wider yard has too many
-// cross-sections for that, so its places are tried in the order that `tracks` lists them, and grow
-// eastward a track at a time. Any part of a place costs no more than the whole, since it leaves
-// both trains more freedom. So a run of tracks is dropped as soon as it costs as much as the best
-// so far.
-import ./joins { Heading }
-import ./layout { Layout, TrackId }
-import ./waiting/growth/lessons { Lessons, Margin, Run }
-import ./waiting/sweep/measures { max_lanes }
-import ./routes { Route, Trip }
+// There are two searches, which give the same answers but are quick on different sketches. This
+// file chooses between them, and neither imports it or the other.
+// - waiting/sweep/ is for a line with few tracks side by side, however long it is.
+// - waiting/growth/ is for a wider yard.
+// - waiting/encounter.stet has what they share.
+import ./layout { TrackId }
+import ./routes { Route }
 import ./search
-import ./shunting { Access, Leeway }
-import ./sketch { Metres }
 import ./standing
+import ./waiting/encounter { Found, Problem }
+import ./waiting/growth/growth
 import ./waiting/sweep/survey
 import ./waiting/sweep/sweep
-import ./ways { Move }
-
-// A train that has to wait, and one that has to get past it.
-pub data Problem {
-  railway: Layout,
-  train: Metres,
-  start: Access,
-  destination: Access,
-  passing: Trip,
-  at: TrackId?,  // The waiting place has to include this track.
-}
-
-pub fn Problem.new(railway: Layout, waiting: Trip, passing: Trip, at: TrackId?) -> Problem {
-  proved require railway.is_well_formed()
-  claim result.railway.is_well_formed()
-
-  start = Access(railway, waiting.from, waiting.train, passing.from)
-  destination = Access(railway, waiting.to, waiting.train, passing.to)
-  Problem { railway, train: waiting.train, start, destination, passing, at }
-}
-
-// The reversals in the whole plan, and the passing train's left or right branches.
-data Cost { reversals: Int, turnouts: Int = 0 }
-
-Cost is Ordered
-
-// A waiting place's tracks from west to east, and the other train's route past it.
-pub data Found { tracks: List<TrackId>, passing: Route }
-
-// A place has to cost less than the limit, if there is one. That only falls, so a run that has
-// failed would always fail. `alone` is the passing train's route when nothing's in its way.
-type Search {
-  alone: Route,
-  room_ahead: Map<Move, Int>,
-  room_up_to_at: Map<TrackId, Int>,
-  limit: Cost?,
-  best: Found? = none,
-  lessons: Lessons = Lessons(),
-}
 
 // Returns none if there's no place that needs fewer reversals than a plan that's known already.
 pub fn best_place(problem: Problem, known_reversals: Int?) -> Found? {
   proved require problem.railway.is_well_formed()
 
-  railway = problem.railway
-  alone = try search.best_route(railway, problem.passing)
-  line = survey.of(railway)
-  if line.width() > max_lanes { return grow_places(problem, alone, known_reversals) }
+  alone = try search.best_route(problem.railway, problem.passing)
+  line = survey.of(problem.railway)
+  if not sweep.suits(line) { return growth.best_place(problem, alone, known_reversals) }
 
-  // Of equally good routes, the one that's chosen only changes when the place grows into its way.
   tracks = try sweep.best_place(problem, line, known_reversals)
+  Found { tracks, passing: route_past(problem, tracks, alone) }
+}
+
+// The passing train's route past a place that the sweep chose. One search around the whole place
+// would find as good a route, but perhaps not the same one. So this breaks ties as growth.stet
+// does: it lays the place again a track at a time, and keeps each route until it's blocked.
+fn route_past(problem: Problem, tracks: [TrackId], take alone: Route) -> Route {
+  proved require problem.railway.is_well_formed()
+
   var passing = alone
   for count in 1..=tracks.size {
     stand = standing.on(tracks[..count], :east)
-    if not stand.blocks(railway, passing) { continue }
-    passing =
-      stand.route_around(railway, problem.passing) else panic("there's a way past the whole")
+    if not stand.blocks(problem.railway, passing) { continue }
+    passing = stand.route_around(problem.railway, problem.passing)
+      else panic("there's a way past the whole")
   }
 
-  Found { tracks, passing }
-}
-
-fn grow_places(problem: Problem, alone: Route, known_reversals: Int?) -> Found? {
-  proved require problem.railway.is_well_formed()
-
-  var state = Search {
-    alone,
-    room_ahead: ways.measure_room(problem.railway, off_sketch: 0),
-    room_up_to_at: problem.at.map(at => least_room_up_to(problem.railway, at)) else Map(),
-    limit: known_reversals.map(reversals => Cost { reversals }),
-  }
-
-  for id: TrackId, track in problem.railway.tracks {
-    if track.room() > 0 { _ = state.visit(problem, [id], alone) }
-  }
-
-  state.best
-}
-
-// For each track that leads east to the goal, the least room from its start to the goal's.
-fn least_room_up_to(railway: Layout, goal: TrackId) -> Map<TrackId, Int> {
-  var least = Map.of_pairs([(goal, 0)])
-  for id: TrackId, track in reverse railway.tracks {
-    beyond = railway.onward(id, :east).filter_map(next => try least.get(next)).min() else continue
-    least[id] = track.room() + beyond
-  }
-
-  least
-}
-
-// Tries every place that begins with these tracks, so that none of them is under the limit
-// afterward. `passing` is the best route past some of the tracks.
-fn Search.visit(edit self, problem: Problem, take tracks: List<TrackId>, passing: Route) -> Margin {
-  proved require problem.railway.is_well_formed()
-
-  run = Run {
-    room: problem.railway.room(tracks),
-    room_after_first: problem.railway.room(tracks[1..]),
-    includes_at: problem.at.map(track => tracks.has(track)) else true,
-    tracks,
-  }
-
-  if @lessons.rule_out(run) is some(known) { return known }
-  margin = @grow(problem, run, passing)
-  @lessons.add(run, margin)
-  margin
-}
-
-fn Search.grow(edit self, problem: Problem, run: Run, passing: Route) -> Margin {
-  proved require problem.railway.is_well_formed()
-
-  (railway, last) = (problem.railway, run.tracks[run.tracks.size - 1])
-  before_last = run.room - railway.tracks[last].room()
-  shortfall = problem.train - before_last - @room_ahead[Move { track: last, heading: :east }]
-  if shortfall > 0 { return Margin { more_room: shortfall - 1 } }
-
-  // A place ends as soon as it holds the train, so that mustn't happen before it comes to `at`.
-  to_go = if run.includes_at { 0 } else { @room_up_to_at.get(last) else return Margin {} }
-  spare = max(run.room_after_first, before_last + to_go) - problem.train
-  if spare >= 0 { return Margin { less_room: spare } }
-
-  (cost, route) = @assess(problem, run.tracks, passing) else return @blame(problem, run.tracks)
-  if run.room >= problem.train {
-    @limit = cost
-    @best = Found { tracks: run.tracks, passing: route }
-    return @blame(problem, run.tracks)
-  }
-
-  var margin = Margin {
-    more_room: if run.includes_at { problem.train - 1 - run.room } else { none },
-  }
-
-  for next in railway.onward(last, :east) {
-    longer = @visit(problem, run.tracks + [next], route)
-    margin = margin.and_within(Margin { ..longer, last: longer.last - 1 })
-  }
-
-  margin
-}
-
-// Given a run that isn't under the limit, finds the fewest of its tracks that are the cause.
-fn Search.blame(self, problem: Problem, run: [TrackId]) -> Margin {
-  proved require problem.railway.is_well_formed()
-
-  // The cause is usually near its east end, but it may be that the run has too little room for the
-  // train to draw clear of a switch at the other.
-  var in_parts = problem.margin_for(run, :east).and_within(problem.margin_for(run, :west))
-
-  if problem.reversals_for(run) is some(reversals) {
-    blocking = shortest_end(run, end => @get_past(problem, end, reversals, @alone) is none)
-    in_parts = in_parts.and_within(Margin { last: blocking })
-  }
-
-  last = shortest_end(run, end => @assess(problem, end, @alone) is none)
-  Margin { last }.or_wider(in_parts)
-}
-
-// How far a run may differ from this one, and save no reversal for a train that stands this way
-// round. If it can't get in or can't get out, that's cause enough.
-fn Problem.margin_for(self, run: [TrackId], heading: Heading) -> Margin {
-  stand = standing.on(run, heading)
-  way_in = shunting_margin(@start, run, heading.opposite())
-  way_out = shunting_margin(@destination, run, heading)
-  match (@start.reversals_in(stand), @destination.reversals_out(stand)) {
-    (none, none) => way_in.or_wider(way_out)
-    (none, _) => way_in
-    (_, none) => way_out
-    else => way_in.and_within(way_out)
-  }
-}
-
-// How far a run may differ from this one, and need no fewer reversals to get out of.
-fn shunting_margin(access: Access, run: [TrackId], heading: Heading) -> Margin {
-  stand = standing.on(run, heading)
-  reversals = access.reversals_out(stand)
-  last = shortest_end(run, end => access.reversals_out(standing.on(end, heading)) == reversals)
-
-  Leeway { at_tail, at_front, shortfall } = access.leeway(stand)
-  (west, east) = if heading == :east { (at_tail, at_front) } else { (at_front, at_tail) }
-  Margin { last }.or_wider(Margin { first: west, last: east, more_room: shortfall - 1 })
-}
-
-// How few of a run's last tracks pass a test that the whole run passes.
-fn shortest_end(run: [TrackId], passes: fn([TrackId]) -> Bool) -> Int {
-  var too_few = 0, enough = run.size
-  while enough - too_few > 1 {
-    count = (too_few + enough) / 2
-    if passes(run.last_items(count)) { enough = count } else { too_few = count }
-  }
-
-  enough
-}
-
-// What a wait on a run costs, and the other train's route past it, if that's under the limit.
-fn Search.assess(self, problem: Problem, run: [TrackId], passing: Route) -> (Cost, Route)? {
-  proved require problem.railway.is_well_formed()
-
-  @get_past(problem, run, try problem.reversals_for(run), passing)
-}
-
-// The waiting train's fewest reversals, whichever way round it stands.
-pub fn Problem.reversals_for(self, run: [TrackId]) -> Int? {
-  stands = Heading.all.map(heading => standing.on(run, heading))
-  stands
-    .filter_map(stand => (try @start.reversals_in(stand)) + (try @destination.reversals_out(stand)))
-    .min()
-}
-
-// Like `assess`, given the waiting train's reversals. `passing` is the best route past some part of
-// the run, so no route past all of it is better.
-fn Search.get_past(
-  self,
-  problem: Problem,
-  run: [TrackId],
-  reversals: Int,
-  passing: Route,
-) -> (Cost, Route)? {
-  proved require problem.railway.is_well_formed()
-
-  railway = problem.railway
-  stand = standing.on(run, :east)
-  least = try @cost_under_limit(railway, reversals, passing)
-  if not stand.blocks(railway, passing) { return (least, passing) }
-
-  detour = try stand.route_around(railway, problem.passing)
-  (try @cost_under_limit(railway, reversals, detour), detour)
-}
-
-fn Search.cost_under_limit(self, railway: Layout, reversals: Int, passing: Route) -> Cost? {
-  counted = search.cost_of(railway, passing)
-  cost = Cost { reversals: reversals + counted.reversals, turnouts: counted.turnouts }
-  if @limit is some(limit) and cost >= limit { none } else { cost }
+  passing
 }

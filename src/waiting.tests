@@ -1,27 +1,10 @@
 // Both searches skip most places, so this compares them with trying every one, and with each other.
-import random { Rng }
+import random
 import ./helpers
+import ./layout { Layout }
 import ./tracing
+import ./waiting/weaves { double_line }
 import ./yards { Style }
-
-// Two lines with crossovers of every kind between them, so that there are many ways to weave.
-fn double_line(edit rng: Rng) -> Text {
-  var rows: List<Text> = ["UW ", "   ", "DW "]
-  longest = rng.between(1, 9)
-  crossovers = [[`\--`, ` \ `, `--\`], [`--/`, ` / `, `/--`], [`\-/`, ` X `, `/-\`]]
-  for section in 0..rng.between(4, 8) {
-    if section > 0 {
-      for i, marks in crossovers[rng.below(3)] { rows[i].add(marks) }
-    }
-
-    rows[1].add("        ")
-    for i in [0, 2] {
-      rows[i].add(if rng.chance(0.2) { "--------" } else { "--[{rng.between(1, longest)}m]--" })
-    }
-  }
-
-  "{rows[0]} UE\n{rows[1]}\n{rows[2]} DE"
-}
 
 // Every waiting place that begins with a run, in the order that `tracks` lists them.
 fn places_from(railway: Layout, run: [TrackId], train: Int) -> List<List<TrackId>> {
@@ -64,7 +47,7 @@ test "the place that's found is the best of all, on a line with many ways to wea
 fn found_by_both(problem: Problem, known_reversals: Int?) -> Found? {
   found = best_place(problem, known_reversals)
   alone = search.best_route(problem.railway, problem.passing)
-  expect found == (alone.map(route => grow_places(problem, route, known_reversals)) else none)
+  expect found == (alone.map(route => growth.best_place(problem, route, known_reversals)) else none)
   found
 }
 
@@ -95,34 +78,4 @@ test "a place counts only if each turn that the train needs to get out of it has
   problem = Problem(railway, trip, passing, helpers.ids(railway, "A")[0])
   expected: List<TrackId>? = if is_possible { helpers.ids(railway, "A B C D") } else { none }
   expect found_by_both(problem, none)?.tracks == expected
-}
-
-// Every run that begins with this one, until it holds the train.
-fn runs_from(railway: Layout, tracks: [TrackId], train: Int) -> List<Run> {
-  room = railway.room(tracks)
-  var runs: List<Run> = [Run { tracks: copy tracks, room, room_after_first: 0, includes_at: true }]
-  if room >= train { return runs }
-  for next in railway.onward(tracks[tracks.size - 1], :east) {
-    runs.append(runs_from(railway, tracks + [next], train))
-  }
-
-  runs
-}
-
-test "no run that's within another's shunting margin is easier to get out of" (seed: u32) {
-  var rng = random.new(seed)
-  railway = tracing.read(double_line(edit rng))
-  (trip, heading) = (helpers.random_through_trip(edit rng, railway, 25), each(Heading.all))
-  access = Access(railway, trip.from, trip.train, trip.to)
-  runs = runs_from(railway, [TrackId.at(railway.tracks, rng.below(4))], trip.train)
-  reversals = runs.map(run => access.reversals_out(standing.on(run.tracks, heading)))
-  for i, run in runs {
-    var known = Lessons()
-    known.add(run, shunting_margin(access, run.tracks, heading))
-    for j, other in runs {
-      if known.rule_out(other) is not none and reversals[j] is some(count) {
-        expect reversals[i] is some(least) and least <= count
-      }
-    }
-  }
 }

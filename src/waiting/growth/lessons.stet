@@ -5,7 +5,7 @@
 import ../../layout { TrackId }
 
 // The beginning of a waiting place, from west to east.
-pub data Run {
+internal data Run {
   tracks: List<TrackId>,
   room: Int,
   room_after_first: Int,
@@ -16,14 +16,14 @@ fn Run.last(self) -> TrackId { @tracks[@tracks.size - 1] }
 
 // How far another run may differ from one that failed, and still be sure to fail. It also has to
 // agree on `includes_at`. A limit that's none doesn't apply.
-pub data Margin {
+internal data Margin {
   first: Int = 0,          // It begins with this many of the same tracks.
   last: Int = 1,           // It ends with this many of the same tracks.
   more_room: Int? = none,  // Its room is at most this much greater.
   less_room: Int? = none,  // Each of its two measures of room is at most this much smaller.
 }
 
-pub fn Margin.and_within(self, other: Margin) -> Margin {
+internal fn Margin.and_within(self, other: Margin) -> Margin {
   Margin {
     first: max(@first, other.first),
     last: max(@last, other.last),
@@ -33,7 +33,7 @@ pub fn Margin.and_within(self, other: Margin) -> Margin {
 }
 
 // Of two margins that are both true, the one with fewer tracks is likely to rule out more.
-pub fn Margin.or_wider(self, other: Margin) -> Margin {
+internal fn Margin.or_wider(self, other: Margin) -> Margin {
   if other.first + other.last < @first + @last { other } else { self }
 }
 
@@ -44,16 +44,16 @@ fn tighter(one: Int?, other: Int?) -> Int? {
 data Lesson { failed: Run, margin: Margin }
 
 // Each is kept under its last track.
-pub type Lessons { by_track: Map<TrackId, List<Lesson>> = Map() }
+internal type Lessons { by_track: Map<TrackId, List<Lesson>> = Map() }
 
-pub fn Lessons.new() -> Lessons { Lessons {} }
+internal fn Lessons.new() -> Lessons { Lessons {} }
 
-pub fn Lessons.add(edit self, run: Run, margin: Margin) {
+internal fn Lessons.add(edit self, run: Run, margin: Margin) {
   @by_track.get_or_insert(run.last(), []).push(Lesson { failed: run, margin })
 }
 
 // Returns a run's own margin, if it's sure to fail.
-pub fn Lessons.rule_out(self, run: Run) -> Margin? {
+internal fn Lessons.rule_out(self, run: Run) -> Margin? {
   for lesson in try @by_track.get(run.last()) {
     if lesson.margin_of(run) is some(margin) { return margin }
   }

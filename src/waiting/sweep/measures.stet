@@ -5,18 +5,18 @@
 // change can be turned into bounds on the measures before it.
 
 // The most tracks that may lie side by side.
-pub const max_lanes = 7
+internal const max_lanes = 7
 
 // More room would help a train to shunt, but its place can't have a track to spare. So a measure of
 // shunting is also kept with each end's `spare` added. If such a sum is above 0, then no amount of
 // room would do.
-pub type Basis = plain | with_first | with_last
+internal type Basis = plain | with_first | with_last
 
 // The waiting train's way in is 0, and its way out is 1.
-pub type Journey = Int where 0 <= it <= 1
+internal type Journey = Int where 0 <= it <= 1
 
 // All but the first three are in metres. placing.stet explains the last two.
-pub type Measure =
+internal type Measure =
   | zero
   | reversals            // those beyond what's allowed, in the whole plan
   | turnouts             // the passing train's left or right branches, beyond what's allowed
@@ -31,7 +31,7 @@ pub type Measure =
   | to_clear(Basis, Journey, turn: Int)
 
 // Its position among the values.
-pub fn Measure.index(self) -> Int {
+internal fn Measure.index(self) -> Int {
   after_lanes = 10 + 2 * max_lanes
   match self {
     :zero => 0
@@ -50,28 +50,28 @@ pub fn Measure.index(self) -> Int {
 }
 
 // An amount for each measure.
-pub type Values = List<Int>
+internal type Values = List<Int>
 
 // The value of a measure that doesn't apply. No sum of lengths brings it anywhere near 0.
-pub const nothing = -(1 << 60)
+internal const nothing = -(1 << 60)
 
 // The values before anything is wrong, with space for turns from 0 to `last_turn`.
-pub fn blank(last_turn: Size) -> Values {
+internal fn blank(last_turn: Size) -> Values {
   var values = List.filled(Measure.to_exit(:plain, 0, last_turn + 1).index(), nothing)
   values[Measure.zero.index()] = 0
   values
 }
 
-pub data Sum { index: Int, added: Int }
+internal data Sum { index: Int, added: Int }
 
 fn Sum.value(self, values: [Int]) -> Int { values[@index] + @added }
 
-pub fn Measure.plus(self, added: Int) -> Sum { Sum { index: @index(), added } }
+internal fn Measure.plus(self, added: Int) -> Sum { Sum { index: @index(), added } }
 
-pub fn constant(amount: Int) -> Sum { Measure.zero.plus(amount) }
+internal fn constant(amount: Int) -> Sum { Measure.zero.plus(amount) }
 
 // The least of some sums.
-pub type Term = List<Sum>
+internal type Term = List<Sum>
 
 fn value_of(term: [Sum], values: [Int]) -> Int {
   var least = Int.max_value()
@@ -80,18 +80,18 @@ fn value_of(term: [Sum], values: [Int]) -> Int {
 }
 
 // A measure becomes the greatest of the terms, or `nothing` if there are none.
-pub data Change { index: Int, terms: List<Term> }
+internal data Change { index: Int, terms: List<Term> }
 
-pub fn Measure.becomes_worst_of(self, take terms: List<Term>) -> Change {
+internal fn Measure.becomes_worst_of(self, take terms: List<Term>) -> Change {
   Change { index: @index(), terms }
 }
 
-pub fn Measure.becomes(self, sum: Sum) -> Change { @becomes_worst_of([[sum]]) }
+internal fn Measure.becomes(self, sum: Sum) -> Change { @becomes_worst_of([[sum]]) }
 
-pub fn Measure.gains(self, amount: Int) -> Change { @becomes(@plus(amount)) }
+internal fn Measure.gains(self, amount: Int) -> Change { @becomes(@plus(amount)) }
 
 // The changes are made all at once, and no two may be to the same measure.
-pub fn apply(changes: [Change], values: [Int]) -> Values {
+internal fn apply(changes: [Change], values: [Int]) -> Values {
   var after = copy values
   for change in changes {
     var greatest = nothing
@@ -102,24 +102,24 @@ pub fn apply(changes: [Change], values: [Int]) -> Values {
   after
 }
 
-pub data Bound { index: Int, amount: Int }
+internal data Bound { index: Int, amount: Int }
 
 // Each of some measures is at least so much.
-pub data Floors { bounds: List<Bound> = [] }
+internal data Floors { bounds: List<Bound> = [] }
 
 // Each of some measures is at most so much.
-pub data Ceilings { bounds: List<Bound> = [] }
+internal data Ceilings { bounds: List<Bound> = [] }
 
-pub fn Floors.admit(self, values: [Int]) -> Bool {
+internal fn Floors.admit(self, values: [Int]) -> Bool {
   @bounds.all(bound => values[bound.index] >= bound.amount)
 }
 
-pub fn Ceilings.admit(self, values: [Int]) -> Bool {
+internal fn Ceilings.admit(self, values: [Int]) -> Bool {
   @bounds.all(bound => values[bound.index] <= bound.amount)
 }
 
 // Whether these admit all that the others do.
-pub fn Floors.cover(self, others: Floors) -> Bool {
+internal fn Floors.cover(self, others: Floors) -> Bool {
   @bounds.all(
     own => others.bounds.any(other => other.index == own.index and other.amount >= own.amount)
   )
@@ -127,7 +127,7 @@ pub fn Floors.cover(self, others: Floors) -> Bool {
 
 // Raises these floors until all that they admit is on or above `after`, once it has been changed.
 // That has to be so of `values`, and these floors go on admitting it.
-pub fn Floors.lead_to(edit self, after: Floors, changes: [Change], values: [Int]) {
+internal fn Floors.lead_to(edit self, after: Floors, changes: [Change], values: [Int]) {
   for bound in after.bounds {
     change = changes.first_where(each => each.index == bound.index) else {
       tighten(edit @bounds, bound, (a, b) => max(a, b))
@@ -143,7 +143,7 @@ pub fn Floors.lead_to(edit self, after: Floors, changes: [Change], values: [Int]
 
 // Ceilings that only admit what's on or under these, once it has been changed. That has to be so of
 // `values`, and they admit it.
-pub fn Ceilings.before(self, changes: [Change], values: [Int]) -> Ceilings {
+internal fn Ceilings.before(self, changes: [Change], values: [Int]) -> Ceilings {
   var bounds = List<Bound>()
   for bound in @bounds {
     change = changes.first_where(each => each.index == bound.index) else {

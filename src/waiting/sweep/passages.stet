@@ -6,21 +6,21 @@
 // cost, so they're never part of a best route.
 import ../../joins { Heading }
 import ../../layout { Layout, TrackId }
-import ./measures { Change, Measure, Term, constant }
 import ../../routes { Place, Trip }
+import ./measures { Change, Measure, Term, constant }
 import ./survey { Node, Survey }
 
 // `onward` has the node's eastern tracks on which the route reaches the next node.
-pub data Passage { onward: List<TrackId>, reversals: Int, changes: List<Change> }
+internal data Passage { onward: List<TrackId>, reversals: Int, changes: List<Change> }
 
 // A train can run east through a node, from one track into the other.
 data Way { from: TrackId, to: TrackId }
 
 // A node, and those of its tracks and ways that the waiting train leaves free.
-pub data Opening { node: Node, free: Node, ways: List<Way> }
+internal data Opening { node: Node, free: Node, ways: List<Way> }
 
 // The waiting train is on these tracks, to the node's west and east.
-pub fn Opening.new(railway: Layout, node: Node, west: TrackId?, east: TrackId?) -> Opening {
+internal fn Opening.new(railway: Layout, node: Node, west: TrackId?, east: TrackId?) -> Opening {
   free = Node {
     west: node.west.filter(track => track != west),
     east: node.east.filter(track => track != east),
@@ -38,7 +38,7 @@ pub fn Opening.new(railway: Layout, node: Node, west: TrackId?, east: TrackId?) 
 fn Opening.splits(self) -> Bool { @ways is [one, other] and one.from == other.from }
 
 // Every way for the route to go on, if it comes to the node on these of its western tracks.
-pub fn Opening.passages(
+internal fn Opening.passages(
   self,
   railway: Layout,
   line: Survey,

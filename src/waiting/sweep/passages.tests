@@ -1,10 +1,10 @@
 import random { Rng }
 import ../../helpers
-import ./measures { Values }
 import ../../search
 import ../../standing
 import ../../tracing
 import ../../yards { Style }
+import ./measures { Values }
 
 // Follows every passage through every node, and returns the fewest reversals and then turnouts.
 fn least_cost(railway: Layout, line: Survey, trip: Trip, place: [TrackId]) -> (Int, Int)? {

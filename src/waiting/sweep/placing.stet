@@ -7,19 +7,19 @@
 // - `to_clear` is the room that the train needs beyond the previous eastward exit, to draw its tail
 //   up to this westward one. Choosing an exit that needs this is called a turn.
 import ../../layout { TrackId }
-import ./measures { Basis, Change, Journey, Measure, Term, constant }
 import ../../shunting { Access }
-import ../../waiting { Problem }
 import ../../ways { Move }
+import ../encounter { Problem }
+import ./measures { Basis, Change, Journey, Measure, Term, constant }
 
 // A way out is open until its last exit has been chosen. Meanwhile its reversals are counted as if
 // it went east from the latest track, since it can do no better.
-pub data WayOut { is_open: Bool, turns: Int = 0 }
+internal data WayOut { is_open: Bool, turns: Int = 0 }
 
 // While the place is being laid, it has its latest track.
-pub type Stage = unplaced | placing(TrackId, [WayOut; 2]) | placed
+internal type Stage = unplaced | placing(TrackId, [WayOut; 2]) | placed
 
-pub data Placing { stage: Stage, reversals: Int = 0, changes: List<Change> = [] }
+internal data Placing { stage: Stage, reversals: Int = 0, changes: List<Change> = [] }
 
 // What a way out does at a track. `to_exit` is given if it has a new eastward exit to come to.
 data Choice { way: WayOut, reversals: Int, to_exit: Int? = none, left_earlier: Bool = false }
@@ -40,7 +40,7 @@ table origin(basis: Basis) -> Measure {
 }
 
 // Each way to begin a place with this track.
-pub fn begin(problem: Problem, track: TrackId) -> List<Placing> {
+internal fn begin(problem: Problem, track: TrackId) -> List<Placing> {
   (train, room) = (problem.train, problem.railway.tracks[track].room())
   if room == 0 { return [] }
 
@@ -93,7 +93,7 @@ fn first_choices(problem: Problem, journey: Journey, track: TrackId) -> List<(Bo
 }
 
 // Each way to go on from the latest track to the next. Turns after `max_turns` aren't checked.
-pub fn extend(
+internal fn extend(
   problem: Problem,
   latest: TrackId,
   so_far: [WayOut; 2],
@@ -192,7 +192,7 @@ fn changes_on(
 }
 
 // Ends the place with its latest track, unless that has no room.
-pub fn end(problem: Problem, latest: TrackId) -> List<Placing> {
+internal fn end(problem: Problem, latest: TrackId) -> List<Placing> {
   room = problem.railway.tracks[latest].room()
   if room == 0 { return [] }
 

@@ -1,10 +1,10 @@
 import random
 import ../../helpers
-import ./measures { Values }
 import ../../routes { Trip }
 import ../../sketch { Metres }
 import ../../tracing
 import ../../yards { Style }
+import ./measures { Values }
 
 // Makes every choice along a run, and returns each outcome's reversals and measures.
 fn lay(problem: Problem, run: [TrackId], max_turns: Size) -> List<(Int, Values)> {

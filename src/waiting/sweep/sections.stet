@@ -1,35 +1,35 @@
 // The cross-sections that a plan may have between one node and the next, and what can follow each.
 import ../../layout { TrackId }
+import ../encounter { Problem }
 import ./measures { Change, Measure }
 import ./passages { Opening }
 import ./placing { Placing, Stage }
 import ./survey { Node, Survey }
-import ../../waiting { Problem }
 
 // All but its measures that the rest of a plan needs to know of the part that's west of a node.
 // `route` has the tracks on which the passing train's route comes further east.
 data Section { node: Size, route: List<TrackId>, stage: Stage }
 
-pub type SectionId = index of Sections.found
+internal type SectionId = index of Sections.found
 
 // A way through a node. `takes` is the track that it adds to the waiting place, if any.
-pub data Link { to: SectionId, takes: TrackId?, changes: List<Change> }
+internal data Link { to: SectionId, takes: TrackId?, changes: List<Change> }
 
 // Sections are numbered as they're found, and their links are worked out when they're asked for.
-pub type Sections {
+internal type Sections {
   problem: Problem,
-  pub readonly line: Survey,
-  pub readonly max_turns: Size,
+  internal readonly line: Survey,
+  internal readonly max_turns: Size,
   found: List<Section> = [],
   ids: Map<Section, SectionId> = Map(),
   links: Map<SectionId, Frozen<List<Link>>> = Map(),
 }
 
-pub fn Sections.new(problem: Problem, line: Survey, max_turns: Size) -> Sections {
+internal fn Sections.new(problem: Problem, line: Survey, max_turns: Size) -> Sections {
   Sections { problem, line, max_turns }
 }
 
-pub fn Sections.first(edit self) -> SectionId {
+internal fn Sections.first(edit self) -> SectionId {
   @id_of(Section { node: 0, route: [], stage: :unplaced })
 }
 
@@ -43,11 +43,11 @@ fn Sections.id_of(edit self, section: Section) -> SectionId {
 }
 
 // Whether it's past the last node, and has a waiting place.
-pub fn Sections.is_complete(self, id: SectionId) -> Bool {
+internal fn Sections.is_complete(self, id: SectionId) -> Bool {
   @found[id].node == @line.nodes.size and @found[id].stage == :placed
 }
 
-pub fn Sections.links_from(edit self, id: SectionId) -> Frozen<List<Link>> {
+internal fn Sections.links_from(edit self, id: SectionId) -> Frozen<List<Link>> {
   if @links.get(id) is some(known) { return known }
 
   var links = List<Link>()

@@ -4,12 +4,19 @@
 // plan needs to know of its western part is one of a few cross-sections, and some measures. So each
 // time that a part can or can't be completed, the sweep notes how much its measures could have
 // differed, and it never looks again at a part that's within those bounds.
+//
+// The other files in this folder serve only this search, and are best read in this order:
+// - survey.stet lists the nodes that the sweep meets.
+// - measures.stet has the numbers that it carries, and the bounds on them.
+// - passages.stet takes the passing train's route through one node.
+// - placing.stet adds one track to the waiting place.
+// - sections.stet puts those two together, to get from each cross-section to the next.
 import ../../layout { TrackId }
+import ../../standing
+import ../encounter { Problem }
 import ./measures { Bound, Ceilings, Floors, Measure, Values, constant }
 import ./sections { SectionId, Sections }
-import ../../standing
 import ./survey { Survey }
-import ../../waiting { Problem }
 
 // Which rules a plan is held to. With all of them, a place may be either too short or too long, so
 // the bounds that are learned are narrow. Looser rules are tried first, since they give wider ones.
@@ -63,12 +70,15 @@ data Learned { possible: List<Ceilings> = [], impossible: List<Floors> = [] }
 
 type Sweep { sections: Sections, learned: Map<(SectionId, Rules), Learned> = Map() }
 
+// Whether a line is narrow enough to sweep.
+pub fn suits(line: Survey) -> Bool { line.width() <= measures.max_lanes }
+
 // Returns the place's tracks from west to east, or none if there's no place that needs fewer
 // reversals than a plan that's known already. The passing train has to fit where it starts and
 // stops.
 pub fn best_place(problem: Problem, line: Survey, known_reversals: Int?) -> List<TrackId>? {
   proved require problem.railway.is_well_formed()
-  require line.width() <= measures.max_lanes
+  require suits(line)
 
   // Checking a train's turns is slow, and few plans have any. Leaving some unchecked loses no
   // place, so if the best one turns out to need no more reversals than were counted, it's truly the
