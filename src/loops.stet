@@ -285,9 +285,9 @@ Front is Ordered
 
 // The pairs of roads that are yet to be followed. At each front it keeps only those that no other
 // matches for room on both roads, or their number could double at every switch.
-type Sweep { pairs: Map<Front, List<Pair>> = Map(), fronts: Heap<Front> = Heap() }
+type Frontier { pairs: Map<Front, List<Pair>> = Map(), fronts: Heap<Front> = Heap() }
 
-fn Sweep.add(edit self, railway: Layout, take pair: Pair) {
+fn Frontier.add(edit self, railway: Layout, take pair: Pair) {
   tracks = (pair[0].last(), pair[1].last())
   :junction(one, _) = railway.tracks[tracks.0].east else return
   :junction(other, _) = railway.tracks[tracks.1].east else return
@@ -313,12 +313,14 @@ fn rejoining_roads(
   west: JunctionId,
   enough: Metres,
 ) -> List<(JunctionId, List<Pair>)> {
-  var sweep = Sweep {}, start: Pair = [Road {}, Road {}], joined = Map<JunctionId, List<Pair>>()
+  var frontier = Frontier {}
+  var start: Pair = [Road {}, Road {}]
+  var joined = Map<JunctionId, List<Pair>>()
   for side, branch in railway.junctions[west].east { start[side].extend(railway, branch, enough) }
-  sweep.add(railway, start)
+  frontier.add(railway, start)
 
-  while sweep.fronts.pop((a, b) => a < b) is some(front) {
-    pairs = sweep.pairs.swap_remove(front) else panic("every front has its pairs")
+  while frontier.fronts.pop((a, b) => a < b) is some(front) {
+    pairs = frontier.pairs.swap_remove(front) else panic("every front has its pairs")
     junction = railway.junctions[front.junction]
     if junction.west.has(front.tracks.0) and junction.west.has(front.tracks.1) {
       if junction.east.size == 1 { joined.get_or_insert(front.junction, []).append(pairs) }
@@ -329,7 +331,7 @@ fn rejoining_roads(
       for next in railway.onward(pair[front.side].last(), :east) {
         var longer = pair
         longer[front.side].extend(railway, next, enough)
-        sweep.add(railway, longer)
+        frontier.add(railway, longer)
       }
     }
   }

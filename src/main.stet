@@ -19,25 +19,25 @@ type Command =
   | meet(sketch: cli.FileOrDash, trips: List<Text>, MeetOptions)
 
 data RouteOptions {
-  trains: Trains,  // the train's length: one for all the routes, or one for each
-  draw: Bool,      // show each route on the sketch
+  trains: TrainLengths,  // the train's length: one for all the routes, or one for each
+  draw: Bool,            // show each route on the sketch
   // leave out needless straight settings, if switches lie straight as each route begins
   brief: Bool,
 }
 
 data LoopOptions {
-  trains: Trains,  // each train's length: give it once if they're the same
+  trains: TrainLengths,  // each train's length: give it once if they're the same
 }
 
 data MeetOptions {
-  trains: Trains,  // each train's length: give it once if they're the same
-  at: Text?,       // have one of the trains wait on this track
-  draw: Bool,      // show each step on the sketch
+  trains: TrainLengths,  // each train's length: give it once if they're the same
+  at: Text?,             // have one of the trains wait on this track
+  draw: Bool,            // show each step on the sketch
   // leave out needless straight settings, if switches lie straight as the plan begins
   brief: Bool,
 }
 
-type Trains = List<Metres> where it.size > 0, "is required"
+type TrainLengths = List<Metres> where it.size > 0, "is required"
 
 Command is cli.Cli
 RouteOptions is cli.Cli { trains as "-t --train METRES" }

@@ -5,7 +5,7 @@ import ./plans { Plan, Train, Trips, Wait, may_move_first, meets_head_on }
 import ./search
 import ./standing
 import ./waiting
-import ./waiting/encounter { Problem }
+import ./waiting/encounter { Encounter }
 
 // If `at` is given, the plan has a waiting place that includes that track.
 pub fn best_plan(railway: Layout, trips: Trips, at: TrackId?) -> Plan? {
@@ -58,15 +58,15 @@ fn with_wait(railway: Layout, trips: Trips, first: Train, at: TrackId?, known: I
   proved require railway.is_well_formed()
 
   if not may_move_first(trips, first) { return none }
-  problem = Problem(railway, trips[first], trips[1 - first], at)
-  found = try waiting.best_place(problem, known)
+  encounter = Encounter(railway, trips[first], trips[1 - first], at)
+  found = try waiting.best_place(encounter, known)
 
   stands = Heading.all.map(heading => standing.on(found.tracks, heading))
   choices = stands.filter_map(stand => Plan {
     first,
-    step_1: try problem.start.route_in(stand),
+    step_1: try encounter.start.route_in(stand),
     step_2: found.passing,
-    wait: Wait { stand, step_3: try problem.destination.route_out(stand) },
+    wait: Wait { stand, step_3: try encounter.destination.route_out(stand) },
   })
 
   choices.min_by(plan => rank(railway, plan)) else panic("the train can come and go")

@@ -21,7 +21,8 @@ data Candidate { cost: Cost, move: Move, previous: Move? }
 // The cheapest way to make each move.
 type Settled = Map<Move, Candidate>
 
-data Way { moves: List<Move>, reversals: Int }
+// The moves that the search chose, before they're split into legs.
+data Course { moves: List<Move>, reversals: Int }
 
 // Returns none if there's no route, or if the train doesn't fit where it starts or stops.
 pub fn best_route(railway: Layout, trip: Trip) -> Route? {
@@ -40,10 +41,13 @@ pub fn best_route(railway: Layout, trip: Trip) -> Route? {
   }
 
   room_ahead = ways.measure_room(railway, off_sketch: 0)
-  way = try cheapest_way(railway, trip, room_ahead)
-  route = Route { legs: split_into_legs(railway, way.moves, trip.train, room_ahead) }
+  course = try cheapest_course(railway, trip, room_ahead)
+  route = Route { legs: split_into_legs(railway, course.moves, trip.train, room_ahead) }
   if not route.is_safe(railway, trip) { panic("the search proposed a route that breaks a rule") }
-  if route.legs.size != way.reversals + 1 { panic("the route isn't the one that the search chose") }
+  if route.legs.size != course.reversals + 1 {
+    panic("the route isn't the one that the search chose")
+  }
+
   route
 }
 
@@ -71,7 +75,9 @@ pub fn cost_of(railway: Layout, route: Route, first_standing: Size = 1) -> Cost 
   for leg in route.legs {
     for i in standing..leg.tracks.size - max(leg.standing - 1, 0) {
       total.tracks += 1
-      if is_turnout(railway, leg.tracks[i - 1], leg.tracks[i], leg.heading) { total.turnouts += 1 }
+      if takes_turnout(railway, leg.tracks[i - 1], leg.tracks[i], leg.heading) {
+        total.turnouts += 1
+      }
     }
 
     standing = leg.standing
@@ -111,15 +117,18 @@ fn first_moves(from: Place) -> List<Move> {
   }
 }
 
-fn is_turnout(railway: Layout, from: TrackId, to: TrackId, heading: Heading) -> Bool {
+// Whether a train takes a left or right branch to get from one track into the other.
+fn takes_turnout(railway: Layout, from: TrackId, to: TrackId, heading: Heading) -> Bool {
   railway.switch_between(from, to, heading) is some((_, :left | :right))
 }
 
 // Dijkstra's algorithm. graph.Search isn't used because its costs are single numbers.
-fn cheapest_way(railway: Layout, trip: Trip, room_ahead: Map<Move, Int>) -> Way? {
+fn cheapest_course(railway: Layout, trip: Trip, room_ahead: Map<Move, Int>) -> Course? {
   proved require railway.is_well_formed() and misses_no_room(railway, room_ahead)
   claim every route: Route {
-    if route.keeps_rules(railway, trip) { result is some(way) and way.reversals < route.legs.size }
+    if route.keeps_rules(railway, trip) {
+      result is some(course) and course.reversals < route.legs.size
+    }
   }
 
   var queue = Heap<Candidate>(), settled = Settled()
@@ -127,7 +136,7 @@ fn cheapest_way(railway: Layout, trip: Trip, room_ahead: Map<Move, Int>) -> Way?
   for i, move in starts {
     invariant is_heap(queue.items(), is_cheaper)
     invariant every j in 0..i {
-      is_waiting(queue.items(), starts[j].track, starts[j].heading, 0)
+      is_queued(queue.items(), starts[j].track, starts[j].heading, 0)
     }
 
     offer(edit queue, Candidate { cost: Cost {}, move, previous: none })
@@ -138,31 +147,31 @@ fn cheapest_way(railway: Layout, trip: Trip, room_ahead: Map<Move, Int>) -> Way?
     invariant is_started(trip, settled, queue.items())
     invariant is_all_followed(railway, trip, room_ahead, settled, queue.items())
     invariant every _, best in settled {
-      every waiting in queue.items() { best.cost.reversals <= waiting.cost.reversals }
+      every queued in queue.items() { best.cost.reversals <= queued.cost.reversals }
     }
 
     // Whatever comes off the queue next has no more reversals than any route.
-    spec waited = queue.items()
+    spec old_queue = queue.items()
     spec was_settled = settled
     prove every route: Route {
-      not beats_queue(railway, trip, room_ahead, settled, waited, route)
+      not beats_queue(railway, trip, room_ahead, settled, old_queue, route)
     } by {
-      no_route_beats_queue(railway, trip, room_ahead, settled, waited, route)
+      no_route_beats_queue(railway, trip, room_ahead, settled, old_queue, route)
     }
 
     best = try take_cheapest(edit queue)
     if settled.has(best.move) {
-      prove offers_remain(was_settled, waited, settled, queue.items())
+      prove offers_remain(was_settled, old_queue, settled, queue.items())
       continue
     }
 
     settled[best.move] = best
     if trip.to.is_reached(best.move.track, best.move.heading) {
-      return Way { moves: moves_up_to(best.move, settled), reversals: best.cost.reversals }
+      return Course { moves: moves_up_to(best.move, settled), reversals: best.cost.reversals }
     }
 
     offer_next_moves(edit queue, railway, trip.train, room_ahead, best)
-    prove offers_remain(was_settled, waited, settled, queue.items())
+    prove offers_remain(was_settled, old_queue, settled, queue.items())
     prove is_followed(
       railway,
       trip,
@@ -187,17 +196,12 @@ fn offer_next_moves(
   claim only_gains(old queue.items(), queue.items(), last.cost.reversals)
   claim every next: TrackId {
     if railway.stays_on_rails(last.move.track, next, last.move.heading) {
-      is_waiting(queue.items(), next, last.move.heading, last.cost.reversals)
+      is_queued(queue.items(), next, last.move.heading, last.cost.reversals)
     }
   }
 
   claim if room_at(room_ahead, last.move.track, last.move.heading) >= train {
-    is_waiting(
-      queue.items(),
-      last.move.track,
-      last.move.heading.opposite(),
-      last.cost.reversals + 1,
-    )
+    is_queued(queue.items(), last.move.track, last.move.heading.opposite(), last.cost.reversals + 1)
   }
 
   Candidate { cost, move, .. } = last
@@ -209,11 +213,11 @@ fn offer_next_moves(
     // It loses nothing, and gains nothing with fewer reversals than the last move.
     invariant only_gains(old queue.items(), queue.items(), cost.reversals)
     invariant every j in 0..i {
-      is_waiting(queue.items(), choices[j], move.heading, cost.reversals)
+      is_queued(queue.items(), choices[j], move.heading, cost.reversals)
     }
 
     turnouts = cost.turnouts
-      + if is_turnout(railway, move.track, track, move.heading) { 1 } else { 0 }
+      + if takes_turnout(railway, move.track, track, move.heading) { 1 } else { 0 }
     onward = Cost { ..cost, turnouts, tracks: cost.tracks + 1 }
     offer(edit queue, Candidate { cost: onward, move: Move { ..move, track }, previous: move })
   }
@@ -306,7 +310,7 @@ pub fn draw_forward(
 
     roomy = railway.onward(track, first.heading)
       .filter(next => room_ahead[Move { ..first, track: next }] >= needed)
-    track = roomy.min_by(next => is_turnout(railway, track, next, first.heading))
+    track = roomy.min_by(next => takes_turnout(railway, track, next, first.heading))
       else panic("the room ahead was measured")
   }
 }

@@ -3,8 +3,8 @@ import ./joins { Heading, Joins, Slope, neighbour }
 import ./layout { Arm, End, Junction, JunctionId, Layout, Track, TrackId }
 import ./sketch { Cell, Label, Mistake, Sketch, Word }
 
-// What's known of a sketch's cells.
-type Survey {
+// What's known of a sketch's cells, for following its tracks.
+type Tracer {
   joins: Map<Cell, Joins>,
   junction_ids: Map<Cell, JunctionId>,
   labels: Map<Cell, Label>,
@@ -22,21 +22,21 @@ pub fn read(text: Str) -> Layout {
     cells.filter(at => all_joins[at].is_junction()).map(at => Junction { at, west: [], east: [] })
 
   var layout = Layout { tracks: [], junctions }
-  var survey = Survey {
+  var tracer = Tracer {
     end_names: Map.of(drawn.words, word => (named_end(all_joins, word), word.text)),
     labels: Map.of(drawn.labels, label => (label.at, label)),
     junction_ids: Map(),
     joins: all_joins,
   }
 
-  for id: JunctionId, junction in layout.junctions { survey.junction_ids[junction.at] = id }
+  for id: JunctionId, junction in layout.junctions { tracer.junction_ids[junction.at] = id }
 
   for at in cells {
-    here = survey.joins[at]
+    here = tracer.joins[at]
     if here.is_junction() {
-      for slope in here.east { add_track(edit layout, survey.follow(at, slope)) }
+      for slope in here.east { add_track(edit layout, tracer.follow(at, slope)) }
     } else if here.west.is_empty() {
-      add_track(edit layout, survey.follow(at, here.east.first()))
+      add_track(edit layout, tracer.follow(at, here.east.first()))
     }
   }
 
@@ -75,7 +75,7 @@ fn named_end(all_joins: Map<Cell, Joins>, word: Word) -> (Cell, Heading) {
 }
 
 // Follows a track east to its other end. It has no first slope if it's a single dash.
-fn Survey.follow(self, start: Cell, first_slope: Slope?) -> Track {
+fn Tracer.follow(self, start: Cell, first_slope: Slope?) -> Track {
   var cells: List<Cell> = [start], at = start, next = first_slope, last_slope = first_slope
   while next is some(slope) {
     at = neighbour(at, :east, slope)
@@ -114,7 +114,7 @@ fn Survey.follow(self, start: Cell, first_slope: Slope?) -> Track {
 }
 
 // What a track ends in, if a train on it reaches this cell with this heading and slope.
-fn Survey.end_at(self, at: Cell, heading: Heading, slope: Slope?) -> End {
+fn Tracer.end_at(self, at: Cell, heading: Heading, slope: Slope?) -> End {
   if @junction_ids.get(at) is some(id) {
     arriving = slope else panic("a track that meets a junction has a slope")
     return :junction(id, arm(@joins[at], heading, arriving))

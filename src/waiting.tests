@@ -16,14 +16,14 @@ fn places_from(railway: Layout, run: [TrackId], train: Int) -> List<List<TrackId
     .flat_map(next => places_from(railway, run + [next], train))
 }
 
-fn try_every_place(problem: Problem) -> List<TrackId>? {
-  railway = problem.railway
+fn try_every_place(encounter: Encounter) -> List<TrackId>? {
+  railway = encounter.railway
   var choices = List<(Int, Int, List<TrackId>)>()
   for first: TrackId, _ in railway.tracks {
-    for place in places_from(railway, [first], problem.train) {
-      if problem.at is some(at) and not place.has(at) { continue }
-      reversals = problem.reversals_for(place) else continue
-      route = standing.on(place, :east).route_around(railway, problem.passing) else continue
+    for place in places_from(railway, [first], encounter.train) {
+      if encounter.at is some(at) and not place.has(at) { continue }
+      reversals = encounter.reversals_for(place) else continue
+      route = standing.on(place, :east).route_around(railway, encounter.passing) else continue
       choices.push((reversals + route.reversals(), search.cost_of(railway, route).turnouts, place))
     }
   }
@@ -38,16 +38,17 @@ test "the place that's found is the best of all, on a line with many ways to wea
     trip = helpers.random_through_trip(edit rng, railway, 25)
     passing = helpers.random_through_trip(edit rng, railway, 25)
     at = helpers.random_track(edit rng, railway)
-    problem = Problem(railway, trip, passing, if rng.chance(0.5) { at } else { none })
-    expect found_by_both(problem, none)?.tracks == try_every_place(problem)
+    encounter = Encounter(railway, trip, passing, if rng.chance(0.5) { at } else { none })
+    expect found_by_both(encounter, none)?.tracks == try_every_place(encounter)
   }
 }
 
 // Small sketches are left to the sweep, so the search for wide yards has to be called for itself.
-fn found_by_both(problem: Problem, known_reversals: Int?) -> Found? {
-  found = best_place(problem, known_reversals)
-  alone = search.best_route(problem.railway, problem.passing)
-  expect found == (alone.map(route => growth.best_place(problem, route, known_reversals)) else none)
+fn found_by_both(encounter: Encounter, known_reversals: Int?) -> Found? {
+  found = best_place(encounter, known_reversals)
+  alone = search.best_route(encounter.railway, encounter.passing)
+  expect found
+    == (alone.map(route => growth.best_place(encounter, route, known_reversals)) else none)
   found
 }
 
@@ -58,9 +59,9 @@ test "both searches choose the same place and the same way past it, in any yard"
     trip = helpers.random_trip(edit rng, railway, 12) else continue
     passing = helpers.random_trip(edit rng, railway, 5) else continue
     at = helpers.random_track(edit rng, railway)
-    problem = Problem(railway, trip, passing, if rng.chance(0.5) { at } else { none })
-    expect found_by_both(problem, none)?.tracks == try_every_place(problem)
-    _ = found_by_both(problem, rng.below(4))
+    encounter = Encounter(railway, trip, passing, if rng.chance(0.5) { at } else { none })
+    expect found_by_both(encounter, none)?.tracks == try_every_place(encounter)
+    _ = found_by_both(encounter, rng.below(4))
   }
 }
 
@@ -75,7 +76,7 @@ test "a place counts only if each turn that the train needs to get out of it has
   railway = tracing.read(drawn)
   (trip, passing) =
     (helpers.trip(railway, "In", "Out", 1000), helpers.trip(railway, "Far", "Away", 1))
-  problem = Problem(railway, trip, passing, helpers.ids(railway, "A")[0])
+  encounter = Encounter(railway, trip, passing, helpers.ids(railway, "A")[0])
   expected: List<TrackId>? = if is_possible { helpers.ids(railway, "A B C D") } else { none }
-  expect found_by_both(problem, none)?.tracks == expected
+  expect found_by_both(encounter, none)?.tracks == expected
 }

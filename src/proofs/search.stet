@@ -8,18 +8,18 @@ spec fn is_settled(settled: Settled, track: TrackId, heading: Heading, reversals
   settled.get(Move { track, heading }) is some(best) and best.cost.reversals <= reversals
 }
 
-spec fn is_waiting(queue: [Candidate], track: TrackId, heading: Heading, reversals: Int) -> Bool {
-  any waiting in queue {
-    waiting.move.track == track
-      and waiting.move.heading == heading
-      and waiting.cost.reversals <= reversals
+spec fn is_queued(queue: [Candidate], track: TrackId, heading: Heading, reversals: Int) -> Bool {
+  any queued in queue {
+    queued.move.track == track
+      and queued.move.heading == heading
+      and queued.cost.reversals <= reversals
   }
 }
 
 // The queue has lost nothing, and what it has gained has at least this many reversals.
 spec fn only_gains(before: [Candidate], after: [Candidate], reversals: Int) -> Bool {
-  (every waiting in before { after.has(waiting) })
-    and every waiting in after { before.has(waiting) or waiting.cost.reversals >= reversals }
+  (every queued in before { after.has(queued) })
+    and every queued in after { before.has(queued) or queued.cost.reversals >= reversals }
 }
 
 spec fn is_offered(
@@ -29,19 +29,19 @@ spec fn is_offered(
   heading: Heading,
   reversals: Int,
 ) -> Bool {
-  is_settled(settled, track, heading, reversals) or is_waiting(queue, track, heading, reversals)
+  is_settled(settled, track, heading, reversals) or is_queued(queue, track, heading, reversals)
 }
 
 spec fn offers_remain(
   was_settled: Settled,
-  waited: [Candidate],
+  old_queue: [Candidate],
   settled: Settled,
   queue: [Candidate],
 ) -> Bool {
   every track: TrackId {
     every heading: Heading {
       every reversals: Int {
-        if is_offered(was_settled, waited, track, heading, reversals) {
+        if is_offered(was_settled, old_queue, track, heading, reversals) {
           is_offered(settled, queue, track, heading, reversals)
         }
       }
@@ -112,7 +112,7 @@ spec fn beats_queue(
     and is_started(trip, settled, queue)
     and is_all_followed(railway, trip, room, settled, queue)
     and route.keeps_rules(railway, trip)
-    and every waiting in queue { waiting.cost.reversals >= route.legs.size }
+    and every queued in queue { queued.cost.reversals >= route.legs.size }
 }
 
 // Then once one track of a leg is settled, so are the rest.

@@ -7,7 +7,7 @@ import ../sketch { Metres }
 import ../standing
 
 // A train that has to wait, and one that has to get past it.
-pub data Problem {
+pub data Encounter {
   railway: Layout,
   train: Metres,
   start: Access,
@@ -16,17 +16,17 @@ pub data Problem {
   at: TrackId?,  // The waiting place has to include this track.
 }
 
-pub fn Problem.new(railway: Layout, waiting: Trip, passing: Trip, at: TrackId?) -> Problem {
+pub fn Encounter.new(railway: Layout, waiting: Trip, passing: Trip, at: TrackId?) -> Encounter {
   proved require railway.is_well_formed()
   claim result.railway.is_well_formed()
 
   start = Access(railway, waiting.from, waiting.train, passing.from)
   destination = Access(railway, waiting.to, waiting.train, passing.to)
-  Problem { railway, train: waiting.train, start, destination, passing, at }
+  Encounter { railway, train: waiting.train, start, destination, passing, at }
 }
 
 // The waiting train's fewest reversals, whichever way round it stands.
-pub fn Problem.reversals_for(self, run: [TrackId]) -> Int? {
+pub fn Encounter.reversals_for(self, run: [TrackId]) -> Int? {
   stands = Heading.all.map(heading => standing.on(run, heading))
   stands
     .filter_map(stand => (try @start.reversals_in(stand)) + (try @destination.reversals_out(stand)))

@@ -11,13 +11,13 @@ import ../../search
 import ../../shunting { Access, Leeway }
 import ../../standing
 import ../../ways { Move }
-import ../encounter { Found, Problem }
+import ../encounter { Found, Encounter }
 import ./lessons { Lessons, Margin, Run }
 
 // The reversals in the whole plan, and the passing train's left or right branches.
-data Cost { reversals: Int, turnouts: Int = 0 }
+data PlanCost { reversals: Int, turnouts: Int = 0 }
 
-Cost is Ordered
+PlanCost is Ordered
 
 // A place has to cost less than the limit, if there is one. That only falls, so a run that has
 // failed would always fail. `alone` is the passing train's route when nothing's in its way.
@@ -25,25 +25,25 @@ type Search {
   alone: Route,
   room_ahead: Map<Move, Int>,
   room_up_to_at: Map<TrackId, Int>,
-  limit: Cost?,
+  limit: PlanCost?,
   best: Found? = none,
   lessons: Lessons = Lessons(),
 }
 
 // Returns none if there's no place that needs fewer reversals than a plan that's known already.
 // `alone` is the passing train's route when nothing's in its way.
-pub fn best_place(problem: Problem, alone: Route, known_reversals: Int?) -> Found? {
-  proved require problem.railway.is_well_formed()
+pub fn best_place(encounter: Encounter, alone: Route, known_reversals: Int?) -> Found? {
+  proved require encounter.railway.is_well_formed()
 
   var state = Search {
     alone,
-    room_ahead: ways.measure_room(problem.railway, off_sketch: 0),
-    room_up_to_at: problem.at.map(at => least_room_up_to(problem.railway, at)) else Map(),
-    limit: known_reversals.map(reversals => Cost { reversals }),
+    room_ahead: ways.measure_room(encounter.railway, off_sketch: 0),
+    room_up_to_at: encounter.at.map(at => least_room_up_to(encounter.railway, at)) else Map(),
+    limit: known_reversals.map(reversals => PlanCost { reversals }),
   }
 
-  for id: TrackId, track in problem.railway.tracks {
-    if track.room() > 0 { _ = state.visit(problem, [id], alone) }
+  for id: TrackId, track in encounter.railway.tracks {
+    if track.room() > 0 { _ = state.visit(encounter, [id], alone) }
   }
 
   state.best
@@ -62,48 +62,53 @@ fn least_room_up_to(railway: Layout, goal: TrackId) -> Map<TrackId, Int> {
 
 // Tries every place that begins with these tracks, so that none of them is under the limit
 // afterward. `passing` is the best route past some of the tracks.
-fn Search.visit(edit self, problem: Problem, take tracks: List<TrackId>, passing: Route) -> Margin {
-  proved require problem.railway.is_well_formed()
+fn Search.visit(
+  edit self,
+  encounter: Encounter,
+  take tracks: List<TrackId>,
+  passing: Route,
+) -> Margin {
+  proved require encounter.railway.is_well_formed()
 
   run = Run {
-    room: problem.railway.room(tracks),
-    room_after_first: problem.railway.room(tracks[1..]),
-    includes_at: problem.at.map(track => tracks.has(track)) else true,
+    room: encounter.railway.room(tracks),
+    room_after_first: encounter.railway.room(tracks[1..]),
+    includes_at: encounter.at.map(track => tracks.has(track)) else true,
     tracks,
   }
 
   if @lessons.rule_out(run) is some(known) { return known }
-  margin = @grow(problem, run, passing)
+  margin = @grow(encounter, run, passing)
   @lessons.add(run, margin)
   margin
 }
 
-fn Search.grow(edit self, problem: Problem, run: Run, passing: Route) -> Margin {
-  proved require problem.railway.is_well_formed()
+fn Search.grow(edit self, encounter: Encounter, run: Run, passing: Route) -> Margin {
+  proved require encounter.railway.is_well_formed()
 
-  (railway, last) = (problem.railway, run.tracks[run.tracks.size - 1])
+  (railway, last) = (encounter.railway, run.tracks[run.tracks.size - 1])
   before_last = run.room - railway.tracks[last].room()
-  shortfall = problem.train - before_last - @room_ahead[Move { track: last, heading: :east }]
+  shortfall = encounter.train - before_last - @room_ahead[Move { track: last, heading: :east }]
   if shortfall > 0 { return Margin { more_room: shortfall - 1 } }
 
   // A place ends as soon as it holds the train, so that mustn't happen before it comes to `at`.
   to_go = if run.includes_at { 0 } else { @room_up_to_at.get(last) else return Margin {} }
-  spare = max(run.room_after_first, before_last + to_go) - problem.train
+  spare = max(run.room_after_first, before_last + to_go) - encounter.train
   if spare >= 0 { return Margin { less_room: spare } }
 
-  (cost, route) = @assess(problem, run.tracks, passing) else return @blame(problem, run.tracks)
-  if run.room >= problem.train {
+  (cost, route) = @assess(encounter, run.tracks, passing) else return @blame(encounter, run.tracks)
+  if run.room >= encounter.train {
     @limit = cost
     @best = Found { tracks: run.tracks, passing: route }
-    return @blame(problem, run.tracks)
+    return @blame(encounter, run.tracks)
   }
 
   var margin = Margin {
-    more_room: if run.includes_at { problem.train - 1 - run.room } else { none },
+    more_room: if run.includes_at { encounter.train - 1 - run.room } else { none },
   }
 
   for next in railway.onward(last, :east) {
-    longer = @visit(problem, run.tracks + [next], route)
+    longer = @visit(encounter, run.tracks + [next], route)
     margin = margin.and_within(Margin { ..longer, last: longer.last - 1 })
   }
 
@@ -111,29 +116,29 @@ fn Search.grow(edit self, problem: Problem, run: Run, passing: Route) -> Margin 
 }
 
 // Given a run that isn't under the limit, finds the fewest of its tracks that are the cause.
-fn Search.blame(self, problem: Problem, run: [TrackId]) -> Margin {
-  proved require problem.railway.is_well_formed()
+fn Search.blame(self, encounter: Encounter, run: [TrackId]) -> Margin {
+  proved require encounter.railway.is_well_formed()
 
   // The cause is usually near its east end, but it may be that the run has too little room for the
   // train to draw clear of a switch at the other.
-  var in_parts = margin_for(problem, run, :east).and_within(margin_for(problem, run, :west))
+  var in_parts = margin_for(encounter, run, :east).and_within(margin_for(encounter, run, :west))
 
-  if problem.reversals_for(run) is some(reversals) {
-    blocking = shortest_end(run, end => @get_past(problem, end, reversals, @alone) is none)
+  if encounter.reversals_for(run) is some(reversals) {
+    blocking = shortest_end(run, end => @get_past(encounter, end, reversals, @alone) is none)
     in_parts = in_parts.and_within(Margin { last: blocking })
   }
 
-  last = shortest_end(run, end => @assess(problem, end, @alone) is none)
+  last = shortest_end(run, end => @assess(encounter, end, @alone) is none)
   Margin { last }.or_wider(in_parts)
 }
 
 // How far a run may differ from this one, and save no reversal for a train that stands this way
 // round. If it can't get in or can't get out, that's cause enough.
-fn margin_for(problem: Problem, run: [TrackId], heading: Heading) -> Margin {
+fn margin_for(encounter: Encounter, run: [TrackId], heading: Heading) -> Margin {
   stand = standing.on(run, heading)
-  way_in = shunting_margin(problem.start, run, heading.opposite())
-  way_out = shunting_margin(problem.destination, run, heading)
-  match (problem.start.reversals_in(stand), problem.destination.reversals_out(stand)) {
+  way_in = shunting_margin(encounter.start, run, heading.opposite())
+  way_out = shunting_margin(encounter.destination, run, heading)
+  match (encounter.start.reversals_in(stand), encounter.destination.reversals_out(stand)) {
     (none, none) => way_in.or_wider(way_out)
     (none, _) => way_in
     (_, none) => way_out
@@ -164,34 +169,34 @@ fn shortest_end(run: [TrackId], passes: fn([TrackId]) -> Bool) -> Int {
 }
 
 // What a wait on a run costs, and the other train's route past it, if that's under the limit.
-fn Search.assess(self, problem: Problem, run: [TrackId], passing: Route) -> (Cost, Route)? {
-  proved require problem.railway.is_well_formed()
+fn Search.assess(self, encounter: Encounter, run: [TrackId], passing: Route) -> (PlanCost, Route)? {
+  proved require encounter.railway.is_well_formed()
 
-  @get_past(problem, run, try problem.reversals_for(run), passing)
+  @get_past(encounter, run, try encounter.reversals_for(run), passing)
 }
 
 // Like `assess`, given the waiting train's reversals. `passing` is the best route past some part of
 // the run, so no route past all of it is better.
 fn Search.get_past(
   self,
-  problem: Problem,
+  encounter: Encounter,
   run: [TrackId],
   reversals: Int,
   passing: Route,
-) -> (Cost, Route)? {
-  proved require problem.railway.is_well_formed()
+) -> (PlanCost, Route)? {
+  proved require encounter.railway.is_well_formed()
 
-  railway = problem.railway
+  railway = encounter.railway
   stand = standing.on(run, :east)
   least = try @cost_under_limit(railway, reversals, passing)
   if not stand.blocks(railway, passing) { return (least, passing) }
 
-  detour = try stand.route_around(railway, problem.passing)
+  detour = try stand.route_around(railway, encounter.passing)
   (try @cost_under_limit(railway, reversals, detour), detour)
 }
 
-fn Search.cost_under_limit(self, railway: Layout, reversals: Int, passing: Route) -> Cost? {
+fn Search.cost_under_limit(self, railway: Layout, reversals: Int, passing: Route) -> PlanCost? {
   counted = search.cost_of(railway, passing)
-  cost = Cost { reversals: reversals + counted.reversals, turnouts: counted.turnouts }
+  cost = PlanCost { reversals: reversals + counted.reversals, turnouts: counted.turnouts }
   if @limit is some(limit) and cost >= limit { none } else { cost }
 }

@@ -14,10 +14,10 @@ import ./survey { Node, Survey }
 internal data Passage { onward: List<TrackId>, reversals: Int, changes: List<Change> }
 
 // A train can run east through a node, from one track into the other.
-data Way { from: TrackId, to: TrackId }
+data Connection { from: TrackId, to: TrackId }
 
 // A node, and those of its tracks and ways that the waiting train leaves free.
-internal data Opening { node: Node, free: Node, ways: List<Way> }
+internal data Opening { node: Node, free: Node, ways: List<Connection> }
 
 // The waiting train is on these tracks, to the node's west and east.
 internal fn Opening.new(railway: Layout, node: Node, west: TrackId?, east: TrackId?) -> Opening {
@@ -28,7 +28,7 @@ internal fn Opening.new(railway: Layout, node: Node, west: TrackId?, east: Track
 
   if west is not none and east is not none { return Opening { node, free, ways: [] } }
   ways = free.west.flat_map(from => {
-    free.east.filter(to => railway.leads_to(from, to, :east)).map(to => Way { from, to })
+    free.east.filter(to => railway.leads_to(from, to, :east)).map(to => Connection { from, to })
   })
 
   Opening { node, free, ways }
@@ -48,8 +48,8 @@ internal fn Opening.passages(
   var found = List<Passage>()
   for leaving in @ways_on(trip, came) {
     reverses = came.size + leaving.size == 2 and came.size != 1
-    turnouts = came.count(track => is_turnout(railway, track, :east))
-      + leaving.count(track => is_turnout(railway, track, :west))
+    turnouts = came.count(track => is_side_branch(railway, track, :east))
+      + leaving.count(track => is_side_branch(railway, track, :west))
 
     // The route has just one end of a track where it starts or stops.
     onward =
@@ -91,7 +91,8 @@ fn Opening.ways_on(self, trip: Trip, came: [TrackId]) -> List<List<TrackId>> {
   }
 }
 
-fn is_turnout(railway: Layout, track: TrackId, side: Heading) -> Bool {
+// Whether this end of a track is a switch's left or right branch.
+fn is_side_branch(railway: Layout, track: TrackId, side: Heading) -> Bool {
   railway.tracks[track].end(side) is :junction(_, :branch(:left | :right))
 }
 
@@ -123,7 +124,7 @@ fn room_ahead(
   line: Survey,
   trip: Trip,
   track: TrackId,
-  drawn: [Way],
+  drawn: [Connection],
   begins: Bool,
 ) -> Change {
   (ahead, room) = (Measure.ahead(line.lanes[track]), railway.tracks[track].room())

@@ -9,7 +9,7 @@
 import ../../layout { TrackId }
 import ../../shunting { Access }
 import ../../ways { Move }
-import ../encounter { Problem }
+import ../encounter { Encounter }
 import ./measures { Basis, Change, Journey, Measure, Term, constant }
 
 // A way out is open until its last exit has been chosen. Meanwhile its reversals are counted as if
@@ -28,8 +28,8 @@ fn east(track: TrackId) -> Move { Move { track, heading: :east } }
 
 fn west(track: TrackId) -> Move { Move { track, heading: :west } }
 
-fn access(problem: Problem, journey: Journey) -> read Access {
-  if journey == 0 { problem.start } else { problem.destination }
+fn access(encounter: Encounter, journey: Journey) -> read Access {
+  if journey == 0 { encounter.start } else { encounter.destination }
 }
 
 // What's added to each measure of shunting on this basis.
@@ -40,8 +40,8 @@ table origin(basis: Basis) -> Measure {
 }
 
 // Each way to begin a place with this track.
-internal fn begin(problem: Problem, track: TrackId) -> List<Placing> {
-  (train, room) = (problem.train, problem.railway.tracks[track].room())
+internal fn begin(encounter: Encounter, track: TrackId) -> List<Placing> {
+  (train, room) = (encounter.train, encounter.railway.tracks[track].room())
   if room == 0 { return [] }
 
   origins: [(Basis, Int); 3] = [
@@ -50,8 +50,8 @@ internal fn begin(problem: Problem, track: TrackId) -> List<Placing> {
     (:with_last, room + 1 - train),
   ]
   var found = List<Placing>()
-  for (in_east, way_in) in first_choices(problem, 0, track) {
-    for (out_east, way_out) in first_choices(problem, 1, track) {
+  for (in_east, way_in) in first_choices(encounter, 0, track) {
+    for (out_east, way_out) in first_choices(encounter, 1, track) {
       var changes: List<Change> = [Measure.too_short.becomes(constant(train - room))]
       for (basis, amount) in origins {
         changes.push(origin(basis).becomes(constant(amount)))
@@ -71,12 +71,12 @@ internal fn begin(problem: Problem, track: TrackId) -> List<Placing> {
 }
 
 // Each says whether its first exit is the place's east end, and not this track at its west.
-fn first_choices(problem: Problem, journey: Journey, track: TrackId) -> List<(Bool, Choice)> {
-  (out, open) = (access(problem, journey), WayOut { is_open: true })
+fn first_choices(encounter: Encounter, journey: Journey, track: TrackId) -> List<(Bool, Choice)> {
+  (out, open) = (access(encounter, journey), WayOut { is_open: true })
   eastward = out.reversals_from(east(track))
   var found = List<(Bool, Choice)>()
   if eastward is some(reversals) {
-    to_exit = problem.train - problem.railway.tracks[track].room()
+    to_exit = encounter.train - encounter.railway.tracks[track].room()
     found.push((true, Choice { way: open, reversals, to_exit }))
   }
 
@@ -85,7 +85,7 @@ fn first_choices(problem: Problem, journey: Journey, track: TrackId) -> List<(Bo
   }
 
   if eastward is some(reversals) {
-    to_exit = problem.train - out.room_from(west(track))
+    to_exit = encounter.train - out.room_from(west(track))
     found.push((false, Choice { way: open, reversals: reversals + 1, to_exit }))
   }
 
@@ -94,18 +94,18 @@ fn first_choices(problem: Problem, journey: Journey, track: TrackId) -> List<(Bo
 
 // Each way to go on from the latest track to the next. Turns after `max_turns` aren't checked.
 internal fn extend(
-  problem: Problem,
+  encounter: Encounter,
   latest: TrackId,
   so_far: [WayOut; 2],
   next: TrackId,
   max_turns: Int,
 ) -> List<Placing> {
   var found = List<Placing>()
-  for way_in in later_choices(problem, 0, latest, so_far[0], next, max_turns) {
-    for way_out in later_choices(problem, 1, latest, so_far[1], next, max_turns) {
-      var changes: List<Change> = [Measure.too_short.gains(-problem.railway.tracks[next].room())]
+  for way_in in later_choices(encounter, 0, latest, so_far[0], next, max_turns) {
+    for way_out in later_choices(encounter, 1, latest, so_far[1], next, max_turns) {
+      var changes: List<Change> = [Measure.too_short.gains(-encounter.railway.tracks[next].room())]
       for basis in Basis.all {
-        changes.append(changes_on(problem, basis, next, so_far, [way_in, way_out]))
+        changes.append(changes_on(encounter, basis, next, so_far, [way_in, way_out]))
       }
 
       stage: Stage = :placing(next, [way_in.way, way_out.way])
@@ -117,7 +117,7 @@ internal fn extend(
 }
 
 fn later_choices(
-  problem: Problem,
+  encounter: Encounter,
   journey: Journey,
   latest: TrackId,
   way: WayOut,
@@ -126,13 +126,13 @@ fn later_choices(
 ) -> List<Choice> {
   if not way.is_open { return [Choice { way, reversals: 0 }] }
 
-  out = access(problem, journey)
+  out = access(encounter, journey)
   counted = out.reversals_from(east(latest)) else panic("an open way can go east")
   left = Choice { way: WayOut { ..way, is_open: false }, reversals: 0, left_earlier: true }
   eastward = out.reversals_from(east(next)) else return [left]
   var found: List<Choice> = [Choice { way, reversals: eastward - counted }]
   if eastward > counted { found.push(left) }
-  if out.room_from(east(next)) < problem.train { return found }
+  if out.room_from(east(next)) < encounter.train { return found }
 
   // A westward exit here is only of use if it offers something that the latest track didn't.
   turns = min(way.turns + 1, max_turns)
@@ -142,8 +142,8 @@ fn later_choices(
   }
 
   behind = out.room_from(west(next))
-  if behind > out.room_from(west(latest)) + problem.railway.tracks[next].room() {
-    (reversals, to_exit) = (2 + eastward - counted, problem.train - behind)
+  if behind > out.room_from(west(latest)) + encounter.railway.tracks[next].room() {
+    (reversals, to_exit) = (2 + eastward - counted, encounter.train - behind)
     found.push(Choice { way: WayOut { is_open: true, turns }, reversals, to_exit })
   }
 
@@ -152,25 +152,25 @@ fn later_choices(
 
 // How the measures on one basis change, as the place takes in a track.
 fn changes_on(
-  problem: Problem,
+  encounter: Encounter,
   basis: Basis,
   track: TrackId,
   so_far: [WayOut; 2],
   choices: [Choice; 2],
 ) -> List<Change> {
-  room = problem.railway.tracks[track].room()
+  room = encounter.railway.tracks[track].room()
   rise = if basis == :plain { 0 } else { room }
   var changes: List<Change> = [origin(basis).gains(rise)]
   var lacks: List<Term> = [[Measure.cannot_shunt(basis).plus(rise)]]
   for journey, choice in choices {
     earlier = so_far[journey].turns
-    ahead = access(problem, journey).room_from(east(track))
+    ahead = access(encounter, journey).room_from(east(track))
     for turn in 0..choice.way.turns {
       (to_exit, to_clear) =
         (Measure.to_exit(basis, journey, turn), Measure.to_clear(basis, journey, turn))
       changes.push(to_exit.gains(rise - room))
       if turn == earlier {
-        changes.push(to_clear.becomes(origin(basis).plus(rise + problem.train - room)))
+        changes.push(to_clear.becomes(origin(basis).plus(rise + encounter.train - room)))
         continue
       }
 
@@ -192,8 +192,8 @@ fn changes_on(
 }
 
 // Ends the place with its latest track, unless that has no room.
-internal fn end(problem: Problem, latest: TrackId) -> List<Placing> {
-  room = problem.railway.tracks[latest].room()
+internal fn end(encounter: Encounter, latest: TrackId) -> List<Placing> {
+  room = encounter.railway.tracks[latest].room()
   if room == 0 { return [] }
 
   changes: List<Change> = [

@@ -7,15 +7,15 @@ import ../../yards { Style }
 import ./measures { Values }
 
 // Makes every choice along a run, and returns each outcome's reversals and measures.
-fn lay(problem: Problem, run: [TrackId], max_turns: Size) -> List<(Int, Values)> {
+fn lay(encounter: Encounter, run: [TrackId], max_turns: Size) -> List<(Int, Values)> {
   var laid: List<(Stage, Int, Values)> = [(:unplaced, 0, measures.blank(max_turns))]
   for i in 0..=run.size {
     laid = laid.flat_map(((stage, reversals, values)) => {
       choices = match stage {
         :placing(latest, so_far) if i < run.size =>
-          extend(problem, latest, so_far, run[i], max_turns)
-        :placing(latest, _) => end(problem, latest)
-        else => begin(problem, run[0])
+          extend(encounter, latest, so_far, run[i], max_turns)
+        :placing(latest, _) => end(encounter, latest)
+        else => begin(encounter, run[0])
       }
 
       choices.map(
@@ -47,20 +47,20 @@ test "a run is only laid with no fault if it's a place, and then with its fewest
     passing = helpers.random_trip(edit rng, railway, 1) else continue
     if [passing.from, passing.to].any(place => run.has(place.track_id())) { continue }
 
-    problem = Problem(railway, Trip { ..trip, train }, passing, none)
+    encounter = Encounter(railway, Trip { ..trip, train }, passing, none)
     is_place = railway.room(run) >= train
       and railway.room(run[1..]) < train
       and railway.room(run[..run.size - 1]) < train
-    expected = if is_place { problem.reversals_for(run) } else { none }
+    expected = if is_place { encounter.reversals_for(run) } else { none }
     faults: List<Measure> = [:too_short, :spare_first, :spare_last, :cannot_shunt(:plain)]
-    laid = lay(problem, run, run.size)
+    laid = lay(encounter, run, run.size)
     expect fewest(laid, faults) == expected
 
     // The other bases rule out nothing more, and with fewer turns checked, no way is lost.
     all_faults = faults + [:cannot_shunt(:with_first), :cannot_shunt(:with_last)]
     expect fewest(laid, all_faults) == expected
     if expected is some(reversals) {
-      expect fewest(lay(problem, run, rng.below(2)), all_faults) is some(least)
+      expect fewest(lay(encounter, run, rng.below(2)), all_faults) is some(least)
         and least <= reversals
     }
   }

@@ -1,6 +1,6 @@
 // The cross-sections that a plan may have between one node and the next, and what can follow each.
 import ../../layout { TrackId }
-import ../encounter { Problem }
+import ../encounter { Encounter }
 import ./measures { Change, Measure }
 import ./passages { Opening }
 import ./placing { Placing, Stage }
@@ -13,20 +13,21 @@ data Section { node: Size, route: List<TrackId>, stage: Stage }
 internal type SectionId = index of Sections.found
 
 // A way through a node. `takes` is the track that it adds to the waiting place, if any.
-internal data Link { to: SectionId, takes: TrackId?, changes: List<Change> }
+internal data Transition { to: SectionId, takes: TrackId?, changes: List<Change> }
 
-// Sections are numbered as they're found, and their links are worked out when they're asked for.
+// Sections are numbered as they're found, and their transitions are worked out when they're asked
+// for.
 internal type Sections {
-  problem: Problem,
+  encounter: Encounter,
   internal readonly line: Survey,
   internal readonly max_turns: Size,
   found: List<Section> = [],
   ids: Map<Section, SectionId> = Map(),
-  links: Map<SectionId, Frozen<List<Link>>> = Map(),
+  transitions: Map<SectionId, Frozen<List<Transition>>> = Map(),
 }
 
-internal fn Sections.new(problem: Problem, line: Survey, max_turns: Size) -> Sections {
-  Sections { problem, line, max_turns }
+internal fn Sections.new(encounter: Encounter, line: Survey, max_turns: Size) -> Sections {
+  Sections { encounter, line, max_turns }
 }
 
 internal fn Sections.first(edit self) -> SectionId {
@@ -47,16 +48,16 @@ internal fn Sections.is_complete(self, id: SectionId) -> Bool {
   @found[id].node == @line.nodes.size and @found[id].stage == :placed
 }
 
-internal fn Sections.links_from(edit self, id: SectionId) -> Frozen<List<Link>> {
-  if @links.get(id) is some(known) { return known }
+internal fn Sections.transitions_from(edit self, id: SectionId) -> Frozen<List<Transition>> {
+  if @transitions.get(id) is some(known) { return known }
 
-  var links = List<Link>()
+  var transitions = List<Transition>()
   for (section, takes, changes) in take @following(@found[id]) {
-    links.push(Link { to: @id_of(section), takes, changes })
+    transitions.push(Transition { to: @id_of(section), takes, changes })
   }
 
-  @links[id] = Frozen.of(links)
-  @links[id]
+  @transitions[id] = Frozen.of(transitions)
+  @transitions[id]
 }
 
 fn Sections.following(self, section: Section) -> List<(Section, TrackId?, List<Change>)> {
@@ -71,10 +72,10 @@ fn Sections.following(self, section: Section) -> List<(Section, TrackId?, List<C
 
   var found = List<(Section, TrackId?, List<Change>)>()
   for (takes, placings) in @placings(node, section.stage) {
-    if @problem.at is some(at) and node.east.has(at) and takes != at { continue }
+    if @encounter.at is some(at) and node.east.has(at) and takes != at { continue }
 
-    opening = Opening(@problem.railway, node, held, takes)
-    for passage in opening.passages(@problem.railway, @line, @problem.passing, came) {
+    opening = Opening(@encounter.railway, node, held, takes)
+    for passage in opening.passages(@encounter.railway, @line, @encounter.passing, came) {
       for each in placings {
         next = Section {
           node: section.node + 1,
@@ -93,16 +94,16 @@ fn Sections.following(self, section: Section) -> List<(Section, TrackId?, List<C
 
 // Each track that the waiting place may take at a node, or none, with the ways of doing that.
 fn Sections.placings(self, node: Node, stage: Stage) -> List<(TrackId?, List<Placing>)> {
-  trip = @problem.passing
+  trip = @encounter.passing
   free = node.east.filter(track => track != trip.from.track_id() and track != trip.to.track_id())
   match stage {
-    :unplaced => free.map(track => (some(track), placing.begin(@problem, track)))
+    :unplaced => free.map(track => (some(track), placing.begin(@encounter, track)))
       + [(none, [Placing { stage }])]
     :placing(latest, so_far) if node.west.has(latest) => {
-      onward = free.filter(track => @problem.railway.leads_to(latest, track, :east))
+      onward = free.filter(track => @encounter.railway.leads_to(latest, track, :east))
       onward.map(
-        track => (some(track), placing.extend(@problem, latest, so_far, track, @max_turns))
-      ) + [(none, placing.end(@problem, latest))]
+        track => (some(track), placing.extend(@encounter, latest, so_far, track, @max_turns))
+      ) + [(none, placing.end(@encounter, latest))]
     }
     else => [(none, [Placing { stage }])]
   }

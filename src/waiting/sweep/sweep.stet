@@ -13,7 +13,7 @@
 // - sections.stet puts those two together, to get from each cross-section to the next.
 import ../../layout { TrackId }
 import ../../standing
-import ../encounter { Problem }
+import ../encounter { Encounter }
 import ./measures { Bound, Ceilings, Floors, Measure, Values, constant }
 import ./sections { SectionId, Sections }
 import ./survey { Survey }
@@ -76,24 +76,24 @@ pub fn suits(line: Survey) -> Bool { line.width() <= measures.max_lanes }
 // Returns the place's tracks from west to east, or none if there's no place that needs fewer
 // reversals than a plan that's known already. The passing train has to fit where it starts and
 // stops.
-pub fn best_place(problem: Problem, line: Survey, known_reversals: Int?) -> List<TrackId>? {
-  proved require problem.railway.is_well_formed()
+pub fn best_place(encounter: Encounter, line: Survey, known_reversals: Int?) -> List<TrackId>? {
+  proved require encounter.railway.is_well_formed()
   require suits(line)
 
   // Checking a train's turns is slow, and few plans have any. Leaving some unchecked loses no
   // place, so if the best one turns out to need no more reversals than were counted, it's truly the
   // best.
-  for max_turns in 0..=problem.railway.tracks.size {
-    var sweep = Sweep { sections: Sections(problem, line, max_turns) }
+  for max_turns in 0..=encounter.railway.tracks.size {
+    var sweep = Sweep { sections: Sections(encounter, line, max_turns) }
     var start = measures.blank(max_turns)
     reversals =
       try sweep.allow_least(edit start, :reversals, known_reversals.map(known => known - 1))
     _ = sweep.allow_least(edit start, :turnouts, none) else panic("there's a plan")
     tracks = sweep.first_place(start)
 
-    passing = standing.on(tracks, :east).route_around(problem.railway, problem.passing)
+    passing = standing.on(tracks, :east).route_around(encounter.railway, encounter.passing)
       else panic("the sweep found a way past")
-    if problem.reversals_for(tracks) == reversals - passing.reversals() { return tracks }
+    if encounter.reversals_for(tracks) == reversals - passing.reversals() { return tracks }
   }
 
   panic("a train can't have more turns than tracks")
@@ -151,13 +151,13 @@ fn Sweep.carry_on(
 ) -> List<(SectionId, Values)> {
   var longer = List<(SectionId, Values)>()
   for (section, values) in parts {
-    for link in @sections.links_from(section) {
-      if link.takes != takes { continue }
-      after = measures.apply(link.changes, values)
-      if longer.any(((to, other)) => to == link.to and is_no_worse(other, after)) { continue }
-      if @complete(link.to, after, :all) is :impossible(_) { continue }
-      longer.retain(((to, other)) => to != link.to or not is_no_worse(after, other))
-      longer.push((link.to, after))
+    for transition in @sections.transitions_from(section) {
+      if transition.takes != takes { continue }
+      after = measures.apply(transition.changes, values)
+      if longer.any(((to, other)) => to == transition.to and is_no_worse(other, after)) { continue }
+      if @complete(transition.to, after, :all) is :impossible(_) { continue }
+      longer.retain(((to, other)) => to != transition.to or not is_no_worse(after, other))
+      longer.push((transition.to, after))
     }
   }
 
@@ -201,11 +201,11 @@ fn Sweep.complete(edit self, section: SectionId, values: [Int], rules: Rules) ->
   }
 
   var floors = Floors {}
-  for link in @sections.links_from(section) {
-    match @complete(link.to, measures.apply(link.changes, values), rules) {
-      :impossible(after) => floors.lead_to(after, link.changes, values)
+  for transition in @sections.transitions_from(section) {
+    match @complete(transition.to, measures.apply(transition.changes, values), rules) {
+      :impossible(after) => floors.lead_to(after, transition.changes, values)
       :possible(after) => {
-        ceilings = after.before(link.changes, values)
+        ceilings = after.before(transition.changes, values)
         @learned.get_or_insert(key, Learned {}).possible.push(ceilings)
         return :possible(ceilings)
       }
