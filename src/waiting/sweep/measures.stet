@@ -4,7 +4,11 @@
 // made only of sums, minimums and maximums, which keep that order. So a bound on a measure after a
 // change can be turned into bounds on the measures before it.
 
-// The most tracks that may lie side by side.
+// The most tracks that may lie side by side. It only affects speed, since a wider sketch gets the
+// same answer from growth.stet. A cross-section says which lanes the passing train's route is on,
+// so each further lane can double their number, while width alone hardly slows the other search.
+// Seven is enough for six lines and a crossover between two of them. README.md and the tests of
+// wide yards count on this number.
 internal const max_lanes = 7
 
 // More room would help a train to shunt, but its place can't have a track to spare. So a measure of
@@ -12,8 +16,8 @@ internal const max_lanes = 7
 // room would do.
 internal type Basis = plain | with_first | with_last
 
-// The waiting train's way in is 0, and its way out is 1.
-internal type Journey = Int where 0 <= it <= 1
+// The waiting train's way in to its place, and its way out.
+internal type Journey = arrival | departure
 
 // All but the first three are in metres. placing.stet explains the last two.
 internal type Measure =
@@ -30,9 +34,20 @@ internal type Measure =
   | to_exit(Basis, Journey, turn: Int)
   | to_clear(Basis, Journey, turn: Int)
 
+// The values lie in this order. The turns come last, since their number varies from sweep to sweep.
+// - the measures from `zero` to `cannot_reverse`
+// - `cannot_shunt` on each basis
+// - `behind` for each lane, and then `ahead` for each
+// - for each turn, and each journey within it, `to_exit` on each basis and then `to_clear` on each
+const first_cannot_shunt = 7
+const first_behind = first_cannot_shunt + Basis.all.size
+const first_ahead = first_behind + max_lanes
+const first_turn = first_ahead + max_lanes
+const values_per_journey = 2 * Basis.all.size
+const values_per_turn = Journey.all.size * values_per_journey
+
 // Its position among the values.
 internal fn Measure.index(self) -> Int {
-  after_lanes = 10 + 2 * max_lanes
   match self {
     :zero => 0
     :reversals => 1
@@ -41,12 +56,16 @@ internal fn Measure.index(self) -> Int {
     :spare_first => 4
     :spare_last => 5
     :cannot_reverse => 6
-    :cannot_shunt(basis) => 7 + Int(basis)
-    :behind(lane) => 10 + lane
-    :ahead(lane) => 10 + max_lanes + lane
-    :to_exit(basis, journey, turn) => after_lanes + 12 * turn + 6 * journey + Int(basis)
-    :to_clear(basis, journey, turn) => after_lanes + 12 * turn + 6 * journey + 3 + Int(basis)
+    :cannot_shunt(basis) => first_cannot_shunt + Int(basis)
+    :behind(lane) => first_behind + lane
+    :ahead(lane) => first_ahead + lane
+    :to_exit(basis, journey, turn) => first_of(turn, journey) + Int(basis)
+    :to_clear(basis, journey, turn) => first_of(turn, journey) + Basis.all.size + Int(basis)
   }
+}
+
+fn first_of(turn: Int, journey: Journey) -> Int {
+  first_turn + values_per_turn * turn + values_per_journey * Int(journey)
 }
 
 // An amount for each measure.
@@ -57,7 +76,7 @@ internal const nothing = -(1 << 60)
 
 // The values before anything is wrong, with space for turns from 0 to `last_turn`.
 internal fn blank(last_turn: Size) -> Values {
-  var values = List.filled(Measure.to_exit(:plain, 0, last_turn + 1).index(), nothing)
+  var values = List.filled(first_turn + values_per_turn * (last_turn + 1), nothing)
   values[Measure.zero.index()] = 0
   values
 }

@@ -36,7 +36,7 @@ test "each measure has a position of its own" {
   for basis in Basis.all {
     all.push(:cannot_shunt(basis))
     for turn in 0..=2 {
-      for journey in 0..2 {
+      for journey in Journey.all {
         all.extend([:to_exit(basis, journey, turn), :to_clear(basis, journey, turn)])
       }
     }

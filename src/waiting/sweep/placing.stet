@@ -16,7 +16,7 @@ import ./measures { Basis, Change, Journey, Measure, Term, constant }
 // it went east from the latest track, since it can do no better.
 internal data WayOut { is_open: Bool, turns: Int = 0 }
 
-// While the place is being laid, it has its latest track.
+// While the place is being laid, it has its latest track, and a way out for each Journey in order.
 internal type Stage = unplaced | placing(TrackId, [WayOut; 2]) | placed
 
 internal data Placing { stage: Stage, reversals: Int = 0, changes: List<Change> = [] }
@@ -29,7 +29,7 @@ fn east(track: TrackId) -> Move { Move { track, heading: :east } }
 fn west(track: TrackId) -> Move { Move { track, heading: :west } }
 
 fn access(encounter: Encounter, journey: Journey) -> read Access {
-  if journey == 0 { encounter.start } else { encounter.destination }
+  if journey == :arrival { encounter.start } else { encounter.destination }
 }
 
 // What's added to each measure of shunting on this basis.
@@ -50,12 +50,12 @@ internal fn begin(encounter: Encounter, track: TrackId) -> List<Placing> {
     (:with_last, room + 1 - train),
   ]
   var found = List<Placing>()
-  for (in_east, way_in) in first_choices(encounter, 0, track) {
-    for (out_east, way_out) in first_choices(encounter, 1, track) {
+  for (in_east, way_in) in first_choices(encounter, :arrival, track) {
+    for (out_east, way_out) in first_choices(encounter, :departure, track) {
       var changes: List<Change> = [Measure.too_short.becomes(constant(train - room))]
       for (basis, amount) in origins {
         changes.push(origin(basis).becomes(constant(amount)))
-        for journey, choice in [way_in, way_out] {
+        for (journey, choice) in [(Journey.arrival, way_in), (Journey.departure, way_out)] {
           to_exit = choice.to_exit else continue
           changes.push(Measure.to_exit(basis, journey, 0).becomes(constant(amount + to_exit)))
         }
@@ -101,8 +101,8 @@ internal fn extend(
   max_turns: Int,
 ) -> List<Placing> {
   var found = List<Placing>()
-  for way_in in later_choices(encounter, 0, latest, so_far[0], next, max_turns) {
-    for way_out in later_choices(encounter, 1, latest, so_far[1], next, max_turns) {
+  for way_in in later_choices(encounter, :arrival, latest, so_far[0], next, max_turns) {
+    for way_out in later_choices(encounter, :departure, latest, so_far[1], next, max_turns) {
       var changes: List<Change> = [Measure.too_short.gains(-encounter.railway.tracks[next].room())]
       for basis in Basis.all {
         changes.append(changes_on(encounter, basis, next, so_far, [way_in, way_out]))
@@ -162,8 +162,8 @@ fn changes_on(
   rise = if basis == :plain { 0 } else { room }
   var changes: List<Change> = [origin(basis).gains(rise)]
   var lacks: List<Term> = [[Measure.cannot_shunt(basis).plus(rise)]]
-  for journey, choice in choices {
-    earlier = so_far[journey].turns
+  for journey in Journey.all {
+    (choice, earlier) = (choices[Int(journey)], so_far[Int(journey)].turns)
     ahead = access(encounter, journey).room_from(east(track))
     for turn in 0..choice.way.turns {
       (to_exit, to_clear) =

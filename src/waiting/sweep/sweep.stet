@@ -55,6 +55,9 @@ fn Rules.looser(self) -> List<Rules> {
   }
 }
 
+// A part of a plan can be given up as soon as one of these faults is above 0. Any other may yet be
+// put right: `too_short` falls with each track, and `placing.end` takes the last track's room off
+// `spare_last` and `cannot_shunt(:with_last)`, since only then is it known which track is the last.
 fn never_falls(measure: Measure) -> Bool {
   measure is :reversals
     | :turnouts
@@ -99,8 +102,14 @@ pub fn best_place(encounter: Encounter, line: Survey, known_reversals: Int?) -> 
   panic("a train can't have more turns than tracks")
 }
 
-// Allowances up to this one are tried in turn, since that's quicker than having none.
+// Most plans cost little, and a tight allowance cuts a search short. So allowances up to this one
+// are tried in turn.
 const few = 4
+
+// Beyond `few`, an allowance is multiplied by this until there's a plan, and then comes back down.
+// Overshooting is cheap, since what's learned to be impossible stays so with a smaller allowance,
+// but has to be searched again with a larger one. Any factor above 1 would give the same answer.
+const leap = 8
 
 // Finds the least of a cost with which there's a plan, and allows just that much in `start`.
 fn Sweep.allow_least(edit self, edit start: Values, cost: Measure, most: Int?) -> Int? {
@@ -109,13 +118,17 @@ fn Sweep.allow_least(edit self, edit start: Values, cost: Measure, most: Int?) -
   loop {
     start[cost.index()] = -allowed
     :impossible(floors) = @complete(first, start, :all) else break
+
+    // If this cost isn't to blame, then no allowance would help.
     if allowed == most or not floors.bounds.any(bound => bound.index == cost.index()) {
       return none
     }
 
-    allowed = min(if allowed < few { allowed + 1 } else { allowed * 8 }, most else Int.max_value())
+    allowed =
+      min(if allowed < few { allowed + 1 } else { allowed * leap }, most else Int.max_value())
   }
 
+  // There's a plan, so take one off the allowance for as long as there still is.
   loop {
     start[cost.index()] = 1 - allowed
     if @complete(first, start, :all) is :impossible(_) { break }
