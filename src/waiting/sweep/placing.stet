@@ -1,11 +1,33 @@
 // Lays a waiting place a track at a time in a sweep, along with the train's ways in and out.
 //
-// As in shunting.stet, both ways are worked out as ways out. One is a series of exits that head
-// east and west by turns, each nearer the middle of the place than the last with its heading. So
-// the sweep chooses all the westward exits first, and each leaves up to two things to be seen to:
+// As in shunting.stet, both ways are worked out as ways out. An exit is a track of the place on
+// which the train's front is free to take any way on. Here a 1000 m train waits on A + B + C, and
+// has to get to Out, over a switch that it's standing on:
+//
+//   --[West 900m]--\                  /-- Out     /--[East 300m]--
+//   In ---[A 300m]--\--[B 300m]------/--[C 400m]--------
+//
+//   1.    ============== A + B + C ============>
+//   2.                 <============= B + C + East ==============
+//   3.  ====== West + B =========>
+//
+// 1. Its front is on C, which is an eastward exit. It draws into East, until its tail is on B.
+// 2. It reverses, so B is a westward exit. It draws into West, until its tail is on B again.
+// 3. It reverses, so B is an eastward exit, and it can take the branch to Out.
+//
+// So the exits head east and west alternately, each nearer the middle of the place than the last
+// with its heading. The sweep goes from west to east, so it chooses all the westward exits first,
+// and each leaves up to two things to be seen to:
 // - `to_exit` is how much further the place has to go, to come to the next eastward exit.
 // - `to_clear` is the room that the train needs beyond the previous eastward exit, to draw its tail
 //   up to this westward one. Choosing an exit that needs this is called a turn.
+//
+// A way out's `to_exit` and `to_clear` are numbered by turn, from 0. In the picture:
+// - At A, the first exit is chosen to be the place's east end, so `to_exit` 0 is 1000 - 300 = 700.
+// - At B, `to_exit` 0 falls to 400, and exit 2 is chosen, which is turn 0. The train needs 700 m
+//   beyond B, which is `to_clear` 0. B and West hold 1200 m, so `to_exit` 1 is 1000 - 1200 = -200.
+// - At C, the way leaves the place. `to_exit` 1 isn't above 0, so exit 3 was indeed on B. But
+//   `to_exit` 0 still is, so C and what lies beyond it have to hold `to_clear` 0, as they just do.
 import ../../layout { TrackId }
 import ../../shunting { Access }
 import ../../ways { Move }
@@ -21,8 +43,13 @@ internal type Stage = unplaced | placing(TrackId, [WayOut; 2]) | placed
 
 internal data Placing { stage: Stage, reversals: Int = 0, changes: List<Change> = [] }
 
-// What a way out does at a track. `to_exit` is given if it has a new eastward exit to come to.
-data Choice { way: WayOut, reversals: Int, to_exit: Int? = none, left_earlier: Bool = false }
+// What a way out does at a track.
+data Choice {
+  way: WayOut,
+  reversals: Int,              // These are added to those that have been counted.
+  to_exit: Int? = none,        // It has a new eastward exit to come to, this much further on.
+  left_earlier: Bool = false,  // Its last exit was eastward, from the track before this one.
+}
 
 fn east(track: TrackId) -> Move { Move { track, heading: :east } }
 
@@ -75,15 +102,19 @@ fn first_choices(encounter: Encounter, journey: Journey, track: TrackId) -> List
   (out, open) = (access(encounter, journey), WayOut { is_open: true })
   eastward = out.reversals_from(east(track))
   var found = List<(Bool, Choice)>()
+
+  // The train sets off eastward, from wherever the place comes to hold it.
   if eastward is some(reversals) {
     to_exit = encounter.train - encounter.railway.tracks[track].room()
     found.push((true, Choice { way: open, reversals, to_exit }))
   }
 
+  // It sets off westward, and has no more to do with the place.
   if out.reversals_from(west(track)) is some(reversals) {
     found.push((false, Choice { way: WayOut { is_open: false }, reversals }))
   }
 
+  // It draws west as far as it can, and then reverses to an eastward exit.
   if eastward is some(reversals) {
     to_exit = encounter.train - out.room_from(west(track))
     found.push((false, Choice { way: open, reversals: reversals + 1, to_exit }))
@@ -116,6 +147,8 @@ internal fn extend(
   found
 }
 
+// What a way out can do as the place goes on from the latest track to the next. `changes_on` sees
+// to it that the train has the room.
 fn later_choices(
   encounter: Encounter,
   journey: Journey,
@@ -128,19 +161,26 @@ fn later_choices(
 
   out = access(encounter, journey)
   counted = out.reversals_from(east(latest)) else panic("an open way can go east")
-  left = Choice { way: WayOut { ..way, is_open: false }, reversals: 0, left_earlier: true }
-  eastward = out.reversals_from(east(next)) else return [left]
-  var found: List<Choice> = [Choice { way, reversals: eastward - counted }]
-  if eastward > counted { found.push(left) }
-  if out.room_from(east(next)) < encounter.train { return found }
+  leaves = Choice { way: WayOut { ..way, is_open: false }, reversals: 0, left_earlier: true }
+  eastward = out.reversals_from(east(next)) else return [leaves]
 
-  // A westward exit here is only of use if it offers something that the latest track didn't.
+  // It may go on east with the place. Taking the other branch, as exit 3 does, is only of use if
+  // that saves a reversal.
+  var found: List<Choice> = [Choice { way, reversals: eastward - counted }]
+  if eastward > counted { found.push(leaves) }
+
+  // The other choices are turns, like exit 2: the train draws east until its tail is on the next
+  // track, and reverses. That's only of use if it offers something that the latest track didn't.
+  if out.room_from(east(next)) < encounter.train { return found }
   turns = min(way.turns + 1, max_turns)
+
+  // It may then leave the place westward for good.
   if out.reversals_from(west(next)) is some(westward)
       and out.reversals_from(west(latest)) != westward {
     found.push(Choice { way: WayOut { is_open: false, turns }, reversals: 1 + westward - counted })
   }
 
+  // Or it may draw into a roomier branch, such as West, and reverse again to an eastward exit.
   behind = out.room_from(west(next))
   if behind > out.room_from(west(latest)) + encounter.railway.tracks[next].room() {
     (reversals, to_exit) = (2 + eastward - counted, encounter.train - behind)
@@ -150,7 +190,9 @@ fn later_choices(
   found
 }
 
-// How the measures on one basis change, as the place takes in a track.
+// How the measures on one basis change, as the place takes in a track. Read it first for
+// `:plain`, where `rise` and the origin are 0. On another basis, each measure also holds an end's
+// spare room, so it rises with that.
 fn changes_on(
   encounter: Encounter,
   basis: Basis,
@@ -161,6 +203,9 @@ fn changes_on(
   room = encounter.railway.tracks[track].room()
   rise = if basis == :plain { 0 } else { room }
   var changes: List<Change> = [origin(basis).gains(rise)]
+
+  // Each term is above 0 if the train lacks room for something. It reads the values from before
+  // this track.
   var lacks: List<Term> = [[Measure.cannot_shunt(basis).plus(rise)]]
   for journey in Journey.all {
     (choice, earlier) = (choices[Int(journey)], so_far[Int(journey)].turns)
@@ -169,16 +214,21 @@ fn changes_on(
       (to_exit, to_clear) =
         (Measure.to_exit(basis, journey, turn), Measure.to_clear(basis, journey, turn))
       changes.push(to_exit.gains(rise - room))
+
+      // This turn is on this very track, so the rest of the train has to fit beyond it.
       if turn == earlier {
         changes.push(to_clear.becomes(origin(basis).plus(rise + encounter.train - room)))
         continue
       }
 
-      // Either the eastward exit is before this track, or there's room to draw clear from here.
+      // For an earlier turn, either the eastward exit that it follows is before this track, or
+      // there's room to draw clear from here.
       lacks.push([to_exit.plus(rise), to_clear.plus(rise - ahead)])
       changes.push(to_clear.gains(rise - room))
     }
 
+    // After its last turn, an open way has one more eastward exit. It has to have come to that
+    // before it can leave the place.
     last_exit = Measure.to_exit(basis, journey, choice.way.turns)
     if choice.left_earlier { lacks.push([last_exit.plus(rise)]) }
     if choice.to_exit is some(amount) {

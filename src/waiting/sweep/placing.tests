@@ -65,3 +65,28 @@ test "a run is only laid with no fault if it's a place, and then with its fewest
     }
   }
 }
+
+test "the train in placing.stet's picture has just the room to shunt" {
+  sketch = `
+    --[West 900m]--\                  /-- Out     /--[East 300m]--
+    In ---[A 300m]--\--[B 300m]------/--[C 400m]--------
+
+    Far --- Away
+    `
+  (east_room, has_room) = each((300, true), (299, false))
+  railway = tracing.read(sketch.replace("East 300m", "East {east_room}m"))
+  trip = helpers.trip(railway, "In", "Out", 1000)
+  encounter = Encounter(railway, trip, helpers.trip(railway, "Far", "Away", 1), none)
+  laid = lay(encounter, helpers.ids(railway, "A B C"), 1)
+  expected: Int? = if has_room { 2 } else { none }
+  expect fewest(laid, [:cannot_shunt(:plain)]) == expected
+  if not has_room { return }
+
+  // C's 400 m have come off the two measures of turn 0.
+  shown: List<Measure> = [
+    :to_exit(:plain, :departure, 0),
+    :to_clear(:plain, :departure, 0),
+    :to_exit(:plain, :departure, 1),
+  ]
+  expect laid.any(((_, values)) => shown.map(measure => values[measure.index()]) == [0, 300, -200])
+}
