@@ -1,141 +1,103 @@
 #!/bin/sh
-# Tests that `meet` is quick on lines with far too many waiting places to try each one.
+# Tests that the commands are quick and right on large sketches. Every check on a large sketch
+# belongs here, and sketches.sh draws them.
 set -eu
+here=$(dirname "$0")
+. "$here/checks.sh"
+. "$here/sketches.sh"
 
-# A request should take a few seconds at most. The limit allows for a slow and busy machine.
-meet() {
-  code=0
-  timeout 20 "$PROGRAM" meet "$@" > out 2> err || code=$?
-  [ "$code" -le 1 ] || { echo "meet $*: exit code $code (124 is a timeout): $(cat err)"; exit 1; }
-}
+five_thousand_loops > line
+expect_exit 0 loops line --train 1500
+expect_text out 'can pass at 1,000 of 5,000 loops'
+expect_exit 1 loops line --train 1501
 
-expect_text() {
-  grep -qF -- "$1" out || { echo "expected '$1', but got: $(cut -c -100 out)"; exit 1; }
-}
+expect_exit 0 routes line West:L4999 East:M4999 East:West --train 1500
+expect_text out 'routes 2 and 3 share T5001, M4999'
+if grep -q 'routes 1 and 2' out; then fail "routes into the two roads of a loop conflict"; fi
 
-# A plan here takes several kilobytes, so the whole of it is compared by its checksum.
-expect_checksum() {
-  [ "$(cksum < out)" = "$1" ] || { echo "the plan has changed: $(cut -c -100 out)"; exit 1; }
-}
+# Of the 9,999 switches on the way into the last loop, only one has to be thrown.
+expect_exit 0 routes line West:L4999 East:West --train 1500 --brief
+expect_settings '9999 left'
 
-# A double line with 100 crossovers, and 50 m to 150 m in each track.
-awk 'BEGIN {
-  a = "UW -[U0 100m]-"; m = "              "; b = "DW -[D0 100m]-"
-  for (i = 1; i <= 100; i++) {
-    a = a (i % 2 ? "\\--" : "--/") sprintf("-[U%-3d %3dm]-", i, 50 + i * 37 % 101)
-    m = m (i % 2 ? " \\ " : " / ") "             "
-    b = b (i % 2 ? "--\\" : "/--") sprintf("-[D%-3d %3dm]-", i, 50 + i * 59 % 101)
-  }
-  print a " UE"; print m; print b " DE"
-}' > double
+# From one road of the first loop to the other, the train has to draw forward into the second.
+expect_exit 0 routes - L0000:M0000 --train 1100 < line
+expect_text out 'reverse on T2 + M0001 (1200 m)'
 
-meet double UE:DW U33:D30 --train 3500 --train 50 --at U32
-expect_text 'Step 1: train 2 (50 m), U33 to U32'
+closed_yard > closed_yard
+expect_exit 1 loops closed_yard --train 900
+expect_text out 'can pass at 0 of 4,950 loops'
+
+open_yard > open_yard
+expect_exit 0 loops open_yard --train 900
+expect_text out 'can pass at 4,950 of 4,950 loops'
+
+# It's far too wide to sweep, but it has few waiting places.
+expect_exit 0 meet open_yard West:East East:West --train 900 --at R50
+expect_text out 'wait on R50 (900 m)'
+expect_exit 1 meet open_yard West:East East:West --train 901
+
+# There are far too many ways to try each one, and all are too short for the longer train.
+closed_double > closed_double
+expect_exit 1 loops closed_double --train 100 --train 20000
+expect_text out 'the 20000 m train has only 9900 m beyond switch 4,'
+
+two_hundred_loops > loops
+expect_exit 0 meet loops West:East East:West --train 1500
+expect_text out 'wait on L200 (1500 m)'
+expect_exit 0 meet loops West:East East:West --train 1500 --brief
+expect_settings '399 left;399 straight;400 right'
+expect_exit 1 meet loops West:East East:West --train 1501
+expect_exit 1 meet loops West:East East:West --train 150000
+
+# From here on, each sketch has far too many waiting places to try each one.
+even_double > even
+expect_exit 0 meet even UW:UE UE:UW --train 5000
+expect_text out 'UW to D001 + D002 + D003'
+expect_exit 1 meet even UW:UE UE:UW --train 10000
+
+# The other train keeps to one end, so the one that waits is free to weave.
+expect_exit 0 meet even UW:UE DE:D099 --train 5000 --train 100 --at U090
+expect_exit 1 meet even UW:UE DE:U098 --train 5000 --train 100 --at T99
+
+# Every place that begins with 50 m has that track to spare, and none is longer than the line.
+expect_exit 1 meet even UW:UE DE:D099 --train 5000 --train 100 --at U000
+expect_exit 1 meet even UW:UE DE:D099 --train 10100 --train 100 --at T50
+
+# A train that has to turn back, with barely the room to draw clear of a switch, or just too little.
+expect_exit 0 meet even UW:DW U074:UE --train 9650 --train 100 --at D058
+expect_exit 1 meet even DW:UW D021:DE --train 9900 --train 100 --at T58
+
+uneven_double > uneven
+expect_exit 0 meet uneven UE:DW U33:D30 --train 3500 --train 50 --at U32
+expect_text out 'Step 1: train 2 (50 m), U33 to U32'
 expect_checksum '3685201787 2146'
-meet double UE:DW U29:D26 --train 3000 --train 50 --at U28
-expect_text 'Step 1: train 2 (50 m), U29 to U28'
-meet double UE:DW U47:D44 --train 5000 --train 50 --at U32
-expect_text 'Step 1: train 1 (5000 m), UE to U45 + U44'
+expect_exit 0 meet uneven UE:DW U29:D26 --train 3000 --train 50 --at U28
+expect_text out 'Step 1: train 2 (50 m), U29 to U28'
+expect_exit 0 meet uneven UE:DW U47:D44 --train 5000 --train 50 --at U32
+expect_text out 'Step 1: train 1 (5000 m), UE to U45 + U44'
 expect_checksum '1883696176 4481'
-meet double UE:DW U47:D44 --train 5000 --train 50 --at U46
-expect_text 'Step 1: train 2 (50 m), U47 to U46'
+expect_exit 0 meet uneven UE:DW U47:D44 --train 5000 --train 50 --at U46
+expect_text out 'Step 1: train 2 (50 m), U47 to U46'
 
-# Three lines with 80 crossovers, where both trains need most of a line to reverse on.
-awk 'BEGIN {
-  split("AW -,    ,BW -,    ,CW -", row, ",")
-  for (i = 0; i < 80; i++) {
-    kind = (i + 1) % 4; top = kind < 2 ? 1 : 3
-    split(kind % 2 ? "--/, / ,/--" : "\\--, \\ ,--\\", piece, ",")
-    for (r = 1; r <= 5; r++) {
-      if (r < top || r > top + 2) row[r] = row[r] (r % 2 ? "---------" : "         ")
-      else row[r] = row[r] piece[r - top + 1] (r % 2 ? sprintf("[%3dm]", 50 + ++k * 37 % 101) : "      ")
-    }
-  }
-  print row[1] "- AE"; print row[2]; print row[3] "- BE"; print row[4]; print row[5] "- CE"
-}' > triple
-
-meet triple BE:AE AE:BE --train 5500 --train 6000
+# Both trains need most of a line to reverse on.
+triple > triple
+expect_exit 0 meet triple BE:AE AE:BE --train 5500 --train 6000
 expect_checksum '1866340777 6796'
-meet triple BE:AE AE:BE --train 6000
-expect_text 'Step 3: train 1 (6000 m)'
+expect_exit 0 meet triple BE:AE AE:BE --train 6000
+expect_text out 'Step 3: train 1 (6000 m)'
 headings=$(sed -n 's/^  run \([a-z]*\):.*/\1/p' out | paste -sd ' ' -)
-[ "$headings" = 'west west east west east' ] || { echo "expected two reversals: $headings"; exit 1; }
-meet triple BE:AE AE:BE --train 6500
-expect_text 'There is no plan'
+[ "$headings" = 'west west east west east' ] || fail "expected two reversals: $headings"
+expect_exit 1 meet triple BE:AE AE:BE --train 6500
+expect_text out 'There is no plan'
 
 # Three lines with a few very long tracks, and a train that has to stop in one of them.
-meet "$(dirname "$0")/long-roads.txt" BE:N16 N166:N157 --train 5798 --train 98 --at N12
-expect_text 'wait on N12 (113 m)'
+expect_exit 0 meet "$here/long-roads.txt" BE:N16 N166:N157 --train 5798 --train 98 --at N12
+expect_text out 'wait on N12 (113 m)'
 
-# Prints a random sketch of one line with 200 loops, or of two or three lines with 100 crossovers,
-# and saves some requests for it. It has its own random numbers, since those of awks differ.
-draw() {
-  awk -v seed="$1" -v lines="$2" '
-    function below(n) { seed = seed * 16807 % 2147483647; return seed % n }
-
-    function label(line) {
-      room[++count] = shortest + below(spread)
-      total[line] += room[count]
-      return sprintf("[N%-3d %4dm]", count, room[count])
-    }
-
-    function near(track) { track += below(13) - 6; return track < 1 || track > count ? 1 : track }
-
-    function open_end() { return substr("ABC", 1 + below(lines), 1) (below(2) ? "W" : "E") }
-
-    # Sets from, to and train. A long train runs between open ends, and a short one from a track.
-    function trip() {
-      if (below(3)) {
-        from = open_end()
-        do to = open_end(); while (to == from)
-        train = 1 + below(total[1])
-      } else {
-        do track = 1 + below(count); while (track in taken)
-        do other = near(track); while (other == track || other in taken)
-        taken[track]; taken[other]
-        from = "N" track; to = "N" other; train = shortest
-      }
-    }
-
-    BEGIN {
-      below(1); below(1)
-      if (below(2)) { shortest = 50; spread = 101 } else { shortest = 1 + below(500); spread = 2000 }
-      rows = lines == 1 ? 2 : 2 * lines - 1
-      if (lines == 1) {
-        row[1] = "    "; row[2] = "AW -"
-        for (i = 0; i < 200; i++) {
-          row[1] = row[1] "              /" label(2) "\\  "
-          row[2] = row[2] label(1) "-/-" label(1) "-\\-"
-        }
-        row[2] = row[2] "- AE"
-      } else {
-        for (r = 1; r <= rows; r++) row[r] = r % 2 ? substr("A B C", r, 1) "W -" : "    "
-        for (i = 0; i < 100; i++) {
-          top = 1 + 2 * below(lines - 1)
-          split(below(2) ? "--/, / ,/--" : "\\--, \\ ,--\\", piece, ",")
-          for (r = 1; r <= rows; r++) {
-            if (r < top || r > top + 2) row[r] = row[r] (r % 2 ? "---------------" : "               ")
-            else row[r] = row[r] piece[r - top + 1] (r % 2 ? label(r == 3 ? 1 : 2) : "            ")
-          }
-        }
-        for (r = 1; r <= rows; r += 2) row[r] = row[r] "- " substr("A B C", r, 1) "E"
-      }
-      for (r = 1; r <= rows; r++) print row[r]
-
-      for (i = 0; i < 20; i++) {
-        split("", taken); track = 1 + below(count)
-        trip(); request = from ":" to " -t " train
-        if (from !~ /N/ && below(2)) request = request " " to ":" from " -t " (1 + below(total[1]))
-        else { trip(); request = request " " from ":" to " -t " train }
-        at = near(track)
-        print request (below(3) && !(at in taken) ? " --at N" at : "") > "requests"
-      }
-    }'
-}
-
+# A random request may or may not have a plan.
 for lines in 1 2 3; do
   for seed in 1 2 3 4 5 6 7 8; do
-    draw "$seed" "$lines" > "random-$lines-$seed"
-    while read -r request; do meet "random-$lines-$seed" $request; done < requests
+    random_line "$seed" "$lines" > "random-$lines-$seed"
+    while read -r request; do expect_exit '[01]' meet "random-$lines-$seed" $request; done < requests
   done
 done
